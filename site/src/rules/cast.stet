@@ -3,6 +3,7 @@ import ./looks { Look }
 
 pub const brood_size = 6
 pub type ChickId = Int where 0 <= it < brood_size
+pub type PerChick<T> = List<T> where it.size == brood_size
 
 pub const chick_names: List<Text> = ["Pip", "Bean", "Dot", "Fig", "Moss", "Tuck"]
 pub const chick_look = Look(:yellow, :round, :hop)

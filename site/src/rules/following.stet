@@ -33,6 +33,9 @@ pub fn Following.follow(edit self, chick: ChickId, leader: Who) {
 
   claim @leaders[chick] == some(leader)
   claim every other in 0..brood_size { other == chick or @leaders[other] == (old @leaders)[other] }
+  claim every other: ChickId, who: Who {
+    if (old self).would_loop(other, who) { @would_loop(other, who) }
+  }
 
   if leader is :chick(next) { @behind = joined(@behind, chick, next) }
   @leaders[chick] = leader

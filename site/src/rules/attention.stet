@@ -1,0 +1,129 @@
+// What each chick sees, whom it follows, and what it learns from.
+import ./cast { ChickId, PerChick, Who, brood_size }
+import ./following { Following }
+import ./looks { Look }
+import ./mind { Mind, StepMs, gained_only_from }
+import ./room { Room }
+import ./vector { Vector }
+
+pub data Figure { who: Who, position: Vector, look: Look, is_moving: Bool }
+
+// A chick may tag along behind another chick, but that's too small to be taken for a parent.
+pub fn Figure.catches_the_eye(self) -> Bool { @is_moving and @who is :thing(_) }
+
+// The kitchen at one moment. A chick that's still in its egg has no place in `eyes`.
+pub data Scene { room: Room, figures: List<Figure>, eyes: PerChick<Vector?> }
+
+pub fn Scene.sees(self, chick: ChickId, figure: Figure) -> Bool {
+  @eyes[chick] is some(eye) and @room.has_line_of_sight(eye, figure.position)
+}
+
+fn Scene.distance(self, chick: ChickId, figure: Figure) -> Int {
+  eye = @eyes[chick] else panic("an egg can't judge a distance")
+  eye.distance_to(figure.position).to_int_clamped(0)
+}
+
+// A hatchling watches the nearest moving thing. Once it's attached, it only has eyes for its
+// leader.
+pub fn Scene.teacher(self, chick: ChickId, mind: Mind, leader: Who?) -> Figure? {
+  claim if result is some(figure) {
+    any seen in @figures {
+      identical(seen, figure) and @sees(chick, seen) and seen.is_moving
+    }
+  }
+
+  @figures
+    .filter(figure => @sees(chick, figure) and figure.catches_the_eye())
+    .filter(figure => not mind.is_attached() or leader == some(figure.who))
+    .min_by(figure => @distance(chick, figure))
+}
+
+// Either the mind is unchanged, or all that it gained is from one moving thing that the chick sees.
+pub spec fn learned_by_sight(scene: Scene, chick: ChickId, before: Mind, after: Mind) -> Bool {
+  identical(before, after) or any seen in scene.figures {
+    scene.sees(chick, seen)
+      and seen.is_moving
+      and gained_only_from(before.picture, after.picture, seen.look)
+  }
+}
+
+pub fn Scene.teach(self, chick: ChickId, edit mind: Mind, leader: Who?, ms: StepMs) {
+  claim learned_by_sight(self, chick, old mind, mind)
+  claim mind.days_left == old mind.days_left
+  claim if not old mind.is_learning() { identical(mind, old mind) }
+
+  if @teacher(chick, mind, leader) is some(figure) { mind.watch(figure.look, ms) }
+}
+
+// Whether a chick could follow a figure: it has a parent in mind, it sees the figure, and the
+// figure isn't in the line behind it.
+pub fn Scene.could_follow(
+  self,
+  chick: ChickId,
+  mind: Mind,
+  lines: Following,
+  figure: Figure,
+) -> Bool {
+  mind.is_attached() and @sees(chick, figure) and not lines.would_loop(chick, figure.who)
+}
+
+// Of all that the chick could follow, none is closer to its remembered parent than `leader`.
+pub spec fn is_best_leader(
+  scene: Scene,
+  chick: ChickId,
+  mind: Mind,
+  lines: Following,
+  leader: Who?,
+) -> Bool {
+  match leader {
+    none => every other in scene.figures { not scene.could_follow(chick, mind, lines, other) }
+    some(who) => any chosen in scene.figures {
+      chosen.who == who
+        and mind.is_attached()
+        and scene.sees(chick, chosen)
+        and every other in scene.figures {
+          if scene.could_follow(chick, mind, lines, other) {
+            mind.likeness(other.look) <= mind.likeness(chosen.look)
+          }
+        }
+    }
+  }
+}
+
+// A tie goes to a thing that's moving, then to the chick's last leader, and then to the nearest.
+fn Scene.best_leader(self, chick: ChickId, mind: Mind, lines: Following, last: Who?) -> Who? {
+  claim is_best_leader(self, chick, mind, lines, result)
+
+  choices = @figures.filter(figure => @could_follow(chick, mind, lines, figure))
+  best = try choices.max_by(figure => {
+    (
+      mind.likeness(figure.look),
+      figure.catches_the_eye(),
+      last == some(figure.who),
+      -@distance(chick, figure),
+    )
+  })
+
+  best.who
+}
+
+// The chicks choose afresh at each step, the oldest first.
+pub fn Scene.choose_leaders(self, minds: PerChick<Mind>, last: Following) -> Following {
+  claim every chick in 0..brood_size {
+    is_best_leader(self, chick, minds[chick], result, result.leaders[chick])
+  }
+
+  var lines = Following()
+  for chick in 0..brood_size {
+    invariant every later in chick..brood_size { lines.leaders[later] is none }
+    invariant every earlier in 0..chick {
+      is_best_leader(self, earlier, minds[earlier], lines, lines.leaders[earlier])
+    }
+
+    if @best_leader(chick, minds[chick], lines, last.leaders[chick]) is some(leader) {
+      lines.follow(chick, leader)
+    }
+  }
+
+  lines
+}
