@@ -1,0 +1,25 @@
+import ./room { Room, hearth, nest }
+
+test "the grain, the props, the nest and the hearth are all on open floor" {
+  plan = day(each(1..=last_day))
+  room = Room { furniture: plan.furniture }
+  for place in plan.spills + Kind.all.map(kind => home_of(kind)) + [nest.center, hearth.center] {
+    expect room.nearest_free(place) == place
+  }
+}
+
+test "each visitor reaches all of its stops, and begins again" {
+  plan = day(each(1..=last_day))
+  room = Room { furniture: plan.furniture }
+  for start in plan.visitors {
+    var visitor = copy start, expected = start.route + start.route
+    for _ in 0..2400 {
+      visitor.step(room, 50)
+      if expected.first() is some(stop) and stop.place.distance_to(visitor.body.position) <= 1.0 {
+        expected.remove(0)
+      }
+    }
+
+    expect expected == []
+  }
+}

@@ -1,0 +1,57 @@
+// The props, which go where they're sent, and the visitors, which go round and round their routes.
+import ./attention { Figure }
+import ./body { Body, stride }
+import ./cast { Kind }
+import ./looks { Look }
+import ./room { Room }
+import ./vector { Vector }
+
+pub data Stop { place: Vector, pause_ms: Int }
+
+pub fn Stop.new(x: F64, y: F64, pause: Duration = 0s) -> Stop {
+  Stop { place: Vector(x, y), pause_ms: pause.ms() }
+}
+
+pub data Thing {
+  kind: Kind,
+  look: Look,
+  body: Body,
+  // The stops that are still to come. When they run out, `route` is begun again.
+  ahead: List<Stop> = [],
+  route: List<Stop> = [],
+}
+
+pub fn Thing.visitor(kind: Kind, take route: List<Stop>) -> Thing {
+  Thing {
+    kind,
+    look: kind.own_look,
+    body: Body { position: route[0].place, faces_left: true },
+    route,
+  }
+}
+
+// A prop can outrun the chicks, so leading them takes some care.
+table speed(kind: Kind) -> F64 {
+  :cat            => 70.0
+  :hen            => 80.0
+  :goose          => 90.0
+  :mouse or :wool => 105.0
+  else            => 190.0
+}
+
+pub fn Thing.send_to(edit self, place: Vector) { @ahead = [Stop { place, pause_ms: 0 }] }
+
+pub fn Thing.step(edit self, room: Room, ms: Int) {
+  if @ahead.is_empty() { @ahead = @route }
+  here = @body.position
+  goal = @ahead.first()?.place else here
+  @body.move_to(room.walk(here, goal, stride(speed(@kind), ms), may_leave: @kind == :hen), ms)
+
+  if @ahead.is_empty() or @body.position.distance_to(goal) > 1.0 { return }
+  @ahead[0].pause_ms -= ms
+  if @ahead[0].pause_ms <= 0 { @ahead.remove(0) }
+}
+
+pub fn Thing.figure(self) -> Figure {
+  Figure { who: :thing(@kind), position: @body.position, look: @look, is_moving: @body.is_moving() }
+}
