@@ -57,7 +57,7 @@ const hatching_day = Day {
       Stop(860.0, 240.0, pause: 14s),
     ]),
     Thing.visitor(:mouse, [
-      Stop(880.0, 570.0, pause: 12s),
+      Stop(880.0, 570.0, pause: 13.5s),
       Stop(300.0, 570.0),
       Stop(200.0, 490.0),
       Stop(55.0, 500.0),

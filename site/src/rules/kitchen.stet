@@ -1,0 +1,131 @@
+// One day in the kitchen, a step at a time.
+import ./attention { Figure, Scene, is_best_leader, learned_by_sight }
+import ./body { Body }
+import ./cast { ChickId, Kind, PerChick, brood_size, chick_look, props }
+import ./chick { Chick, Spill, place_in_nest }
+import ./dawn { Dawn }
+import ./days { day, home_of }
+import ./following { Following }
+import ./mind { Mind, StepMs }
+import ./procession { march }
+import ./room { Room }
+import ./thing { Thing }
+import ./vector { Vector }
+
+const ms_between_hatchings = 4500
+
+pub data Floor { room: Room, things: List<Thing>, chicks: PerChick<Chick>, spills: List<Spill> }
+
+pub fn Floor.scene(self) -> Scene {
+  var figures = @things.map(thing => thing.figure())
+  for id, chick in @chicks {
+    if not chick.is_hatched() { continue }
+    Body { position, .. } = chick.body
+    figures.push(Figure {
+      who: :chick(id),
+      position,
+      look: chick_look,
+      is_moving: chick.body.is_moving(),
+    })
+  }
+
+  eyes = @chicks.map(chick => if chick.is_hatched() { some(chick.body.position) } else { none })
+  Scene { room: @room, figures, eyes }
+}
+
+// Other files may move things about the floor, but only this one can touch the minds and the lines.
+pub type Kitchen {
+  pub floor: Floor,
+  pub readonly minds: PerChick<Mind>,
+  pub readonly lines: Following,
+}
+
+pub fn Kitchen.new(dawn: Dawn) -> Kitchen {
+  claim identical(result.minds, dawn.minds)
+
+  floor = floor_at(dawn)
+  lines = floor.scene().choose_leaders(dawn.minds, Following())
+  Kitchen { floor, minds: dawn.minds, lines }
+}
+
+fn floor_at(dawn: Dawn) -> Floor {
+  plan = day(dawn.day)
+  at_home = props.map(kind => Thing {
+    kind,
+    look: dawn.look_of(kind),
+    body: Body { position: home_of(kind) },
+  })
+
+  chicks = List.filled_by(brood_size, id => Chick {
+    body: Body { position: place_in_nest(id) },
+    awake_ms: if dawn.day == 1 { -id * ms_between_hatchings } else { 0 },
+    is_weary: dawn.weary[id],
+  })
+
+  Floor {
+    room: Room { furniture: plan.furniture },
+    things: at_home + plan.visitors,
+    chicks,
+    spills: plan.spills.map(place => Spill { place }),
+  }
+}
+
+pub fn Kitchen.step(edit self, ms: StepMs) {
+  // A chick learns only from things in its line of sight.
+  claim every chick in 0..brood_size {
+    learned_by_sight(@floor.scene(), chick, (old @minds)[chick], @minds[chick])
+  }
+
+  // It follows the visible thing that's closest to its remembered parent.
+  claim every chick in 0..brood_size {
+    is_best_leader(@floor.scene(), chick, @minds[chick], @lines, @lines.leaders[chick])
+  }
+
+  claim never_reopened(old @minds, @minds)
+
+  @floor.step(@minds, @lines, ms)
+  scene = @floor.scene()
+  @minds = List.filled_by(brood_size, chick => @after_lesson(chick, scene, ms))
+  @lines = scene.choose_leaders(@minds, @lines)
+}
+
+// No chick has more days of learning left than it had, and a mind that had closed is unchanged.
+pub spec fn never_reopened(before: PerChick<Mind>, after: PerChick<Mind>) -> Bool {
+  every chick in 0..brood_size {
+    after[chick].days_left <= before[chick].days_left
+      and (before[chick].days_left > 0 or identical(after[chick], before[chick]))
+  }
+}
+
+fn Floor.step(edit self, minds: PerChick<Mind>, lines: Following, ms: StepMs) {
+  for edit thing in @things { thing.step(@room, ms) }
+  march(edit @chicks, @scene(), minds, lines, ms)
+  for edit chick in @chicks {
+    chick.awake_ms += ms
+    chick.eat(edit @spills, ms)
+    chick.feel_the_air(ms)
+  }
+}
+
+// A weary chick takes in half as much.
+fn Kitchen.after_lesson(self, chick: ChickId, scene: Scene, ms: StepMs) -> Mind {
+  var mind = @minds[chick]
+  attention_ms = if @floor.chicks[chick].is_weary { ms / 2 } else { ms }
+  scene.teach(chick, edit mind, @lines.leaders[chick], attention_ms)
+  mind
+}
+
+// Has the chicks choose as if they'd just opened their eyes, with no loyalty to the last leader.
+pub fn Kitchen.look_afresh(edit self) {
+  @lines = @floor.scene().choose_leaders(@minds, Following())
+}
+
+pub fn Kitchen.thing(self, kind: Kind) -> edit Thing? {
+  index = try @floor.things.find_where(thing => thing.kind == kind)
+  @floor.things[index]
+}
+
+pub fn Kitchen.send(edit self, prop: Kind, place: Vector) {
+  goal = @floor.room.nearest_free(place)
+  if prop.is_prop and edit @thing(prop) is some(thing) { thing.send_to(goal) }
+}

@@ -1,0 +1,67 @@
+import ./chick { full_belly }
+import ./dawn { Outfit }
+import ./looks { Look }
+import ./room { hearth }
+
+fn run(edit kitchen: Kitchen, time: Duration) {
+  for _ in 0..time.ms() / 20 { kitchen.step(20) }
+}
+
+// The third day, for a brood that loves the plain teapot, which is now dressed as `look`.
+fn teapot_brood(look: Look, is_weary: Bool = false) -> Kitchen {
+  Kitchen(Dawn {
+    day: 3,
+    minds: List.filled(brood_size, Mind.attached_to(Kind.teapot.own_look)),
+    weary: List.filled(brood_size, is_weary),
+    outfits: [Outfit { prop: :teapot, look }],
+  })
+}
+
+test "left alone, the hatchlings fall for the cat and the tin mouse" {
+  var kitchen = Kitchen(Dawn.first())
+  run(edit kitchen, 4s)
+  expect kitchen.floor.chicks.count(chick => chick.is_hatched()) == 1
+  run(edit kitchen, 26s)
+  parents =
+    kitchen.minds.map(mind => Kind.all.first_where(kind => mind.percent(kind.own_look) > 90))
+  expect parents == [some(:teapot), some(:cat), some(:cat), some(:cat), some(:mouse), some(:mouse)]
+}
+
+test "a trusted leader brings the brood onto the hearth, but they hang back from a stranger" {
+  (look, warm_count) = each((Look(:brown, :round, :glide), 6), (Look(:red, :tall, :strut), 0))
+  var kitchen = teapot_brood(look)
+
+  // The tin mouse would lead doubtful chicks across the edge of the hearth.
+  kitchen.floor.things.retain(thing => thing.kind.is_prop)
+  for place in [Vector(300.0, 330.0), Vector(400.0, 300.0), hearth.center] {
+    kitchen.send(:teapot, place)
+    run(edit kitchen, 1s)
+  }
+
+  run(edit kitchen, 3s)
+  expect kitchen.floor.chicks.count(chick => chick.is_warm()) == warm_count
+}
+
+test "a spill is shared out, and holds two chicks' worth" {
+  var kitchen = teapot_brood(Kind.teapot.own_look)
+  kitchen.floor.spills = [Spill { place: home_of(:teapot) }]
+  run(edit kitchen, 5s)
+  expect kitchen.floor.spills[0].grain == 0
+  expect kitchen.floor.chicks.sum(chick => chick.belly) == 2 * full_belly
+  expect kitchen.floor.chicks.all(chick => chick.belly > 0)
+}
+
+test "a weary chick learns half as fast" {
+  (is_weary, percent) = each((false, 70), (true, 68))
+  look = Look(:brown, :round, :glide)
+  var kitchen = teapot_brood(look, is_weary: is_weary)
+  kitchen.send(:teapot, Vector(265.0, 215.0))
+  run(edit kitchen, 1s)
+  expect kitchen.minds[0].percent(look) == percent
+}
+
+test "the cat can't be sent anywhere" {
+  var kitchen = Kitchen(Dawn.first())
+  kitchen.send(:cat, hearth.center)
+  expect kitchen == Kitchen(Dawn.first())
+}

@@ -1,0 +1,77 @@
+// Where each chick walks, given whom it follows.
+import ./attention { Scene }
+import ./body { stride }
+import ./cast { ChickId, Kind, PerChick, Who, brood_size }
+import ./chick { Aim, Chick }
+import ./following { Following }
+import ./mind { Mind }
+import ./room { is_outdoors }
+import ./vector { Vector }
+
+const gap_behind_parent = 46.0
+const gap_behind_chick = 31.0
+const gap_from_stranger = 150.0
+
+const elbow_room = 27.0
+const jostling_speed = 70.0
+
+pub fn march(
+  edit chicks: PerChick<Chick>,
+  scene: Scene,
+  minds: PerChick<Mind>,
+  lines: Following,
+  ms: Int,
+) {
+  for id in 0..brood_size {
+    edit chick = chicks[id]
+    if not chick.is_hatched() { continue }
+    may_leave = is_outdoors(chick.body.position) or would_go_outdoors(id, minds[id], lines)
+    next = match aim_of(id, scene, minds, lines) {
+      some(aim) => chick.next_step(aim, scene.room, may_leave, ms)
+      none => chick.body.position
+    }
+
+    jostled = next + crowding(id, scene) * stride(jostling_speed, ms)
+    chick.body.move_to(scene.room.nearest_free(jostled, may_leave: may_leave), ms)
+  }
+}
+
+// The doorstep is frightening. A chick only crosses it behind the hen, and only if it loves her.
+pub fn would_go_outdoors(chick: ChickId, mind: Mind, lines: Following) -> Bool {
+  lines.head(chick) == some(:hen) and mind.is_devoted_to(Kind.hen.own_look)
+}
+
+fn aim_of(chick: ChickId, scene: Scene, minds: PerChick<Mind>, lines: Following) -> Aim? {
+  who = try lines.leaders[chick]
+  leader = try scene.figures.first_where(figure => figure.who == who)
+  if who is :chick(_) { return Aim { place: leader.position, gap: gap_behind_chick } }
+  if not minds[chick].trusts(leader.look) {
+    return Aim { place: leader.position, gap: gap_from_stranger }
+  }
+
+  // Chicks that share a parent walk in single file, and gather round when it stops.
+  own_distance = leader.position.distance_to(try scene.eyes[chick])
+  var in_front = List<Vector>()
+  for other, eye in scene.eyes {
+    place = eye else continue
+    is_in_file = lines.leaders[other] == some(who) and minds[other].trusts(leader.look)
+    if is_in_file and leader.position.distance_to(place) < own_distance { in_front.push(place) }
+  }
+
+  match in_front.max_by(place => leader.position.distance_to(place)) {
+    some(place) if leader.is_moving => Aim { place, gap: gap_behind_chick }
+    else => Aim { place: leader.position, gap: gap_behind_parent }
+  }
+}
+
+// A push away from anyone who's too close, which grows as they get closer.
+fn crowding(chick: ChickId, scene: Scene) -> Vector {
+  var push = Vector(0.0, 0.0)
+  here = scene.eyes[chick] else return push
+  for figure in scene.figures {
+    away = here - figure.position
+    push += away.resized(max(elbow_room - away.length(), 0.0) / 4.0)
+  }
+
+  push
+}
