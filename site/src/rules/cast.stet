@@ -5,6 +5,7 @@ pub const brood_size = 6
 pub type ChickId = Int where 0 <= it < brood_size
 pub type PerChick<T> = List<T> where it.size == brood_size
 
+pub const chick_ids: List<ChickId> = [0, 1, 2, 3, 4, 5]
 pub const chick_names: List<Text> = ["Pip", "Bean", "Dot", "Fig", "Moss", "Tuck"]
 pub const chick_look = Look(:yellow, :round, :hop)
 

@@ -1,11 +1,12 @@
 // One day in the kitchen, a step at a time.
 import ./attention { Figure, Scene, is_best_leader, learned_by_sight }
 import ./body { Body }
-import ./cast { ChickId, Kind, PerChick, brood_size, chick_look, props }
+import ./cast { ChickId, Kind, PerChick, Who, brood_size, chick_look, props }
 import ./chick { Chick, Spill, place_in_nest }
 import ./dawn { Dawn }
 import ./days { day, home_of }
 import ./following { Following }
+import ./looks { Look }
 import ./mind { Mind, StepMs }
 import ./procession { march }
 import ./room { Room }
@@ -115,11 +116,6 @@ fn Kitchen.after_lesson(self, chick: ChickId, scene: Scene, ms: StepMs) -> Mind 
   mind
 }
 
-// Has the chicks choose as if they'd just opened their eyes, with no loyalty to the last leader.
-pub fn Kitchen.look_afresh(edit self) {
-  @lines = @floor.scene().choose_leaders(@minds, Following())
-}
-
 pub fn Kitchen.thing(self, kind: Kind) -> edit Thing? {
   index = try @floor.things.find_where(thing => thing.kind == kind)
   @floor.things[index]
@@ -128,4 +124,17 @@ pub fn Kitchen.thing(self, kind: Kind) -> edit Thing? {
 pub fn Kitchen.send(edit self, prop: Kind, place: Vector) {
   goal = @floor.room.nearest_free(place)
   if prop.is_prop and edit @thing(prop) is some(thing) { thing.send_to(goal) }
+}
+
+pub fn Kitchen.look_of(self, who: Who) -> Look {
+  match who {
+    :thing(kind) => @thing(kind)?.look else kind.own_look
+    :chick(_) => chick_look
+  }
+}
+
+// The chicks then choose as if they'd just woken, so trying on an outfit leaves no trace.
+pub fn Kitchen.dress(edit self, prop: Kind, look: Look) {
+  if edit @thing(prop) is some(thing) { thing.look = look }
+  @lines = @floor.scene().choose_leaders(@minds, Following())
 }

@@ -1,6 +1,5 @@
 import ./chick { full_belly }
 import ./dawn { Outfit }
-import ./looks { Look }
 import ./room { hearth }
 
 fn run(edit kitchen: Kitchen, time: Duration) {

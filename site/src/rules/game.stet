@@ -1,0 +1,114 @@
+// The story from the first morning to the open door, and what the player may do at each point.
+import ./cast { ChickId, Kind, chick_ids, props }
+import ./dawn { Dawn, Outfit }
+import ./days { last_day, parade, way_out }
+import ./kitchen { Kitchen, never_reopened }
+import ./looks { Look }
+import ./mind { StepMs }
+import ./procession { would_go_outdoors }
+import ./room { is_outdoors }
+import ./vector { Vector }
+
+pub const day_ms = 90_000
+pub const changes_each_morning = 2
+
+// The ending holds the chicks that followed the hen outdoors.
+pub type Phase = morning | daytime | evening | leaving | ended(List<ChickId>)
+
+pub type Move =
+  | dress(Kind, Look)
+  | wake
+  | send(Kind, Vector)
+  | pass(StepMs)
+  | tuck_in
+  | sleep
+  | open_door
+
+pub type Game {
+  // How things stood when this day began.
+  pub readonly dawn: Dawn,
+  pub readonly kitchen: Kitchen,
+  pub readonly phase: Phase = :morning,
+  pub readonly elapsed_ms: Int = 0,
+}
+
+pub fn Game.new(take dawn: Dawn) -> Game { Game { kitchen: Kitchen(dawn), dawn } }
+
+// This is the only way to change a game. A move that doesn't fit the moment does nothing.
+pub fn Game.play(edit self, move: Move) {
+  // The early learning period never reopens.
+  claim never_reopened(old @kitchen.minds, @kitchen.minds)
+
+  match move {
+    :dress(prop, look) => if @can_dress(prop, look) { @kitchen.dress(prop, look) }
+    :wake => if @phase == :morning { @phase = :daytime }
+    :send(prop, place) => if @is_running() { @kitchen.send(prop, place) }
+    :pass(ms) => if @is_running() { @pass(ms) }
+    :tuck_in => if @can_tuck_in() { @phase = :evening }
+    :sleep => if @phase == :evening { self = Game(@next_dawn()) }
+    :open_door => if @phase == :daytime and @is_last_day() { @open_door() }
+  }
+}
+
+pub fn Game.is_last_day(self) -> Bool { @dawn.day == last_day }
+
+pub fn Game.is_running(self) -> Bool { @phase is not :morning | :evening }
+
+pub fn Game.is_wardrobe_open(self) -> Bool { @phase == :morning and @dawn.day > 1 }
+
+// Changes are counted from how the props looked at dawn, so putting one back is free.
+pub fn Game.changes_made(self) -> Int {
+  @kitchen.floor.things.sum(thing => thing.look.differences(@dawn.look_of(thing.kind)))
+}
+
+pub fn Game.can_dress(self, prop: Kind, look: Look) -> Bool {
+  at_dawn = @dawn.look_of(prop)
+  more = look.differences(at_dawn) - @kitchen.look_of(:thing(prop)).differences(at_dawn)
+  @is_wardrobe_open() and prop.is_prop and @changes_made() + more <= changes_each_morning
+}
+
+pub fn Game.can_tuck_in(self) -> Bool {
+  @phase == :daytime
+    and not @is_last_day()
+    and @kitchen.floor.chicks.all(chick => chick.is_content())
+}
+
+// The chicks that would go out after the hen right now.
+pub fn Game.hens_chicks(self) -> List<ChickId> {
+  chick_ids.filter(chick => would_go_outdoors(chick, @kitchen.minds[chick], @kitchen.lines))
+}
+
+fn Game.pass(edit self, ms: StepMs) {
+  @kitchen.step(ms)
+  @elapsed_ms += ms
+  if @phase == :daytime and @elapsed_ms >= day_ms {
+    if @is_last_day() { @open_door() } else { @phase = :evening }
+  } else if @phase == :leaving and @kitchen.thing(:hen) is some(hen) and hen.ahead.is_empty() {
+    @phase = :ended(
+      @hens_chicks().filter(chick => is_outdoors(@kitchen.floor.chicks[chick].body.position))
+    )
+  }
+}
+
+fn Game.open_door(edit self) {
+  @phase = :leaving
+  @kitchen.floor.room.is_door_open = true
+  edit hen = @kitchen.thing(:hen) else panic("the hen is always there on the last day")
+  hen.ahead = way_out
+  hen.route = parade
+}
+
+fn Game.next_dawn(self) -> Dawn {
+  floor = @kitchen.floor
+  weary = floor.chicks.map(chick => not chick.is_content())
+  var minds = copy @kitchen.minds
+  for edit mind in minds { mind.sleep() }
+
+  Dawn {
+    day: @dawn.day + 1,
+    minds,
+    outfits: props.map(prop => Outfit { prop, look: @kitchen.look_of(:thing(prop)) }),
+    snug_nights: @dawn.snug_nights + (if weary.has(true) { 0 } else { 1 }),
+    weary,
+  }
+}

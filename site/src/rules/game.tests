@@ -1,0 +1,82 @@
+import ./farmer { gentle_disguises, lead_to, pass_time, raised_until }
+
+fn ending(disguises: [Look]) -> Phase {
+  var game = raised_until(last_day, disguises)
+  game.play(:wake)
+  for place in [Vector(400.0, 360.0), Vector(740.0, 410.0)] { lead_to(edit game, place) }
+  pass_time(edit game, 4s)
+  game.play(:open_door)
+  pass_time(edit game, 20s)
+  game.phase
+}
+
+test "one change a day brings the whole brood outdoors" {
+  expect ending(gentle_disguises) == :ended([0, 1, 2, 3, 4, 5])
+}
+
+test "nobody goes out for a teapot that was never dressed, half dressed, or dressed in a hurry" {
+  disguises: List<Look> = each([], gentle_disguises[..2], gentle_disguises[1..])
+  expect ending(disguises) == :ended([])
+}
+
+test "a brood that's looked after sleeps snug, and one that's left alone wakes weary" {
+  cared_for = raised_until(last_day, gentle_disguises).dawn
+  expect cared_for.snug_nights == 5 and not cared_for.weary.has(true)
+  expect cared_for.minds.all(mind => not mind.is_learning())
+
+  var game = Game(Dawn.first())
+  game.play(:wake)
+  game.play(:tuck_in)
+  pass_time(edit game, 89s)
+  expect game.phase == :daytime
+  pass_time(edit game, 1s)
+  game.play(:sleep)
+  expect game.dawn.day == 2 and game.dawn.snug_nights == 0 and game.dawn.weary[0]
+}
+
+test "a morning has two changes among all the props, and one that's put back is free" {
+  var game = Game(Dawn { ..Dawn.first(), day: 2 })
+  expect not game.can_dress(:teapot, Kind.hen.own_look)
+  expect not game.can_dress(:cat, Look(:red, :long, :glide))
+  game.play(:dress(:teapot, Look(:brown, :round, :glide)))
+  game.play(:dress(:jug, Look(:blue, :round, :wobble)))
+  game.play(:dress(:boot, Look(:red, :tall, :strut)))
+  expect game.changes_made() == 2 and game.kitchen.look_of(:thing(:boot)) == Kind.boot.own_look
+  expect game.can_dress(:teapot, Look(:white, :round, :glide))
+  game.play(:dress(:jug, Kind.jug.own_look))
+  expect game.changes_made() == 1 and game.can_dress(:boot, Look(:red, :tall, :strut))
+}
+
+test "moves that don't fit the first morning do nothing" {
+  var game = Game(Dawn.first())
+  game.play(
+    each(
+      :sleep,
+      :open_door,
+      :tuck_in,
+      :pass(50),
+      :send(:teapot, Vector(0.0, 0.0)),
+      :dress(:teapot, gentle_disguises[0]),
+    )
+  )
+  expect game == Game(Dawn.first())
+}
+
+type Coordinate = Int where -100 <= it <= 1200
+
+test "wherever props are sent, everyone stays indoors and out of the furniture" (
+  day: days.DayNumber,
+  orders: List<(Kind, Coordinate, Coordinate)>,
+) {
+  var game = Game(Dawn { ..Dawn.first(), day })
+  game.play(:wake)
+  for (kind, x, y) in orders {
+    game.play(:send(kind, Vector(F64(x), F64(y))))
+    pass_time(edit game, 500ms)
+    scene = game.kitchen.floor.scene()
+    for figure in scene.figures {
+      expect not is_outdoors(figure.position)
+      expect not scene.room.furniture.any(item => item.footprint.holds(figure.position))
+    }
+  }
+}
