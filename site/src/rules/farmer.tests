@@ -1,5 +1,4 @@
 // A player for the tests, who makes only the moves that a person could.
-import ./cast { Kind }
 import ./dawn { Dawn }
 import ./game { Game }
 import ./looks { Look }
