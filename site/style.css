@@ -11,6 +11,7 @@
   --edge: #dfcba6;
 }
 
+:root,
 body {
   background: #f3e6cb;
 }

@@ -38,10 +38,10 @@ fn draw_flagstones(pen: Pen) {
 }
 
 fn draw_rug(pen: Pen) {
-  for ring, color in ["#a9503c", "#dfa45c", "#c2694a", "#ecd0a0", "#b85c44", "#dfa45c"] {
+  for ring, color in ["#7d4a58", "#96606a", "#85586e", "#a06c6c", "#85586e", "#96606a"] {
     braid = disc(hearth.center.x, hearth.center.y, hearth.radius - F64(ring) * 15.0)
     pen.fill(braid, color)
-    pen.line(braid, color: "rgb(67 41 27 / 0.25)")
+    pen.dashes(braid, "rgb(255 226 180 / 0.55)", 2.5)
   }
 }
 

@@ -19,6 +19,14 @@ pub fn Pen.line(self, path: Str, color: Str = ink, width: F64 = 2.0) {
   @context.stroke(Path2D(path))
 }
 
+// The dashes creep along the path as `offset` grows.
+pub fn Pen.dashes(self, path: Str, color: Str, width: F64, offset: F64 = 0.0) {
+  @context.set_line_dash([width, width * 2.5])
+  @context.line_dash_offset = -offset
+  @line(path, color: color, width: width)
+  @context.set_line_dash(List<F64>())
+}
+
 // Fills a path, and outlines it in ink.
 pub fn Pen.shape(self, path: Str, color: Str) {
   @fill(path, color)
@@ -67,6 +75,13 @@ pub fn Pen.at(
   @context.translate(x, y)
   @context.scale(if is_mirrored { -size } else { size }, size)
   @context.rotate(turn)
+  draw()
+  @context.restore()
+}
+
+pub fn Pen.faded(self, opacity: F64, draw: fn()) {
+  @context.save()
+  @context.global_alpha = opacity
   draw()
   @context.restore()
 }

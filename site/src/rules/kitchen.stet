@@ -14,6 +14,7 @@ import ./thing { Thing }
 import ./vector { Vector }
 
 const ms_between_hatchings = 4500
+const awake_before_dawn_ms = 60_000
 
 pub data Floor { room: Room, things: List<Thing>, chicks: PerChick<Chick>, spills: List<Spill> }
 
@@ -59,7 +60,11 @@ fn floor_at(dawn: Dawn) -> Floor {
 
   chicks = List.filled_by(brood_size, id => Chick {
     body: Body { position: place_in_nest(id) },
-    awake_ms: if dawn.day == 1 { -id * ms_between_hatchings } else { 0 },
+    awake_ms: if dawn.day == 1 and id > 0 {
+      -id * ms_between_hatchings
+    } else {
+      awake_before_dawn_ms
+    },
     is_weary: dawn.weary[id],
   })
 
