@@ -8,11 +8,11 @@ test "the grain, the props, the nest and the hearth are all on open floor" {
   }
 }
 
-test "each visitor reaches all of its stops, and begins again" {
+test "each visitor reaches all of its stops, and then leaves or begins again" {
   plan = day(each(1..=last_day))
   room = Room { furniture: plan.furniture }
   for start in plan.visitors {
-    var visitor = copy start, expected = start.route + start.route
+    var visitor = copy start, expected = start.ahead + start.route + start.route
     for _ in 0..2400 {
       visitor.step(room, 50)
       if expected.first() is some(stop) and stop.place.distance_to(visitor.body.position) <= 1.0 {
@@ -21,5 +21,6 @@ test "each visitor reaches all of its stops, and begins again" {
     }
 
     expect expected == []
+    expect (visitor.presence() == 0.0) == start.route.is_empty()
   }
 }

@@ -42,7 +42,7 @@ pub fn do_chores(edit game: Game) {
     }
 
     circle_round(edit game, hearth.center, 24)
-    game.play(:tuck_in)
+    if game.kitchen.floor.chicks.all(chick => chick.is_content()) { game.play(:tuck_in) }
   }
 }
 

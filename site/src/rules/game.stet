@@ -9,7 +9,7 @@ import ./procession { would_go_outdoors }
 import ./room { is_outdoors }
 import ./vector { Vector }
 
-pub const day_ms = 90_000
+pub const day_ms = 120_000
 pub const changes_each_morning = 2
 
 // The ending holds the chicks that followed the hen outdoors.
@@ -70,7 +70,7 @@ pub fn Game.can_dress(self, prop: Kind, look: Look) -> Bool {
 pub fn Game.can_tuck_in(self) -> Bool {
   @phase == :daytime
     and not @is_last_day()
-    and @kitchen.floor.chicks.all(chick => chick.is_content())
+    and @kitchen.floor.chicks.all(chick => chick.is_hatched())
 }
 
 // The chicks that would go out after the hen right now.

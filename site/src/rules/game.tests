@@ -27,7 +27,7 @@ test "a brood that's looked after sleeps snug, and one that's left alone wakes w
   var game = Game(Dawn.first())
   game.play(:wake)
   game.play(:tuck_in)
-  pass_time(edit game, 89s)
+  pass_time(edit game, 119s)
   expect game.phase == :daytime
   pass_time(edit game, 1s)
   game.play(:sleep)

@@ -105,6 +105,7 @@ pub spec fn never_reopened(before: PerChick<Mind>, after: PerChick<Mind>) -> Boo
 
 fn Floor.step(edit self, minds: PerChick<Mind>, lines: Following, ms: StepMs) {
   for edit thing in @things { thing.step(@room, ms) }
+  @things.retain(thing => thing.presence() > 0.0)
   march(edit @chicks, @scene(), minds, lines, ms)
   for edit chick in @chicks {
     chick.awake_ms += ms

@@ -64,3 +64,12 @@ test "the cat can't be sent anywhere" {
   kitchen.send(:cat, hearth.center)
   expect kitchen == Kitchen(Dawn.first())
 }
+
+test "once the cat has gone, the loaf can fetch the chicks that loved it" {
+  var kitchen = Kitchen(Dawn.first())
+  run(edit kitchen, 40s)
+  expect kitchen.thing(:cat) is none
+  kitchen.send(:loaf, Vector(800.0, 450.0))
+  run(edit kitchen, 5s)
+  expect kitchen.lines.leaders[1..4].all(leader => leader == some(:thing(:loaf)))
+}

@@ -1,4 +1,4 @@
-// The props, which go where they're sent, and the visitors, which go round and round their routes.
+// The props, which go where they're sent, and the visitors, which walk their routes.
 import ./attention { Figure }
 import ./body { Body, stride }
 import ./cast { Kind }
@@ -21,13 +21,28 @@ pub data Thing {
   route: List<Stop> = [],
 }
 
-pub fn Thing.visitor(kind: Kind, take route: List<Stop>) -> Thing {
-  Thing {
-    kind,
-    look: kind.own_look,
-    body: Body { position: route[0].place, faces_left: true },
-    route,
-  }
+// A visitor that stays all day.
+pub fn Thing.lodger(kind: Kind, take route: List<Stop>) -> Thing {
+  body = Body { position: route[0].place, faces_left: true }
+  Thing { kind, look: kind.own_look, body, route }
+}
+
+// A visitor that leaves after some laps, so that any chicks that it stole can be won back.
+pub fn Thing.caller(kind: Kind, laps: Int, route: [Stop]) -> Thing {
+  var ahead = List<Stop>()
+  for _ in 0..laps { ahead.extend(route) }
+  ahead.push(if kind is :mouse | :wool { under_dresser } else { cat_flap })
+  Thing { ..Thing.lodger(kind, route), ahead, route: [] }
+}
+
+const slipping_away = 600ms
+const under_dresser = Stop(785.0, 215.0, pause: slipping_away)
+const cat_flap = Stop(925.0, 400.0, pause: slipping_away)
+
+// This is 1 until a caller slips away, and falls to 0 as it does.
+pub fn Thing.presence(self) -> F64 {
+  if @kind.is_prop or not @route.is_empty() or @ahead.size > 1 { return 1.0 }
+  F64(@ahead.sum(stop => stop.pause_ms)) / F64(slipping_away.ms())
 }
 
 // A prop can outrun the chicks, so leading them takes some care.
