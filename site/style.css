@@ -56,6 +56,11 @@ h1 {
   width: 100%;
   aspect-ratio: 1040 / 620;
   touch-action: none;
+  cursor: grab;
+}
+
+#kitchen.dragging {
+  cursor: grabbing;
 }
 
 @media (max-width: 900px) {

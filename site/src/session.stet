@@ -1,5 +1,90 @@
-// The game that's being played on this page.
+// The game that's being played on this page, and the clock that drives it.
+import widgets/dialog
+import ./rules/body { stride }
+import ./rules/cast { Kind }
 import ./rules/dawn { Dawn }
-import ./rules/game { Game }
+import ./rules/game { Game, Move }
+import ./rules/mind { longest_step_ms }
+import ./rules/vector { Vector }
 
 pub var game = Game(Dawn.first())
+
+// The prop that the pointer, the arrow keys and the wardrobe act on.
+pub var in_hand = Kind.teapot
+
+var held_arrows = Set<Text>()
+
+pub fn play(move: Move) { @game.play(move) }
+
+pub action tuck_in(is_all_done: Bool) {
+  skip if running
+
+  detail = "Some of the chicks are still hungry, cold or unsure of their leader."
+  if is_all_done
+      or await dialog.confirm("End the day already?", detail: detail, accept: "End the day") {
+    play(:tuck_in)
+  }
+}
+
+pub fn pick_up(prop: Kind) { @in_hand = prop }
+
+// The first morning has no wardrobe to linger in, so steering a prop begins the day.
+pub fn stir() {
+  if @game.dawn.day == 1 { play(:wake) }
+}
+
+pub table direction_of(key: Str) -> Vector? {
+  "ArrowLeft"  => Vector(-1.0, 0.0)
+  "ArrowRight" => Vector(1.0, 0.0)
+  "ArrowUp"    => Vector(0.0, -1.0)
+  "ArrowDown"  => Vector(0.0, 1.0)
+  else         => none
+}
+
+pub fn hold_arrow(key: Str) {
+  stir()
+  @held_arrows.add(key)
+}
+
+pub fn release_arrow(key: Str) { @held_arrows.swap_remove(key) }
+
+// A key that's let go in another window is never reported.
+task release_arrows_on_blur {
+  loop {
+    await Window.wait_for(["blur"])
+    @held_arrows = Set<Text>()
+  }
+}
+
+// A hidden tab gets no frames, and the day shouldn't slip by while nobody's looking.
+const longest_frame_ms = 250
+
+task keep_time {
+  run while @game.is_running() and not tuck_in.running
+
+  var last_frame = (await Window.next_frame()).round()
+  loop {
+    now = (await Window.next_frame()).round()
+    advance((now - last_frame).to_int_clamped(0, longest_frame_ms))
+    last_frame = now
+  }
+}
+
+fn advance(ms: Int) {
+  for done in 0..ms by longest_step_ms {
+    step = min(ms - done, longest_step_ms)
+    steer_by_arrows(step)
+    play(:pass(step))
+  }
+}
+
+// The keys can't be eased off as a pointer can, so they go at a pace that a chick can match.
+const arrow_speed = 135.0
+
+fn steer_by_arrows(ms: Int) {
+  if @held_arrows.is_empty() { return }
+  var heading = Vector(0.0, 0.0)
+  for key in @held_arrows { heading += direction_of(key) else continue }
+  here = @game.kitchen.thing(@in_hand)?.body.position else return
+  play(:send(@in_hand, here + heading.resized(stride(arrow_speed, ms))))
+}

@@ -2,15 +2,66 @@
 import browser
 import ./art/pen { Pen }
 import ./art/picture { draw_picture }
+import ./rules/thing { Thing }
+import ./rules/vector { Vector }
 import ./session
+
+// `offset` goes from the pointer to the prop's feet, so that a prop doesn't jump when it's grabbed.
+data Drag { pointer: Int, offset: Vector }
+
+var drag: Drag? = none
 
 pub view Stage() {
   <canvas
     id="kitchen"
     role="img"
     aria-label="The farm kitchen"
+    class.dragging={@drag is not none}
     on.mount={await paint(element)}
+    on.pointerdown={grab(event)}
+    on.pointermove={pull(event)}
+    on.pointerup={let_go(event)}
+    on.pointercancel={let_go(event)}
   ></canvas>
+}
+
+fn on_floor(event: PointerEvent) -> Vector {
+  Vector(event.x, event.y) * (picture.width / event.width)
+}
+
+// A press on a prop picks it up. A press anywhere else calls the one that's already in hand.
+fn grab(event: PointerEvent) {
+  if event.button != 0 { return }
+  point = on_floor(event)
+  var offset = Vector(0.0, 0.0)
+  if prop_at(point) is some(prop) {
+    session.pick_up(prop.kind)
+    offset = prop.body.position - point
+  }
+
+  @drag = Drag { pointer: event.id, offset }
+  session.stir()
+  pull(event)
+}
+
+fn pull(event: PointerEvent) {
+  if @drag is some(drag) and drag.pointer == event.id {
+    session.play(:send(session.in_hand, on_floor(event) + drag.offset))
+  }
+}
+
+fn let_go(event: PointerEvent) {
+  if @drag?.pointer == some(event.id) { @drag = none }
+}
+
+const middle_to_feet = Vector(0.0, 32.0)
+const grabbing_reach = 46.0
+
+fn prop_at(point: Vector) -> Thing? {
+  feet = point + middle_to_feet
+  session.game.kitchen.floor.things
+    .filter(thing => thing.kind.is_prop and thing.body.position.distance_to(feet) < grabbing_reach)
+    .min_by(thing => thing.body.position.distance_to(feet))
 }
 
 fn paint(canvas: HTMLCanvasElement) {

@@ -1,0 +1,115 @@
+// The sentences that tell the player how things stand.
+import ./rules/cast { ChickId, Kind, Who, brood_size, chick_ids, chick_names, props }
+import ./rules/game { Game }
+import ./rules/kitchen { Kitchen }
+
+pub fn names_of(chicks: [ChickId]) -> Text {
+  names = chicks.map(chick => chick_names[chick])
+  match names.size {
+    0 => "Nobody"
+    1 => names[0]
+    else => "{names[..names.size - 1].join(", ")} and {names[names.size - 1]}"
+  }
+}
+
+// How like its remembered parent a chick finds its leader.
+pub fn leader_percent(kitchen: Kitchen, chick: ChickId) -> Int? {
+  kitchen.minds[chick].percent(kitchen.look_of(try kitchen.lines.leaders[chick]))
+}
+
+// A chick that's this sure of its leader is ready for the next change.
+const by_heart_percent = 95
+
+fn knows_by_heart(kitchen: Kitchen, chick: ChickId) -> Bool {
+  leader_percent(kitchen, chick) is some(percent) and percent >= by_heart_percent
+}
+
+pub data Chore { key label: Text, done: Int }
+
+pub fn chores(game: Game) -> List<Chore> {
+  if game.is_last_day() {
+    return [Chore { label: "Ready to follow the hen", done: game.hens_chicks().size }]
+  }
+
+  kitchen = game.kitchen
+  lesson = if game.dawn.day == 1 {
+    Chore { label: "Have found a mother", done: kitchen.minds.count(mind => mind.is_attached()) }
+  } else {
+    Chore {
+      label: "Know their leader by heart",
+      done: chick_ids.count(chick => knows_by_heart(kitchen, chick)),
+    }
+  }
+
+  [
+    lesson,
+    Chore { label: "Fed", done: kitchen.floor.chicks.count(chick => chick.is_fed()) },
+    Chore { label: "Warm", done: kitchen.floor.chicks.count(chick => chick.is_warm()) },
+  ]
+}
+
+// The most useful thing to do next.
+pub fn advice(game: Game) -> Text {
+  kitchen = game.kitchen
+  if game.is_last_day() { return doorstep_advice(game) }
+  if not kitchen.minds.all(mind => mind.is_attached()) {
+    return "Keep the teapot moving beside the nest. A hatchling watches the nearest thing that moves."
+  }
+
+  if chick_ids.filter_map(chick => stray_advice(kitchen, chick)).first() is some(rescue) {
+    return rescue
+  }
+
+  if not kitchen.floor.chicks.all(chick => chick.is_fed()) {
+    "Lead them to each spill of grain, and wait while they peck."
+  } else if not chick_ids.all(chick => knows_by_heart(kitchen, chick)) {
+    "Walk them about a little longer. They only learn while their leader is moving."
+  } else if not kitchen.floor.chicks.all(chick => chick.is_warm()) {
+    "Lead them onto the rug by the stove to warm up."
+  } else {
+    "Full, warm and sure of their mother. Time for bed."
+  }
+}
+
+fn stray_advice(kitchen: Kitchen, chick: ChickId) -> Text? {
+  mind = kitchen.minds[chick]
+  trouble = match kitchen.lines.head(chick) {
+    some(kind) if not kind.is_prop and kind != :hen => "has gone after the {kind.label}"
+    some(kind) if mind.trusts(kitchen.look_of(:thing(kind))) => return none
+    else => "is lost"
+  }
+
+  likest = try props.max_by(prop => mind.likeness(kitchen.look_of(:thing(prop))))
+  percent = mind.percent(kitchen.look_of(:thing(likest)))
+  remedy = if not mind.trusts(kitchen.look_of(:thing(likest))) {
+    "Nothing of yours looks enough like its mother today."
+  } else if leader_percent(kitchen, chick) is some(rival) and rival > percent {
+    "Once that's out of sight, fetch it with the {likest.label}."
+  } else {
+    "Fetch it with the {likest.label}."
+  }
+
+  "{chick_names[chick]} {trouble}. {remedy}"
+}
+
+fn doorstep_advice(game: Game) -> Text {
+  ready = game.hens_chicks().size
+  if ready == brood_size {
+    "All six are hers. Open the door!"
+  } else if ready == game.kitchen.minds.count(mind => mind.is_devoted_to(Kind.hen.own_look)) {
+    "No other chick knows the hen well enough to go out with her."
+  } else {
+    "Lead them close to the hen. Then keep still, or slip out of their sight."
+  }
+}
+
+pub fn bedtime_report(kitchen: Kitchen) -> Text {
+  hungry = chick_ids.filter(chick => not kitchen.floor.chicks[chick].is_fed())
+  cold = chick_ids.filter(chick => not kitchen.floor.chicks[chick].is_warm())
+  if hungry.is_empty() and cold.is_empty() { return "All six fell asleep full and warm." }
+
+  var report = ""
+  if not hungry.is_empty() { report += "{names_of(hungry)} went to bed hungry. " }
+  if not cold.is_empty() { report += "{names_of(cold)} went to bed cold. " }
+  report + "A weary chick walks and learns more slowly the next day."
+}

@@ -1,0 +1,34 @@
+import ./rules/dawn { Dawn }
+import ./rules/farmer { gentle_disguises, pass_time, raised_until }
+
+test "names are listed as in a sentence" {
+  expect names_of([]) == "Nobody" and names_of([2]) == "Dot"
+  expect names_of([0, 1, 5]) == "Pip, Bean and Tuck"
+}
+
+test "the advice keeps up with a chick that falls for the cat" {
+  var game = Game(Dawn.first())
+  game.play(:wake)
+  expect advice(game).starts_with("Keep the teapot moving")
+  pass_time(edit game, 26s)
+  expect advice(game)
+    == "Bean has gone after the cat. Once that's out of sight, fetch it with the loaf."
+  pass_time(edit game, 20s)
+  expect advice(game) == "Bean is lost. Fetch it with the loaf."
+}
+
+test "the advice owns up when a disguise has gone too far" {
+  var game = raised_until(2, [])
+  game.play(:dress(:teapot, gentle_disguises[1]))
+  game.play(:wake)
+  expect advice(game) == "Pip is lost. Nothing of yours looks enough like its mother today."
+}
+
+test "the bedtime report tells the hungry from the cold" {
+  var kitchen = Kitchen(Dawn.first())
+  for edit one in kitchen.floor.chicks { (one.belly, one.warmth) = (3000, 18_000) }
+  expect bedtime_report(kitchen) == "All six fell asleep full and warm."
+  kitchen.floor.chicks[1].belly -= 1
+  kitchen.floor.chicks[4].warmth -= 1
+  expect bedtime_report(kitchen).starts_with("Bean went to bed hungry. Moss went to bed cold.")
+}

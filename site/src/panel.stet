@@ -1,0 +1,75 @@
+// The panel beside the kitchen, which tells the story and says what to do.
+import ./narration { advice, bedtime_report, chores }
+import ./rules/cast { brood_size, props }
+import ./rules/days { day, last_day }
+import ./rules/game { day_ms }
+import ./session
+
+live today = session.game.dawn.day
+
+pub view Panel() {
+  <section class="panel" aria-label="Today">
+    <hgroup>
+      <p>"Day {@today} of {last_day}"</p>
+      <h2>{day(@today).title}</h2>
+    </hgroup>
+    match session.game.phase {
+      :morning => <Morning/>
+      :evening => <Evening/>
+      else => <Daytime/>
+    }
+  </section>
+}
+
+view Morning() {
+  <p class="story">{day(@today).story}</p>
+  <footer>
+    <button class="primary" on.click={session.play(:wake)}>"Begin the day"</button>
+  </footer>
+}
+
+view PropPicker() {
+  <div class="segmented" role="group" aria-label="In your hand">
+    for prop in props {
+      <button aria-pressed={prop == session.in_hand} on.click={session.pick_up(prop)}>
+        {prop.label}
+      </button>
+    }
+  </div>
+}
+
+view Daytime() {
+  live seconds_left = (day_ms - session.game.elapsed_ms).ceil_div(1000)
+  live tasks = chores(session.game)
+  live is_all_done = @tasks.all(chore => chore.done == brood_size)
+
+  <div class="daylight">
+    <progress aria-label="Daylight" max={day_ms / 1000} value={@seconds_left}></progress>
+    <small>"{@seconds_left} s to dusk"</small>
+  </div>
+  <PropPicker/>
+  <ul class="chores">
+    for chore in @tasks {
+      <li class.done={chore.done == brood_size}>
+        <span>{chore.label}</span><b>"{chore.done} of {brood_size}"</b>
+      </li>
+    }
+  </ul>
+  <p class="advice" role="status">{advice(session.game)}</p>
+  <footer>
+    <button
+      class.primary={@is_all_done}
+      disabled={not session.game.can_tuck_in()}
+      on.click={session.tuck_in(@is_all_done)}
+    >
+      "Tuck them in"
+    </button>
+  </footer>
+}
+
+view Evening() {
+  <p class="story">{bedtime_report(session.game.kitchen)}</p>
+  <footer>
+    <button class="primary" on.click={session.play(:sleep)}>"On to morning"</button>
+  </footer>
+}

@@ -1,0 +1,33 @@
+// Steps that the page tests share. Places are in the kitchen's own units.
+import test_tabs { BrowserTab, css, open_tab, wait }
+
+pub const teapot_red = "#d8402f"
+
+pub fn open_game() -> BrowserTab {
+  tab = open_tab("/")
+  tab.set_frame_rate(4)
+  wait(500ms)
+  tab
+}
+
+fn scale(tab: BrowserTab) -> F64 { tab.bounding_box(css("#kitchen")).width / 1040.0 }
+
+pub fn point_at(tab: BrowserTab, x: Int, y: Int) {
+  tab.point_at(css("#kitchen"), F64(x) * scale(tab), F64(y) * scale(tab))
+}
+
+pub fn click_floor(tab: BrowserTab, x: Int, y: Int) {
+  point_at(tab, x, y)
+  tab.pointer_down()
+  tab.pointer_up()
+}
+
+pub fn color_at(tab: BrowserTab, x: Int, y: Int) -> Text {
+  color = tab.color_at(css("#kitchen"), F64(x) * scale(tab), F64(y) * scale(tab))
+  "#{color.r.hex(2)}{color.g.hex(2)}{color.b.hex(2)}"
+}
+
+// Whether the plain teapot is drawn with its feet at this place.
+pub fn is_teapot_at(tab: BrowserTab, x: Int, y: Int) -> Bool {
+  color_at(tab, x, y - 33) == teapot_red
+}

@@ -1,0 +1,51 @@
+import test_tabs { css, open_tab, wait }
+import ./player { click_floor, color_at, is_teapot_at, open_game, point_at }
+
+with test_tabs
+
+test "the kitchen is drawn to fit its canvas" {
+  tab = open_tab("/")
+  tab.resize(each(1280, 390), 800)
+  wait(100ms)
+  scale = tab.bounding_box(css("#kitchen")).width / 1040.0
+  rug = tab.color_at(css("#kitchen"), 500.0 * scale, 362.0 * scale)
+  expect rug.r > rug.g + 50
+}
+
+test "the first morning shows a red teapot, one yellow chick, and eggs" {
+  tab = open_game()
+  expect is_teapot_at(tab, 265, 425)
+  expect color_at(tab, 169, 404) == "#ffd84d" and color_at(tab, 104, 406) == "#fbeedb"
+}
+
+test "a dragged teapot follows the pointer until it's let go" {
+  tab = open_game()
+  point_at(tab, 265, 395)
+  tab.pointer_down()
+  point_at(tab, 600, 520)
+  wait(3s)
+  tab.pointer_up()
+  point_at(tab, 800, 400)
+  wait(1s)
+  expect is_teapot_at(tab, 600, 550) and not is_teapot_at(tab, 265, 425)
+}
+
+test "a click on a prop picks it up, and a click on the floor calls it" {
+  tab = open_game()
+  click_floor(tab, 215, 260)
+  expect tab.texts(css(".segmented [aria-pressed=true]")) == ["jug"]
+  click_floor(tab, 600, 550)
+  wait(4s)
+  expect color_at(tab, 600, 502) == "#4f86c6" and is_teapot_at(tab, 265, 425)
+}
+
+test "an arrow key walks the teapot for as long as it's held" {
+  tab = open_game()
+  tab.click("Begin the day")
+  wait(500ms)
+  tab.key_down("right")
+  wait(1s)
+  tab.key_up("right")
+  wait(1s)
+  expect is_teapot_at(tab, 400, 425)
+}
