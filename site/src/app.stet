@@ -1,4 +1,6 @@
 import widgets/dialog
+import widgets/tooltips
+import ./brood { Brood }
 import ./panel { Panel }
 import ./session
 import ./stage { Stage }
@@ -8,6 +10,8 @@ view Page() {
     <header><h1>"Whatever They Saw First"</h1></header>
     <div class="stage"><Stage/></div>
     <Panel/>
+    <Brood/>
+    <tooltips.Tooltips/>
     <dialog.ConfirmDialog/>
   </main>
 }

@@ -2,6 +2,7 @@
 import ./rules/cast { ChickId, Kind, Who, brood_size, chick_ids, chick_names, props }
 import ./rules/game { Game }
 import ./rules/kitchen { Kitchen }
+import ./rules/mind { Picture, trusting_percent }
 
 pub fn names_of(chicks: [ChickId]) -> Text {
   names = chicks.map(chick => chick_names[chick])
@@ -15,6 +16,27 @@ pub fn names_of(chicks: [ChickId]) -> Text {
 // How like its remembered parent a chick finds its leader.
 pub fn leader_percent(kitchen: Kitchen, chick: ChickId) -> Int? {
   kitchen.minds[chick].percent(kitchen.look_of(try kitchen.lines.leaders[chick]))
+}
+
+pub fn parent_words(picture: Picture) -> Text {
+  color = picture.main_color() else return "No mother yet"
+  shape = picture.main_shape() else return "Mother is {color.name}…"
+  motion = picture.main_motion() else return "Mother is {color.name}, {shape.name}…"
+  "Mother is {color.name}, {shape.name}, and {motion.name}s"
+}
+
+pub fn leader_words(kitchen: Kitchen, chick: ChickId) -> Text {
+  if not kitchen.floor.chicks[chick].is_hatched() { return "Still in the egg" }
+  if not kitchen.minds[chick].is_attached() { return "Watching for what moves" }
+  (some(leader), some(percent)) = (kitchen.lines.leaders[chick], leader_percent(kitchen, chick))
+    else return "Has nobody to follow"
+  name = match leader {
+    :thing(kind) => "the {kind.label}"
+    :chick(other) => chick_names[other]
+  }
+
+  verb = if percent >= trusting_percent { "Follows" } else { "Doubtfully trails" }
+  "{verb} {name} ({percent}% match)"
 }
 
 // A chick that's this sure of its leader is ready for the next change.

@@ -1,7 +1,7 @@
 // The game that's being played on this page, and the clock that drives it.
 import widgets/dialog
 import ./rules/body { stride }
-import ./rules/cast { Kind }
+import ./rules/cast { ChickId, Kind }
 import ./rules/dawn { Dawn }
 import ./rules/game { Game, Move }
 import ./rules/mind { longest_step_ms }
@@ -11,6 +11,9 @@ pub var game = Game(Dawn.first())
 
 // The prop that the pointer, the arrow keys and the wardrobe act on.
 pub var in_hand = Kind.teapot
+
+// The chick whose thoughts and sight are being shown.
+pub var watched: ChickId? = none
 
 var held_arrows = Set<Text>()
 
@@ -27,6 +30,10 @@ pub action tuck_in(is_all_done: Bool) {
 }
 
 pub fn pick_up(prop: Kind) { @in_hand = prop }
+
+pub fn toggle_watching(chick: ChickId) {
+  @watched = if @watched == some(chick) { none } else { some(chick) }
+}
 
 // The first morning has no wardrobe to linger in, so steering a prop begins the day.
 pub fn stir() {
