@@ -1,7 +1,7 @@
 // The canvas, and the pointer's work on it.
 import browser
 import ./art/pen { Pen }
-import ./art/picture { draw_picture }
+import ./art/picture { Focus, draw_picture }
 import ./rules/thing { Thing }
 import ./rules/vector { Vector }
 import ./session
@@ -72,7 +72,8 @@ fn paint(canvas: HTMLCanvasElement) {
     context.set_transform(scale, 0, 0, scale, 0, 0)
     context.line_cap = :round
     context.line_join = :round
-    draw_picture(Pen { context }, session.game, now / 1000.0)
+    focus = Focus { in_hand: session.in_hand, watched: session.watched }
+    draw_picture(Pen { context }, session.game, focus, now / 1000.0)
   }
 }
 

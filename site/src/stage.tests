@@ -1,4 +1,4 @@
-import test_tabs { css, open_tab, wait }
+import test_tabs { BrowserTab, css, open_tab, wait }
 import ./player { click_floor, color_at, is_teapot_at, open_game, point_at }
 
 with test_tabs
@@ -48,4 +48,22 @@ test "an arrow key walks the teapot for as long as it's held" {
   tab.key_up("right")
   wait(1s)
   expect is_teapot_at(tab, 400, 425)
+}
+
+// Bare flagstones have at least d0 of red in them, and shaded ones have less.
+fn is_shaded(tab: BrowserTab, x: Int, y: Int) -> Bool { color_at(tab, x, y) < "#d0" }
+
+test "the floor is shaded where it can't see the teapot, or where a watched chick can't see it" {
+  tab = open_game()
+  expect not is_shaded(tab, 530, 420)
+  expect is_shaded(tab, 530, 484)  // This is behind the churn.
+  expect is_shaded(tab, 600, 330)  // This is too far away.
+  tab.click(css(".brood li:first-child button"))
+  expect is_shaded(tab, 530, 420) and not is_shaded(tab, 420, 380)
+  tab.click(css(".brood li:first-child button"))
+  expect not is_shaded(tab, 530, 420)
+}
+
+test "Pip begins by dreaming of something red" {
+  expect color_at(open_game(), 156, 322) == player.teapot_red
 }

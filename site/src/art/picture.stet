@@ -1,24 +1,57 @@
 // Puts a whole frame together, from the floor up.
-import ../rules/cast { ChickId, chick_ids }
+import ../rules/cast { ChickId, Kind, chick_ids }
 import ../rules/game { Game, day_ms }
 import ../rules/body { Body }
-import ../rules/room { Furniture }
+import ../rules/room { Furniture, hearth }
 import ../rules/thing { Thing }
+import ../rules/attention { Scene }
+import ../rules/vector { Vector }
+import ./signs { draw_blind_spots, draw_feelings, draw_halo, draw_snores, draw_threads }
 import ./animals
 import ./chicks { draw_chick, draw_spill }
 import ./furniture { draw_furniture }
 import ./gait { Gait }
 import ./interior { draw_interior }
-import ./pen { Pen, oval }
+import ./pen { Pen, box, oval }
 import ./props { draw_prop }
 
 pub const width = 1040.0
 pub const height = 620.0
 
-pub fn draw_picture(pen: Pen, game: Game, time: F64) {
-  draw_interior(pen, min(F64(game.elapsed_ms) / F64(day_ms), 1.0), time)
+// What the player is paying attention to.
+pub data Focus { in_hand: Kind, watched: ChickId? }
+
+pub fn draw_picture(pen: Pen, game: Game, focus: Focus, time: F64) {
+  scene = game.kitchen.floor.scene()
+  is_night = game.phase == :evening
+  hour = if is_night { 1.0 } else { min(F64(game.elapsed_ms) / F64(day_ms), 1.0) }
+  draw_interior(pen, hour, time)
   for spill in game.kitchen.floor.spills { draw_spill(pen, spill) }
+  if game.phase is :morning | :daytime { draw_guides(pen, game, scene, focus, time) }
   draw_standing(pen, game, time)
+
+  if is_night {
+    pen.fill(box(0.0, 0.0, width, height), "rgb(24 18 60 / 0.58)")
+    pen.glow(hearth.center - Vector(0.0, 60.0), 250.0, "255 170 70", 0.42)
+    draw_snores(pen, scene, time)
+  } else {
+    // The story opens on Pip's thoughts.
+    is_opening = game.phase == :morning and game.dawn.day == 1
+    draw_feelings(pen, game.kitchen, scene, if is_opening { some(0) } else { focus.watched }, time)
+  }
+}
+
+// Sight works both ways, so the shade round a prop shows where a chick would lose it.
+fn draw_guides(pen: Pen, game: Game, scene: Scene, focus: Focus, time: F64) {
+  hand = game.kitchen.thing(focus.in_hand)?.body.position else panic("a prop never leaves")
+  if focus.watched is some(chick) and scene.eyes[chick] is some(eye) {
+    draw_blind_spots(pen, scene.room, eye, 0.4)
+  } else {
+    draw_blind_spots(pen, scene.room, hand, 0.15)
+  }
+
+  draw_halo(pen, hand, time)
+  draw_threads(pen, game.kitchen, scene, time)
 }
 
 type Standing = furniture(Furniture) | thing(Thing) | chick(ChickId)
