@@ -28,20 +28,6 @@ body {
   background: none;
 }
 
-.game > header {
-  grid-area: top;
-  display: flex;
-  flex-wrap: wrap;
-  align-items: center;
-  gap: 4px 20px;
-}
-
-h1 {
-  margin-inline-end: auto;
-  font-size: 1.75rem;
-  font-style: italic;
-}
-
 .stage {
   grid-area: stage;
   position: relative;
@@ -67,9 +53,5 @@ h1 {
   .game {
     grid-template: "top" "stage" "panel" "brood" / minmax(0, 1fr);
     padding: 8px;
-  }
-
-  h1 {
-    font-size: 1.25rem;
   }
 }

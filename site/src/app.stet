@@ -1,13 +1,14 @@
 import widgets/dialog
 import widgets/tooltips
 import ./brood { Brood }
+import ./masthead { Masthead }
 import ./panel { Panel }
 import ./session
 import ./stage { Stage }
 
 view Page() {
   <main class="game light" on.keydown={press(event)} on.keyup={session.release_arrow(event.key)}>
-    <header><h1>"Whatever They Saw First"</h1></header>
+    <Masthead/>
     <div class="stage"><Stage/></div>
     <Panel/>
     <Brood/>

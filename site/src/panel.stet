@@ -70,6 +70,7 @@ view Daytime() {
 view Evening() {
   <p class="story">{bedtime_report(session.game.kitchen)}</p>
   <footer>
-    <button class="primary" on.click={session.play(:sleep)}>"On to morning"</button>
+    <button on.click={session.replay_day()}>"Try this day again"</button>
+    <button class="primary" on.click={session.sleep_until_morning()}>"On to morning"</button>
   </footer>
 }

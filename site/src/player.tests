@@ -1,10 +1,36 @@
 // Steps that the page tests share. Places are in the kitchen's own units.
+import json
 import test_tabs { BrowserTab, css, open_tab, wait }
+import ./rules/dawn { Dawn, Outfit }
+import ./rules/days { DayNumber }
+import ./rules/looks { Look }
+import ./rules/mind { Mind }
 
 pub const teapot_red = "#d8402f"
 
 pub fn open_game() -> BrowserTab {
   tab = open_tab("/")
+  tab.set_frame_rate(4)
+  wait(500ms)
+  tab
+}
+
+// Opens a saved game, in which the teapot is dressed as `mother` and all six chicks love it.
+pub fn resume_game(day: DayNumber, mother: Look) -> BrowserTab {
+  var mind = Mind.attached_to(mother)
+  for _ in 1..day { mind.sleep() }
+  outfits: List<Outfit> = [Outfit { prop: :teapot, look: mother }]
+  dawn = Dawn {
+    day,
+    minds: List.filled(6, mind),
+    weary: List.filled(6, false),
+    outfits,
+    snug_nights: day / 2,
+  }
+
+  tab = open_game()
+  tab.store(:local, "dawn", json.encode(dawn))
+  tab.reload()
   tab.set_frame_rate(4)
   wait(500ms)
   tab

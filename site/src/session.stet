@@ -1,4 +1,5 @@
 // The game that's being played on this page, and the clock that drives it.
+import storage
 import widgets/dialog
 import ./rules/body { stride }
 import ./rules/cast { ChickId, Kind }
@@ -7,7 +8,10 @@ import ./rules/game { Game, Move }
 import ./rules/mind { longest_step_ms }
 import ./rules/vector { Vector }
 
-pub var game = Game(Dawn.first())
+// Each dawn is saved, so a reload goes back to the start of the day.
+live saved = storage.slot("dawn", Dawn.first())
+
+pub var game = Game(@saved.value)
 
 // The prop that the pointer, the arrow keys and the wardrobe act on.
 pub var in_hand = Kind.teapot
@@ -18,6 +22,30 @@ pub var watched: ChickId? = none
 var held_arrows = Set<Text>()
 
 pub fn play(move: Move) { @game.play(move) }
+
+pub fn sleep_until_morning() {
+  play(:sleep)
+  @saved.set(@game.dawn)
+}
+
+pub fn replay_day() { @game = Game(@game.dawn) }
+
+pub action start_over() {
+  skip if running
+
+  is_sure = @game.phase is :ended(_)
+    or await dialog.confirm(
+      "Start over with new eggs?",
+      detail: "This brood will be forgotten.",
+      accept: "Hatch new eggs",
+      is_destructive: true,
+    )
+  if not is_sure { return }
+  @game = Game(Dawn.first())
+  @saved.set(@game.dawn)
+  @in_hand = :teapot
+  @watched = none
+}
 
 pub action tuck_in(is_all_done: Bool) {
   skip if running
@@ -67,7 +95,7 @@ task release_arrows_on_blur {
 const longest_frame_ms = 250
 
 task keep_time {
-  run while @game.is_running() and not tuck_in.running
+  run while @game.is_running() and not tuck_in.running and not start_over.running
 
   var last_frame = (await Window.next_frame()).round()
   loop {

@@ -1,4 +1,5 @@
 // All that lasts from one day to the next.
+import json { Json }
 import ./cast { Kind, PerChick, brood_size }
 import ./days { DayNumber }
 import ./looks { Look }
@@ -13,7 +14,9 @@ pub data Dawn {
   outfits: List<Outfit> = [],
   // How many nights the whole brood has gone to bed fed and warm.
   snug_nights: Int = 0,
-}
+} where 0 <= snug_nights < day
+
+pub Dawn is Json
 
 // Pip has already met the teapot, and the rest haven't hatched.
 pub fn Dawn.first() -> Dawn {

@@ -1,5 +1,6 @@
 // One part of a chick's picture of its parent, such as her color. It holds how strongly the chick
 // remembers each choice, so a parent can be mostly red and a little brown.
+import json { Json }
 
 // A trait gains one of these for each millisecond that a rested chick studies it.
 pub const full_strength = 10_000
@@ -12,6 +13,7 @@ pub type Strength = Int where 0 <= it <= full_strength
 pub type Trait = Int where 0 <= it < most_traits
 
 pub type Impression { strengths: [Strength; most_traits] }
+pub Impression is Json
 
 pub fn Impression.new() -> Impression { Impression { strengths: [0; most_traits] } }
 

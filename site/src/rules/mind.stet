@@ -1,5 +1,6 @@
 // What a chick remembers of its parent, and how that changes. The fields can't be written from
 // outside, so `watch` and `sleep` are the only ways to change a mind.
+import json { Json }
 import ./impression { Impression, full_strength }
 import ./looks { Color, Look, Motion, Shape }
 
@@ -30,6 +31,8 @@ pub type Mind {
   pub readonly days_left: DaysLeft = learning_days,
   stared_ms: StaredMs = 0,
 }
+
+pub Mind is Json
 
 pub fn Mind.new() -> Mind {
   Mind { picture: Picture { color: Impression(), shape: Impression(), motion: Impression() } }

@@ -1,0 +1,36 @@
+// The top of the page: the title, how long the chicks can still learn, and the game's own buttons.
+import icons { Icon }
+import ./rules/mind { learning_days }
+import ./session
+
+pub view Masthead() {
+  <header>
+    <h1>"Whatever They Saw First"</h1>
+    <LearningPeriod/>
+    <div class="tools">
+      <Tool icon={icons.rotate_ccw} label="Start over" on.press={session.start_over()}/>
+    </div>
+  </header>
+}
+
+view LearningPeriod() {
+  // The chicks all hatch on one day, so the first speaks for the rest.
+  live days_left = session.game.kitchen.minds[0].days_left
+
+  <p class="learning">
+    for day in 0..learning_days { <i class.spent={day < learning_days - @days_left}></i> }
+    <span>
+      match @days_left {
+        0 => "Their learning is over"
+        1 => "The last day of learning"
+        else => "{@days_left} days of learning left"
+      }
+    </span>
+  </p>
+}
+
+view Tool(icon: icons.Drawing, label: Str, on.press) {
+  <button class="ghost icon" aria-label={label} data-tip={label} on.click={on.press()}>
+    <Icon name={icon}/>
+  </button>
+}

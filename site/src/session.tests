@@ -1,0 +1,49 @@
+import test_tabs { BrowserTab, css, wait }
+import ./player { is_teapot_at, click_floor, open_game, resume_game }
+
+with test_tabs
+
+fn give_up_on_the_day(tab: BrowserTab) {
+  tab.click("Tuck them in")
+  tab.click("End the day")
+}
+
+test "the fifth night ends their learning, and a reload doesn't bring it back" {
+  tab = resume_game(5, Kind.teapot.own_look)
+  expect tab.is_visible("The last day of learning")
+  tab.click("Begin the day")
+  give_up_on_the_day(tab)
+  tab.click("On to morning")
+  tab.reload()
+  expect tab.is_visible("Day 6 of 6") and tab.is_visible("Their learning is over")
+}
+
+test "trying a day again puts everything back as it was at dawn" {
+  tab = resume_game(2, Kind.teapot.own_look)
+  at_dawn = tab.screen()
+  tab.click("Begin the day")
+  click_floor(tab, 600, 550)
+  wait(3s)
+  give_up_on_the_day(tab)
+  tab.click("Try this day again")
+  wait(500ms)
+  expect tab.screen() == at_dawn and is_teapot_at(tab, 265, 425)
+}
+
+test "starting over asks first, and then forgets the saved brood" {
+  tab = resume_game(3, Kind.teapot.own_look)
+  tab.click("Start over")
+  tab.click("Cancel")
+  expect tab.is_visible("3 days of learning left")
+  tab.click("Start over")
+  tab.click("Hatch new eggs")
+  tab.reload()
+  expect tab.is_visible("5 days of learning left")
+}
+
+test "a save that can't be read gives a new game" {
+  tab = open_game()
+  tab.store(:local, "dawn", `{"day":3,"minds":[],"weary":[]}`)
+  tab.reload()
+  expect tab.is_visible("Day 1 of 6")
+}
