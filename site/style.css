@@ -49,6 +49,12 @@ body {
   cursor: grabbing;
 }
 
+.advice {
+  padding: 10px 12px;
+  border-radius: 10px;
+  background: #fdeec2;
+}
+
 @media (max-width: 900px) {
   .game {
     grid-template: "top" "stage" "panel" "brood" / minmax(0, 1fr);

@@ -135,3 +135,21 @@ pub fn bedtime_report(kitchen: Kitchen) -> Text {
   if not cold.is_empty() { report += "{names_of(cold)} went to bed cold. " }
   report + "A weary chick walks and learns more slowly the next day."
 }
+
+// What the brood will make of a prop as it's dressed now.
+pub fn fitting_report(kitchen: Kitchen, prop: Kind) -> Text {
+  look = kitchen.look_of(:thing(prop))
+  trusting = chick_ids.filter(chick => kitchen.minds[chick].trusts(look))
+  doubting = chick_ids.filter(chick => not trusting.has(chick))
+  if trusting.is_empty() {
+    "The {prop.label} looks too strange for all of them. They'll hang back, and learn nothing from it."
+  } else if not doubting.is_empty() {
+    "{names_of(trusting)} will trust the {prop.label} like this, but {names_of(doubting)} won't."
+  } else if kitchen.minds.any(mind => mind.percent(look) < by_heart_percent) {
+    "All six will trust the {prop.label} like this."
+  } else if look == Kind.hen.own_look {
+    "No {prop.label} could look more like a hen."
+  } else {
+    "They know this look by heart. Change one thing, to make it more like the hen."
+  }
+}

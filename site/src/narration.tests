@@ -1,5 +1,6 @@
 import ./rules/dawn { Dawn }
 import ./rules/farmer { gentle_disguises, pass_time, raised_until }
+import ./rules/mind { Mind }
 
 test "names are listed as in a sentence" {
   expect names_of([]) == "Nobody" and names_of([2]) == "Dot"
@@ -31,4 +32,12 @@ test "the bedtime report tells the hungry from the cold" {
   kitchen.floor.chicks[1].belly -= 1
   kitchen.floor.chicks[4].warmth -= 1
   expect bedtime_report(kitchen).starts_with("Bean went to bed hungry. Moss went to bed cold.")
+}
+
+test "the fitting report says who would be left out" {
+  var dawn = Dawn.first()
+  dawn.minds =
+    chick_ids.map(id => Mind.attached_to((if id < 4 { Kind.cat } else { Kind.mouse }).own_look))
+  expect fitting_report(Kitchen(dawn), :jug)
+    == "Moss and Tuck will trust the jug like this, but Pip, Bean, Dot and Fig won't."
 }

@@ -63,12 +63,6 @@ h2 {
   content: "✓ ";
 }
 
-.advice {
-  padding: 10px 12px;
-  border-radius: 10px;
-  background: #fdeec2;
-}
-
 footer {
   display: grid;
   gap: 6px;

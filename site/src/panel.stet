@@ -4,6 +4,7 @@ import ./rules/cast { brood_size, props }
 import ./rules/days { day, last_day }
 import ./rules/game { day_ms }
 import ./session
+import ./wardrobe { Wardrobe }
 
 live today = session.game.dawn.day
 
@@ -23,6 +24,10 @@ pub view Panel() {
 
 view Morning() {
   <p class="story">{day(@today).story}</p>
+  if session.game.is_wardrobe_open() {
+    <PropPicker/>
+    <Wardrobe/>
+  }
   <footer>
     <button class="primary" on.click={session.play(:wake)}>"Begin the day"</button>
   </footer>

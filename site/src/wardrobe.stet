@@ -1,0 +1,56 @@
+// The morning's dressing-up box, for the prop that's in hand.
+import ./art/dyes { paint }
+import ./narration { fitting_report }
+import ./rules/cast { Kind }
+import ./rules/game { changes_each_morning }
+import ./rules/looks { Color, Look, Motion, Shape }
+import ./session
+
+const hen = Kind.hen.own_look
+
+live worn = session.game.kitchen.look_of(:thing(session.in_hand))
+
+pub view Wardrobe() {
+  live changes_left = changes_each_morning - session.game.changes_made()
+
+  <div class="wardrobe">
+    <div role="group" aria-label="Color">
+      for color in Color.all {
+        <Choice label={color.name} look={Look { ..@worn, color }} is_hens={color == hen.color}>
+          <i style.background-color={paint(color)} data-tip={color.name}></i>
+        </Choice>
+      }
+    </div>
+    <div role="group" aria-label="Shape">
+      for shape in Shape.all {
+        <Choice label={shape.name} look={Look { ..@worn, shape }} is_hens={shape == hen.shape}>
+          {shape.name}
+        </Choice>
+      }
+    </div>
+    <div role="group" aria-label="Motion">
+      for motion in Motion.all {
+        <Choice label={motion.name} look={Look { ..@worn, motion }} is_hens={motion == hen.motion}>
+          {motion.name}
+        </Choice>
+      }
+    </div>
+    <small>
+      <b>"{@changes_left.with_noun("change", "changes")} left today"</b>
+      <span class="key">"like the hen"</span>
+    </small>
+  </div>
+  <p class="advice" role="status">{fitting_report(session.game.kitchen, session.in_hand)}</p>
+}
+
+view Choice(label: Str, look: Look, is_hens: Bool, children: view()) {
+  <button
+    aria-label={label}
+    aria-pressed={look == @worn}
+    class.hens={is_hens}
+    disabled={not session.game.can_dress(session.in_hand, look)}
+    on.click={session.play(:dress(session.in_hand, look))}
+  >
+    children()
+  </button>
+}

@@ -1,0 +1,49 @@
+import test_tabs { css, wait }
+import ./player { click_floor, color_at, resume_game }
+
+with test_tabs
+
+test "one change is trusted, two are too many, and a third isn't allowed" {
+  tab = resume_game(2, Kind.teapot.own_look)
+  tab.click("brown")
+  expect tab.is_visible("1 change left today")
+  expect tab.texts(css(".advice")) == ["All six will trust the teapot like this."]
+  expect tab.texts(css(".leader"))[0] == "Follows the teapot (66% match)"
+
+  tab.click("feathered")
+  expect tab.is_visible("0 changes left today") and tab.is_disabled("strut")
+  expect tab.has_text(css(".advice"), "too strange for all of them")
+  tab.click("jug")
+  expect tab.is_disabled("red") and not tab.is_disabled("blue")
+
+  tab.click("teapot")
+  tab.click("round")
+  expect tab.is_visible("1 change left today") and not tab.is_disabled("strut")
+}
+
+test "a costume is drawn on the prop, in its color" {
+  tab = resume_game(2, Kind.teapot.own_look)
+  tab.click("tall")
+  tab.click("green")
+  wait(500ms)
+  expect color_at(tab, 265, 350) == "#4f9a5b"
+}
+
+test "a walk in a new disguise is remembered the next morning" {
+  tab = resume_game(3, Kind.teapot.own_look)
+  tab.click("brown")
+  tab.click("Begin the day")
+  for lap in 0..12 {
+    click_floor(tab, if lap % 2 == 0 { 60 } else { 280 }, 425)
+    wait(1s)
+  }
+
+  expect tab.texts(css(".chores b"))[0] == "6 of 6"
+  tab.click("Tuck them in")
+  tab.click("End the day")
+  tab.click("On to morning")
+  tab.reload()
+  expect tab.texts(css(".likeness")) == List.filled(6, "33% hen")
+  expect tab.attribute("brown", "aria-pressed") == some("true")
+  expect tab.is_visible("2 changes left today") and tab.count(css("[data-tip=Weary]")) == 6
+}
