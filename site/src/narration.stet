@@ -115,13 +115,18 @@ fn stray_advice(kitchen: Kitchen, chick: ChickId) -> Text? {
 }
 
 fn doorstep_advice(game: Game) -> Text {
-  ready = game.hens_chicks().size
-  if ready == brood_size {
-    "All six are hers. Open the door!"
-  } else if ready == game.kitchen.minds.count(mind => mind.is_devoted_to(Kind.hen.own_look)) {
-    "No other chick knows the hen well enough to go out with her."
-  } else {
+  kitchen = game.kitchen
+  devoted = chick_ids.filter(chick => kitchen.minds[chick].is_devoted_to(Kind.hen.own_look))
+  if devoted.is_empty() {
+    "None of them knows the hen well enough to go out with her."
+  } else if devoted.filter_map(chick => stray_advice(kitchen, chick)).first() is some(rescue) {
+    rescue
+  } else if game.hens_chicks() != devoted {
     "Lead them close to the hen. Then keep still, or slip out of their sight."
+  } else if devoted.size == brood_size {
+    "All six are hers. Open the door!"
+  } else {
+    "No other chick knows the hen well enough to go out with her. Open the door."
   }
 }
 
@@ -151,5 +156,31 @@ pub fn fitting_report(kitchen: Kitchen, prop: Kind) -> Text {
     "No {prop.label} could look more like a hen."
   } else {
     "They know this look by heart. Change one thing, to make it more like the hen."
+  }
+}
+
+// What the player should know before letting the night pass.
+pub fn outlook(kitchen: Kitchen) -> Text {
+  unready = chick_ids.filter(chick => not kitchen.minds[chick].is_devoted_to(Kind.hen.own_look))
+  if unready.is_empty() {
+    return "Every one of them is dreaming of something very like a hen."
+  }
+
+  match kitchen.minds[0].days_left {
+    0 | 1 =>
+      "Their learning ends tonight, for good. {names_of(unready)} won't go outdoors with the hen."
+    2 => "There's one more day to teach them what a hen is."
+    days => "There are {days - 1} more days to teach them what a hen is."
+  }
+}
+
+pub fn epilogue(outdoors: [ChickId]) -> Text {
+  indoors = chick_ids.filter(chick => not outdoors.has(chick))
+  if indoors.is_empty() {
+    "Out they go, all six in a line, as if they'd never had any other mother. The teapot is washed and put back on the dresser. It doesn't say anything, but it's very proud."
+  } else if outdoors.is_empty() {
+    "The hen has the yard to herself. Indoors, six young chickens are settling down to a life among the crockery."
+  } else {
+    "{names_of(outdoors)} followed the hen into the sun. {names_of(indoors)} stayed behind, and will be kept as company for the crockery."
   }
 }

@@ -41,3 +41,16 @@ test "the fitting report says who would be left out" {
   expect fitting_report(Kitchen(dawn), :jug)
     == "Moss and Tuck will trust the jug like this, but Pip, Bean, Dot and Fig won't."
 }
+
+test "the last evening of learning names the chicks that aren't ready" {
+  var dawn = raised_until(5, gentle_disguises).dawn
+  expect outlook(Kitchen(dawn)).starts_with("Every one")
+  dawn.minds[3] = Mind.attached_to(Kind.goose.own_look)
+  expect outlook(Kitchen(dawn)).ends_with("for good. Fig won't go outdoors with the hen.")
+  expect outlook(Kitchen(Dawn.first())).starts_with("There are 4 more days")
+}
+
+test "the epilogue says who went and who stayed" {
+  expect epilogue([1, 2, 3, 5])
+    .starts_with("Bean, Dot, Fig and Tuck followed the hen into the sun. Pip and Moss stayed")
+}

@@ -1,6 +1,6 @@
 // The panel beside the kitchen, which tells the story and says what to do.
-import ./narration { advice, bedtime_report, chores }
-import ./rules/cast { brood_size, props }
+import ./narration { advice, bedtime_report, chores, epilogue, outlook }
+import ./rules/cast { ChickId, brood_size, props }
 import ./rules/days { day, last_day }
 import ./rules/game { day_ms }
 import ./session
@@ -17,7 +17,9 @@ pub view Panel() {
     match session.game.phase {
       :morning => <Morning/>
       :evening => <Evening/>
-      else => <Daytime/>
+      :daytime => <Daytime/>
+      :leaving => <p class="story">"The door swings open. The hen clucks once, and sets off…"</p>
+      :ended(outdoors) => <Ending outdoors={outdoors}/>
     }
   </section>
 }
@@ -55,27 +57,52 @@ view Daytime() {
   <PropPicker/>
   <ul class="chores">
     for chore in @tasks {
-      <li class.done={chore.done == brood_size}>
-        <span>{chore.label}</span><b>"{chore.done} of {brood_size}"</b>
-      </li>
+      <Tally label={chore.label} done={chore.done} total={brood_size}/>
     }
   </ul>
   <p class="advice" role="status">{advice(session.game)}</p>
   <footer>
-    <button
-      class.primary={@is_all_done}
-      disabled={not session.game.can_tuck_in()}
-      on.click={session.tuck_in(@is_all_done)}
-    >
-      "Tuck them in"
-    </button>
+    if session.game.is_last_day() {
+      <button class.primary={@is_all_done} on.click={session.play(:open_door)}>
+        "Open the door"
+      </button>
+    } else {
+      <button
+        class.primary={@is_all_done}
+        disabled={not session.game.can_tuck_in()}
+        on.click={session.tuck_in(@is_all_done)}
+      >
+        "Tuck them in"
+      </button>
+    }
   </footer>
 }
 
 view Evening() {
   <p class="story">{bedtime_report(session.game.kitchen)}</p>
+  <p class="advice">{outlook(session.game.kitchen)}</p>
   <footer>
     <button on.click={session.replay_day()}>"Try this day again"</button>
     <button class="primary" on.click={session.sleep_until_morning()}>"On to morning"</button>
   </footer>
+}
+
+view Ending(outdoors: [ChickId]) {
+  <p class="story" role="status">{epilogue(outdoors)}</p>
+  <ul class="chores">
+    <Tally label="Outdoors with the hen" done={outdoors.size} total={brood_size}/>
+    <Tally
+      label="Nights all fed and warm"
+      done={session.game.dawn.snug_nights}
+      total={last_day - 1}
+    />
+  </ul>
+  <footer>
+    <button on.click={session.replay_day()}>"Try this day again"</button>
+    <button class="primary" on.click={session.start_over()}>"Hatch another brood"</button>
+  </footer>
+}
+
+view Tally(label: Str, done: Int, total: Int) {
+  <li class.done={done == total}><span>{label}</span><b>"{done} of {total}"</b></li>
 }

@@ -1,5 +1,7 @@
-import test_tabs { css, wait }
-import ./player { click_floor, open_game }
+import test_tabs { BrowserTab, css, wait }
+import ./player { click_floor, color_at, open_game, resume_game }
+import ./rules/cast { Kind }
+import ./rules/looks { Look }
 
 with test_tabs
 
@@ -30,4 +32,42 @@ test "ending a day early asks first, and the clock waits for the answer" {
   expect tab.has_text(css(".story"), "went to bed hungry")
   tab.click("On to morning")
   expect tab.texts(css("hgroup > *")) == ["Day 2 of 6", "Knitting day"]
+}
+
+fn lead_to_the_hen(tab: BrowserTab) {
+  tab.click("Begin the day")
+  for (x, y) in [(400, 370), (560, 390), (730, 410)] {
+    click_floor(tab, x, y)
+    wait(2s)
+  }
+
+  wait(2s)
+}
+
+test "a brood that loves a hen-shaped teapot goes over to the hen, and out into the yard" {
+  tab = resume_game(6, Kind.hen.own_look)
+  lead_to_the_hen(tab)
+
+  // The barrel hides the teapot from the last in line for a while.
+  expect tab.texts(css(".chores b")) == ["5 of 6"]
+  expect tab.is_visible("Fig has gone after the goose. Fetch it with the teapot.")
+  wait(4s)
+  expect tab.texts(css(".chores b")) == ["6 of 6"]
+  expect tab.is_visible("All six are hers. Open the door!")
+  tab.click("Open the door")
+  wait(13s)
+  expect tab.texts(css(".chores b")) == ["6 of 6", "3 of 5"]
+  expect color_at(tab, 320, 250) == "#8a5a35"  // The apple tree has come into view.
+  tab.click("Hatch another brood")
+  expect tab.is_visible("Day 1 of 6")
+}
+
+test "chicks that only half know the hen stay in, and learn no more" {
+  tab = resume_game(6, Look(:brown, :feathered, :glide))
+  lead_to_the_hen(tab)
+  expect tab.texts(css(".chores b")) == ["0 of 6"]
+  tab.click("Open the door")
+  wait(13s)
+  expect tab.texts(css(".chores b"))[0] == "0 of 6"
+  expect tab.texts(css(".likeness")) == List.filled(6, "66% hen")
 }

@@ -1,7 +1,7 @@
 // The canvas, and the pointer's work on it.
 import browser
 import ./art/pen { Pen }
-import ./art/picture { Focus, draw_picture }
+import ./art/picture { Focus, camera_x, draw_picture }
 import ./rules/thing { Thing }
 import ./rules/vector { Vector }
 import ./session
@@ -26,7 +26,7 @@ pub view Stage() {
 }
 
 fn on_floor(event: PointerEvent) -> Vector {
-  Vector(event.x, event.y) * (picture.width / event.width)
+  Vector(event.x, event.y) * (picture.width / event.width) + Vector(camera_x(session.game), 0.0)
 }
 
 // A press on a prop picks it up. A press anywhere else calls the one that's already in hand.

@@ -1,4 +1,5 @@
 // Puts a whole frame together, from the floor up.
+import math { pi }
 import ../rules/cast { ChickId, Kind, chick_ids }
 import ../rules/game { Game, day_ms }
 import ../rules/body { Body }
@@ -7,6 +8,7 @@ import ../rules/thing { Thing }
 import ../rules/attention { Scene }
 import ../rules/vector { Vector }
 import ./signs { draw_blind_spots, draw_feelings, draw_halo, draw_snores, draw_threads }
+import ./yard { draw_side_wall, draw_yard }
 import ./animals
 import ./chicks { draw_chick, draw_spill }
 import ./furniture { draw_furniture }
@@ -21,11 +23,32 @@ pub const height = 620.0
 // What the player is paying attention to.
 pub data Focus { in_hand: Kind, watched: ChickId? }
 
+const pan_begins_x = 900.0
+const pan_length = 600.0
+const last_camera_x = 890.0
+
+// How far the view has slid to the right. It goes with the hen as she crosses the yard.
+pub fn camera_x(game: Game) -> F64 {
+  progress = match game.phase {
+    :leaving => ((game.kitchen.thing(:hen)?.body.position.x else 0.0) - pan_begins_x) / pan_length
+    :ended(_) => 1.0
+    else => 0.0
+  }
+
+  last_camera_x * (1.0 - (pi * progress.clamp(0.0, 1.0)).cos()) / 2.0
+}
+
 pub fn draw_picture(pen: Pen, game: Game, focus: Focus, time: F64) {
+  pen.at(-camera_x(game), 0.0, () => draw_farm(pen, game, focus, time))
+}
+
+fn draw_farm(pen: Pen, game: Game, focus: Focus, time: F64) {
   scene = game.kitchen.floor.scene()
   is_night = game.phase == :evening
   hour = if is_night { 1.0 } else { min(F64(game.elapsed_ms) / F64(day_ms), 1.0) }
+  draw_yard(pen, time)
   draw_interior(pen, hour, time)
+  draw_side_wall(pen, scene.room.is_door_open)
   for spill in game.kitchen.floor.spills { draw_spill(pen, spill) }
   if game.phase is :morning | :daytime { draw_guides(pen, game, scene, focus, time) }
   draw_standing(pen, game, time)
@@ -69,7 +92,9 @@ fn draw_standing(pen: Pen, game: Game, time: F64) {
       :furniture(item) => draw_furniture(pen, item)
       :thing(thing) => {
         gait = Gait { time, energy: if game.is_running() { thing.body.liveliness() } else { 0.0 } }
-        stand(pen, thing.body, 28.0, 1.0, () => draw_thing(pen, thing, gait))
+        pen.faded(thing.presence(), () => {
+          stand(pen, thing.body, 28.0, 1.0, () => draw_thing(pen, thing, gait))
+        })
       }
       :chick(id) => stand(pen, floor.chicks[id].body, 13.0, chick_size, () => {
         draw_chick(pen, id, floor.chicks[id], time, game.phase == :evening)
