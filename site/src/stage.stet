@@ -1,7 +1,7 @@
 // The canvas, and the pointer's work on it.
 import browser
-import ./art/pen { Pen }
-import ./art/picture { Focus, camera_x, draw_picture }
+import ./art/easel { fit_to_screen, pen_for }
+import ./art/picture { Focus, camera_x, draw_picture, paint_scenery }
 import ./rules/thing { Thing }
 import ./rules/vector { Vector }
 import ./session
@@ -65,26 +65,12 @@ fn prop_at(point: Vector) -> Thing? {
 }
 
 fn paint(canvas: HTMLCanvasElement) {
-  context = canvas.get_context("2d") else return
+  var scenery = paint_scenery(fit_to_screen(canvas, picture.width, picture.height))
   loop {
     now = await Window.next_frame()
-    scale = fit_to_screen(canvas)
-    context.set_transform(scale, 0, 0, scale, 0, 0)
-    context.line_cap = :round
-    context.line_join = :round
+    scale = fit_to_screen(canvas, picture.width, picture.height)
+    if scale != scenery.scale { scenery = paint_scenery(scale) }
     focus = Focus { in_hand: session.in_hand, watched: session.watched }
-    draw_picture(Pen { context }, session.game, focus, now / 1000.0)
+    draw_picture(pen_for(canvas, scale), scenery, session.game, focus, now / 1000.0)
   }
-}
-
-// Gives the canvas a pixel for each of the screen's, and returns how many make one unit of floor.
-fn fit_to_screen(canvas: HTMLCanvasElement) -> F64 {
-  scale = F64(canvas.client_width) * window.device_pixel_ratio / picture.width
-  across = (picture.width * scale).to_int_clamped(1)
-  if canvas.width != across {
-    canvas.width = across
-    canvas.height = (picture.height * scale).to_int_clamped(1)
-  }
-
-  scale
 }

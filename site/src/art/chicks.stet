@@ -1,6 +1,6 @@
 // The chicks, their eggs and their grain.
 import ../rules/cast { ChickId }
-import ../rules/chick { Chick, Spill, grain_in_spill }
+import ../rules/chick { Chick, Spill, grain_in_spill, spill_radius }
 import ../rules/vector { Vector }
 import ./animals { beak }
 import ./dyes { paint, shade, tuft_colors }
@@ -86,14 +86,19 @@ fn draw_flying_shell(pen: Pen, progress: F64) {
   })
 }
 
+// The seeds of a full spill, from the middle outward.
+const seeds: List<Text> = List.filled_by(46, seed => {
+  place = Vector.at_angle(F64(seed) * 2.4, 5.0 * F64(seed).sqrt() + 9.0 * scatter(seed))
+  length = Vector.at_angle(F64(seed), 3.5)
+  "M{place.x.to_fixed(1)} {(place.y * 0.7).to_fixed(1)}l{length.x.to_fixed(1)} {length.y.to_fixed(1)}"
+})
+
 pub fn draw_spill(pen: Pen, spill: Spill) {
   if spill.grain == 0 { return }
-  pen.glow(spill.place, 75.0, "255 205 70", 0.75)
-  for seed in 0..(46 * spill.grain).ceil_div(grain_in_spill) {
-    offset = Vector.at_angle(F64(seed) * 2.4, 5.0 * F64(seed).sqrt() + 9.0 * scatter(seed))
-    pen.at(spill.place.x + offset.x, spill.place.y + offset.y * 0.7, turn: F64(seed), () => {
-      pen.fill(oval(0.0, 0.0, 4.8, 3.0), "#96611c")
-      pen.fill(oval(0.0, 0.0, 3.8, 2.0), "#f6c445")
-    })
-  }
+  pen.glow(spill.place, spill_radius, "255 205 70", 0.75)
+  uneaten = seeds[..(seeds.size * spill.grain).ceil_div(grain_in_spill)].join("")
+  pen.at(spill.place.x, spill.place.y, () => {
+    pen.line(uneaten, color: "#96611c", width: 6.0)
+    pen.line(uneaten, color: "#f6c445", width: 3.8)
+  })
 }

@@ -10,16 +10,22 @@ const oak = "#a8703f"
 const dark_oak = "#7a4d2b"
 const iron = "#3c3a40"
 
-// `hour` runs from 0 at dawn to 1 at dusk, and `time` is in seconds.
-pub fn draw_interior(pen: Pen, hour: F64, time: F64) {
+const stove_y = 198.0
+
+pub fn draw_interior(pen: Pen) {
   draw_flagstones(pen)
   draw_rug(pen)
   draw_nest(pen)
   draw_back_wall(pen)
-  pen.at(120.0, 36.0, () => draw_window(pen, hour))
   pen.at(675.0, 196.0, () => draw_dresser(pen))
-  pen.at(hearth.center.x, 198.0, () => draw_stove(pen, time))
-  pen.glow(Vector(hearth.center.x, 215.0), 190.0, "255 160 50", 0.36 + 0.04 * (time * 5.0).sin())
+  pen.at(hearth.center.x, stove_y, () => draw_stove(pen))
+  pen.glow(Vector(hearth.center.x, 215.0), 190.0, "255 160 50", 0.36)
+}
+
+// Draws the sun and the fire. `hour` runs from 0 at dawn to 1 at dusk, and `time` is in seconds.
+pub fn draw_lights(pen: Pen, hour: F64, time: F64) {
+  pen.at(120.0, 36.0, () => draw_window(pen, hour))
+  pen.at(hearth.center.x, stove_y, () => draw_fire(pen, time))
 }
 
 fn draw_flagstones(pen: Pen) {
@@ -125,7 +131,7 @@ fn draw_dresser(pen: Pen) {
   }
 }
 
-fn draw_stove(pen: Pen, time: F64) {
+fn draw_stove(pen: Pen) {
   chimney = box(-100.0, -180.0, 200.0, 170.0)
   pen.fill(chimney, "#e0c3a3")
   pen.inside(chimney, () => {
@@ -148,7 +154,6 @@ fn draw_stove(pen: Pen, time: F64) {
   pen.shape(box(-81.0, -95.0, 162.0, 11.0), "#57545c")
   pen.tube("M-53 -116q15 -26 30 0M-20 -102l14 -14", "#cf7a45", 3.0)
   pen.shape("M-60 -96q0 -26 22 -26t22 26z", "#e08e55")
-  draw_fire(pen, time)
 }
 
 fn draw_fire(pen: Pen, time: F64) {

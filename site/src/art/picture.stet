@@ -11,9 +11,10 @@ import ./signs { draw_blind_spots, draw_feelings, draw_halo, draw_snores, draw_t
 import ./yard { draw_side_wall, draw_yard }
 import ./animals
 import ./chicks { draw_chick, draw_spill }
+import ./easel { Backdrop }
 import ./furniture { draw_furniture }
 import ./gait { Gait }
-import ./interior { draw_interior }
+import ./interior { draw_interior, draw_lights }
 import ./pen { Pen, box, oval }
 import ./props { draw_prop }
 
@@ -38,16 +39,26 @@ pub fn camera_x(game: Game) -> F64 {
   last_camera_x * (1.0 - (pi * progress.clamp(0.0, 1.0)).cos()) / 2.0
 }
 
-pub fn draw_picture(pen: Pen, game: Game, focus: Focus, time: F64) {
-  pen.at(-camera_x(game), 0.0, () => draw_farm(pen, game, focus, time))
+// The parts of the farm that never move.
+pub fn paint_scenery(scale: F64) -> Backdrop {
+  Backdrop(last_camera_x + width + 1.0, height, scale, pen => {
+    draw_yard(pen)
+    draw_interior(pen)
+  })
+}
+
+pub fn draw_picture(pen: Pen, scenery: Backdrop, game: Game, focus: Focus, time: F64) {
+  pen.at(-camera_x(game), 0.0, () => {
+    scenery.draw(pen)
+    draw_farm(pen, game, focus, time)
+  })
 }
 
 fn draw_farm(pen: Pen, game: Game, focus: Focus, time: F64) {
   scene = game.kitchen.floor.scene()
   is_night = game.phase == :evening
   hour = if is_night { 1.0 } else { min(F64(game.elapsed_ms) / F64(day_ms), 1.0) }
-  draw_yard(pen, time)
-  draw_interior(pen, hour, time)
+  draw_lights(pen, hour, time)
   draw_side_wall(pen, scene.room.is_door_open)
   for spill in game.kitchen.floor.spills { draw_spill(pen, spill) }
   if game.phase is :morning | :daytime { draw_guides(pen, game, scene, focus, time) }

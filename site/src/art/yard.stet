@@ -5,24 +5,24 @@ import ./pen { Pen, box, cream, disc, oval, scatter }
 
 const yard_width = 1040.0
 
-pub fn draw_yard(pen: Pen, time: F64) {
+pub fn draw_yard(pen: Pen) {
   pen.at(wall_x, 0.0, () => {
-    draw_sky(pen, time)
+    draw_sky(pen)
     pen.fill(box(0.0, 200.0, yard_width, 430.0), "#9cc968")
     pen.fill("M0 345q200 -10 330 20q120 40 -20 75q-130 30 -310 20z", "#d9c48f")
     draw_fence(pen)
-    for seed in 0..70 { draw_weed(pen, seed, time) }
+    for seed in 0..70 { draw_weed(pen, seed) }
     pen.at(250.0, 290.0, () => draw_apple_tree(pen))
     pen.at(850.0, 320.0, () => draw_henhouse(pen))
   })
 }
 
-fn draw_sky(pen: Pen, time: F64) {
+fn draw_sky(pen: Pen) {
   pen.fill(box(0.0, 0.0, yard_width, 202.0), "#b5def0")
   pen.glow(Vector(620.0, 66.0), 130.0, "255 245 190", 0.9)
   pen.fill(disc(620.0, 66.0, 32.0), "#ffd84d")
   for cloud in 0..3 {
-    x = (F64(cloud) * 400.0 + time * 8.0).floor_mod(yard_width + 160.0) - 80.0
+    x = 80.0 + F64(cloud) * 375.0
     y = 44.0 + 40.0 * scatter(cloud + 3)
     pen.fill(
       oval(x, y, 56.0, 14.0) + disc(x - 14.0, y - 12.0, 20.0) + disc(x + 16.0, y - 8.0, 16.0),
@@ -39,9 +39,9 @@ fn draw_fence(pen: Pen) {
   for picket in 0..29 { pen.shape("M{picket * 36 + 22} 234v-46l7 -9l7 9v46z", cream) }
 }
 
-fn draw_weed(pen: Pen, seed: Int, time: F64) {
-  sway = 0.12 * (time * 1.5 + F64(seed)).sin()
-  pen.at(30.0 + F64(seed) * 14.3, 262.0 + 350.0 * scatter(seed + 7), turn: sway, () => {
+fn draw_weed(pen: Pen, seed: Int) {
+  lean = 0.2 * F64(seed).sin()
+  pen.at(30.0 + F64(seed) * 14.3, 262.0 + 350.0 * scatter(seed + 7), turn: lean, () => {
     pen.line("M0 0l-6 -9M0 0v-14M0 0l6 -9", color: "#5f9a45")
     if seed % 3 == 0 {
       petals = oval(0.0, -17.0, 8.0, 3.5) + oval(0.0, -17.0, 3.5, 8.0)
