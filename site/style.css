@@ -28,25 +28,8 @@ body {
   background: none;
 }
 
-.stage {
-  grid-area: stage;
-  position: relative;
-  align-self: start;
-  overflow: hidden;
-  border-radius: 14px;
-  box-shadow: 0 0 0 2px var(--ink);
-}
-
-#kitchen {
-  display: block;
-  width: 100%;
-  aspect-ratio: 1040 / 620;
-  touch-action: none;
-  cursor: grab;
-}
-
-#kitchen.dragging {
-  cursor: grabbing;
+h2 {
+  font: 700 1.6rem / 1.2 var(--font-heading);
 }
 
 .advice {

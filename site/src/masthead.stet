@@ -8,7 +8,18 @@ pub view Masthead() {
     <h1>"Whatever They Saw First"</h1>
     <LearningPeriod/>
     <div class="tools">
-      <Tool icon={icons.rotate_ccw} label="Start over" on.press={session.start_over()}/>
+      <Tool
+        icon={icons.pause}
+        label="Pause"
+        disabled={not session.game.is_running()}
+        on.click={session.toggle_pause()}
+      />
+      <Tool
+        icon={icons.circle_question_mark}
+        label="How to play"
+        on.click={session.show_help(true)}
+      />
+      <Tool icon={icons.rotate_ccw} label="Start over" on.click={session.start_over()}/>
     </div>
   </header>
 }
@@ -29,8 +40,8 @@ view LearningPeriod() {
   </p>
 }
 
-view Tool(icon: icons.Drawing, label: Str, on.press) {
-  <button class="ghost icon" aria-label={label} data-tip={label} on.click={on.press()}>
+view Tool(icon: icons.Drawing, label: Str, ...button) {
+  <button class="ghost icon" aria-label={label} data-tip={label} ...>
     <Icon name={icon}/>
   </button>
 }

@@ -19,6 +19,11 @@ pub var in_hand = Kind.teapot
 // The chick whose thoughts and sight are being shown.
 pub var watched: ChickId? = none
 
+pub var is_paused = false
+pub var shows_help = false
+
+live is_interrupted = @is_paused or @shows_help or tuck_in.running or start_over.running
+
 var held_arrows = Set<Text>()
 
 pub fn play(move: Move) { @game.play(move) }
@@ -28,7 +33,16 @@ pub fn sleep_until_morning() {
   @saved.set(@game.dawn)
 }
 
-pub fn replay_day() { @game = Game(@game.dawn) }
+pub fn toggle_pause() { @is_paused = @game.is_running() and not @is_paused }
+
+pub fn show_help(is_shown: Bool) { @shows_help = is_shown }
+
+pub fn replay_day() { go_back_to(@game.dawn) }
+
+fn go_back_to(take dawn: Dawn) {
+  @game = Game(dawn)
+  @is_paused = false
+}
 
 pub action start_over() {
   skip if running
@@ -41,7 +55,7 @@ pub action start_over() {
       is_destructive: true,
     )
   if not is_sure { return }
-  @game = Game(Dawn.first())
+  go_back_to(Dawn.first())
   @saved.set(@game.dawn)
   @in_hand = :teapot
   @watched = none
@@ -76,9 +90,11 @@ pub table direction_of(key: Str) -> Vector? {
   else         => none
 }
 
-pub fn hold_arrow(key: Str) {
+// Returns false if there's nothing to steer just now.
+pub fn hold_arrow(key: Str) -> Bool {
   stir()
   @held_arrows.add(key)
+  @game.is_running()
 }
 
 pub fn release_arrow(key: Str) { @held_arrows.swap_remove(key) }
@@ -95,7 +111,7 @@ task release_arrows_on_blur {
 const longest_frame_ms = 250
 
 task keep_time {
-  run while @game.is_running() and not tuck_in.running and not start_over.running
+  run while @game.is_running() and not @is_interrupted
 
   var last_frame = (await Window.next_frame()).round()
   loop {

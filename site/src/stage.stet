@@ -12,6 +12,19 @@ data Drag { pointer: Int, offset: Vector }
 var drag: Drag? = none
 
 pub view Stage() {
+  <div class="stage">
+    <KitchenCanvas/>
+    if session.is_paused {
+      <div class="curtain">
+        <h2>"Paused"</h2>
+        <button class="primary" autofocus on.click={session.toggle_pause()}>"Go on"</button>
+        <button on.click={session.replay_day()}>"Try this day again"</button>
+      </div>
+    }
+  </div>
+}
+
+view KitchenCanvas() {
   <canvas
     id="kitchen"
     role="img"

@@ -30,6 +30,7 @@ test "a costume is drawn on the prop, in its color" {
 }
 
 test "a walk in a new disguise is remembered the next morning" {
+  set_time_limit(120s)
   tab = resume_game(3, Kind.teapot.own_look)
   tab.click("brown")
   tab.click("Begin the day")

@@ -1,0 +1,39 @@
+// How to play. The day waits while this is open.
+import widgets/dialog
+import widgets/shortcuts
+import ./keys
+import ./rules/mind { devoted_percent, learning_days, trusting_percent }
+import ./session
+
+pub view Help() {
+  <dialog.Dialog class="help" aria-label="How to raise a chick" on.close={session.show_help(false)}>
+    <h2>"How to raise a chick"</h2>
+    <dl class="rules">
+      <dt>"It loves what it saw first"</dt>
+      <dd>
+        "A hatchling takes a color, then a shape, then a motion from the nearest thing that it sees move. That's its picture of Mother."
+      </dd>
+      <dt>"It follows the best match in sight"</dt>
+      <dd>
+        "Drag a prop, tap the floor or use the arrow keys. A chick in the shade can't see your prop. Press a chick's card to see what it sees."
+      </dd>
+      <dt>"It accepts small changes"</dt>
+      <dd>
+        "Change one thing about a prop each morning, and take the chicks for a walk. Hearts mean that they're learning. Below a {trusting_percent}% match, they hang back and learn nothing."
+      </dd>
+      <dt>"It needs grain, and the rug by the stove"</dt>
+      <dd>"A chick that goes to bed hungry or cold walks and learns more slowly the next day."</dd>
+      <dt>"It stops learning after {learning_days} days"</dt>
+      <dd>
+        "Then the door opens. It only goes out behind the hen, and only if its picture is at least {devoted_percent}% hen."
+      </dd>
+    </dl>
+    <details>
+      <summary>"Keys"</summary>
+      <shortcuts.Sheet commands={keys.commands}/>
+    </details>
+    <footer>
+      <button class="primary" on.click={session.show_help(false)}>"Back to the kitchen"</button>
+    </footer>
+  </dialog.Dialog>
+}

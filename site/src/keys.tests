@@ -1,0 +1,47 @@
+import test_tabs { css, wait }
+import ./player { click_floor, is_teapot_at, open_game }
+
+with test_tabs
+
+test "a number picks up a prop" {
+  tab = open_game()
+  tab.click("Begin the day")
+  tab.press("3")
+  expect tab.texts(css(".segmented [aria-pressed=true]")) == ["loaf"]
+}
+
+test "the day waits for a pause or for the help, and then goes on" {
+  (key, way_back) = each(("p", "Go on"), ("?", "Back to the kitchen"))
+  tab = open_game()
+  tab.click("Begin the day")
+  wait(1.5s)
+  tab.press(key)
+  wait(3s)
+  tab.click(way_back)
+  expect tab.is_visible("119 s to dusk")
+  wait(1.5s)
+  expect tab.is_visible("117 s to dusk")
+}
+
+test "an arrow that's let go under the help doesn't stay held" {
+  tab = open_game()
+  tab.key_down("right")
+  tab.click("How to play")
+  tab.key_up("right")
+  tab.press("escape")
+  wait(2s)
+  expect is_teapot_at(tab, 265, 425)
+}
+
+test "a paused day can be tried again, and the new one isn't paused" {
+  tab = open_game()
+  expect tab.is_disabled("Pause")
+  tab.press("p")
+  click_floor(tab, 600, 550)
+  wait(1s)
+  tab.click("Pause")
+  tab.click("Try this day again")
+  tab.click("Begin the day")
+  wait(1.5s)
+  expect tab.is_visible("119 s to dusk") and is_teapot_at(tab, 265, 425)
+}
