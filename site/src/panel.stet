@@ -1,5 +1,6 @@
 // The panel beside the kitchen, which tells the story and says what to do.
 import ./narration { advice, bedtime_report, chores, epilogue, outlook }
+import ./portrait { Portrait }
 import ./rules/cast { ChickId, brood_size, props }
 import ./rules/days { day, last_day }
 import ./rules/game { day_ms }
@@ -29,6 +30,11 @@ view Morning() {
   if session.game.is_wardrobe_open() {
     <PropPicker/>
     <Wardrobe/>
+  } else {
+    <Portrait/>
+    <p class="advice">
+      "You have five days to talk them round to a real hen. " <b>"Drag the teapot to begin."</b>
+    </p>
   }
   <footer>
     <button class="primary" on.click={session.play(:wake)}>"Begin the day"</button>
@@ -80,6 +86,7 @@ view Daytime() {
 
 view Evening() {
   <p class="story">{bedtime_report(session.game.kitchen)}</p>
+  <Portrait/>
   <p class="advice">{outlook(session.game.kitchen)}</p>
   <footer>
     <button on.click={session.replay_day()}>"Try this day again"</button>
@@ -89,6 +96,7 @@ view Evening() {
 
 view Ending(outdoors: [ChickId]) {
   <p class="story" role="status">{epilogue(outdoors)}</p>
+  <Portrait/>
   <ul class="chores">
     <Tally label="Outdoors with the hen" done={outdoors.size} total={brood_size}/>
     <Tally

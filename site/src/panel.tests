@@ -71,3 +71,14 @@ test "chicks that only half know the hen stay in, and learn no more" {
   expect tab.texts(css(".chores b"))[0] == "0 of 6"
   expect tab.texts(css(".likeness")) == List.filled(6, "66% hen")
 }
+
+test "the portrait sets the prop in hand, as it's dressed, beside the hen" {
+  tab = resume_game(2, Kind.teapot.own_look)
+  tab.click("boot")
+  tab.click("hop")
+  tab.click("Begin the day")
+  tab.click("Tuck them in")
+  tab.click("End the day")
+  expect tab.texts(css("figcaption span"))
+    == ["The boot green, tall, hops", "The hen brown, feathered, struts"]
+}

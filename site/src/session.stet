@@ -15,6 +15,7 @@ pub var game = Game(@saved.value)
 
 // The prop that the pointer, the arrow keys and the wardrobe act on.
 pub var in_hand = Kind.teapot
+pub live worn = @game.kitchen.look_of(:thing(@in_hand))
 
 // The chick whose thoughts and sight are being shown.
 pub var watched: ChickId? = none

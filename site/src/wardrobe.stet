@@ -8,29 +8,39 @@ import ./session
 
 const hen = Kind.hen.own_look
 
-live worn = session.game.kitchen.look_of(:thing(session.in_hand))
-
 pub view Wardrobe() {
   live changes_left = changes_each_morning - session.game.changes_made()
 
   <div class="wardrobe">
     <div role="group" aria-label="Color">
       for color in Color.all {
-        <Choice label={color.name} look={Look { ..@worn, color }} is_hens={color == hen.color}>
+        <Choice
+          label={color.name}
+          look={Look { ..session.worn, color }}
+          is_hens={color == hen.color}
+        >
           <i style.background-color={paint(color)} data-tip={color.name}></i>
         </Choice>
       }
     </div>
     <div role="group" aria-label="Shape">
       for shape in Shape.all {
-        <Choice label={shape.name} look={Look { ..@worn, shape }} is_hens={shape == hen.shape}>
+        <Choice
+          label={shape.name}
+          look={Look { ..session.worn, shape }}
+          is_hens={shape == hen.shape}
+        >
           {shape.name}
         </Choice>
       }
     </div>
     <div role="group" aria-label="Motion">
       for motion in Motion.all {
-        <Choice label={motion.name} look={Look { ..@worn, motion }} is_hens={motion == hen.motion}>
+        <Choice
+          label={motion.name}
+          look={Look { ..session.worn, motion }}
+          is_hens={motion == hen.motion}
+        >
           {motion.name}
         </Choice>
       }
@@ -46,7 +56,7 @@ pub view Wardrobe() {
 view Choice(label: Str, look: Look, is_hens: Bool, children: view()) {
   <button
     aria-label={label}
-    aria-pressed={look == @worn}
+    aria-pressed={look == session.worn}
     class.hens={is_hens}
     disabled={not session.game.can_dress(session.in_hand, look)}
     on.click={session.play(:dress(session.in_hand, look))}
