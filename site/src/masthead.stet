@@ -2,12 +2,18 @@
 import icons { Icon }
 import ./rules/mind { learning_days }
 import ./session
+import ./sound
 
 pub view Masthead() {
   <header>
     <h1>"Whatever They Saw First"</h1>
     <LearningPeriod/>
     <div class="tools">
+      <Tool
+        icon={if sound.is_on { icons.volume_2 } else { icons.volume_x }}
+        label={if sound.is_on { "Turn the sound off" } else { "Turn the sound on" }}
+        on.click={sound.toggle()}
+      />
       <Tool
         icon={icons.pause}
         label="Pause"

@@ -24,6 +24,7 @@ pub var is_paused = false
 pub var shows_help = false
 
 live is_interrupted = @is_paused or @shows_help or tuck_in.running or start_over.running
+pub live is_playing = @game.is_running() and not @is_interrupted
 
 var held_arrows = Set<Text>()
 
@@ -112,7 +113,7 @@ task release_arrows_on_blur {
 const longest_frame_ms = 250
 
 task keep_time {
-  run while @game.is_running() and not @is_interrupted
+  run while @is_playing
 
   var last_frame = (await Window.next_frame()).round()
   loop {
