@@ -47,8 +47,8 @@ pub fn do_chores(edit game: Game) {
 }
 
 // Plays up to the morning of `day`, with the teapot in the next of `disguises` from the second on.
-pub fn raised_until(day: Int, disguises: [Look]) -> Game {
-  var game = Game(Dawn.first())
+pub fn raised_until(day: Int, disguises: [Look], from: Dawn = Dawn.first()) -> Game {
+  var game = Game(from)
   while game.dawn.day < day {
     if disguises.get(game.dawn.day - 2) is some(look) { game.play(:dress(:teapot, look)) }
     do_chores(edit game)

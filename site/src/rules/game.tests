@@ -1,7 +1,8 @@
 import ./farmer { gentle_disguises, lead_to, pass_time, raised_until }
+import ./mind { Mind }
 
-fn ending(disguises: [Look]) -> Phase {
-  var game = raised_until(last_day, disguises)
+fn ending(disguises: [Look], from: Dawn = Dawn.first()) -> Phase {
+  var game = raised_until(last_day, disguises, from: from)
   game.play(:wake)
   for place in [Vector(400.0, 360.0), Vector(740.0, 410.0)] { lead_to(edit game, place) }
   pass_time(edit game, 4s)
@@ -12,6 +13,44 @@ fn ending(disguises: [Look]) -> Phase {
 
 test "one change a day brings the whole brood outdoors" {
   expect ending(gentle_disguises) == :ended([0, 1, 2, 3, 4, 5])
+}
+
+test "a brood with three different mothers can still be brought together" {
+  var game = Game(Dawn.first())
+  game.play(:wake)
+  pass_time(edit game, 2m)
+  game.play(:sleep)
+
+  // Brown wins over the cat's chicks, and a wobble wins over the tin mouse's.
+  detour = [
+    Look(:brown, :round, :glide),
+    Look(:brown, :round, :wobble),
+    Look(:brown, :feathered, :wobble),
+    Look(:brown, :feathered, :strut),
+  ]
+  expect ending(detour, from: game.dawn) == :ended([0, 1, 2, 3, 4, 5])
+}
+
+test "the door opens by itself at dusk, and those who doubt the hen don't hold up those who love her" {
+  chosen = each(0..64)
+  devoted = chick_ids.filter(chick => (chosen >> chick) % 2 == 1)
+  minds = chick_ids.map(chick => {
+    var mind =
+      Mind.attached_to(Look(:brown, :feathered, if devoted.has(chick) { :strut } else { :glide }))
+    for _ in 0..5 { mind.sleep() }
+    mind
+  })
+
+  var game = Game(Dawn { ..Dawn.first(), day: last_day, minds })
+  for edit chick in game.kitchen.floor.chicks { chick.body.position.x += 680.0 }
+  game.elapsed_ms = day_ms - 5000
+  game.play(:wake)
+  pass_time(edit game, 5s)
+  expect game.phase == :leaving
+    and chick_ids.all(chick => game.kitchen.lines.head(chick) == some(:hen))
+  pass_time(edit game, 15s)
+  expect game.phase == :ended(devoted)
+  expect game.kitchen.floor.chicks.count(chick => is_outdoors(chick.body.position)) == devoted.size
 }
 
 test "nobody goes out for a teapot that was never dressed, half dressed, or dressed in a hurry" {

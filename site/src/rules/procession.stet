@@ -1,5 +1,5 @@
 // Where each chick walks, given whom it follows.
-import ./attention { Scene }
+import ./attention { Figure, Scene }
 import ./body { stride }
 import ./cast { ChickId, Kind, PerChick, Who, brood_size }
 import ./chick { Aim, Chick }
@@ -50,18 +50,26 @@ fn aim_of(chick: ChickId, scene: Scene, minds: PerChick<Mind>, lines: Following)
   }
 
   // Chicks that share a parent walk in single file, and gather round when it stops.
+  match next_in_file(chick, leader, scene, minds, lines) {
+    some(place) if leader.is_moving => Aim { place, gap: gap_behind_chick }
+    else => Aim { place: leader.position, gap: gap_behind_parent }
+  }
+}
+
+// Where the chick is that's one place nearer to the same leader.
+fn next_in_file(chick: ChickId, leader: Figure, scene: Scene, minds: PerChick<Mind>, lines: Following) -> Vector? {
   own_distance = leader.position.distance_to(try scene.eyes[chick])
   var in_front = List<Vector>()
   for other, eye in scene.eyes {
     place = eye else continue
-    is_in_file = lines.leaders[other] == some(who) and minds[other].trusts(leader.look)
-    if is_in_file and leader.position.distance_to(place) < own_distance { in_front.push(place) }
+    if lines.leaders[other] != some(leader.who) or not minds[other].trusts(leader.look) { continue }
+
+    // One that's going to stop at the doorstep mustn't hold up the rest.
+    if scene.room.is_door_open and not would_go_outdoors(other, minds[other], lines) { continue }
+    if leader.position.distance_to(place) < own_distance { in_front.push(place) }
   }
 
-  match in_front.max_by(place => leader.position.distance_to(place)) {
-    some(place) if leader.is_moving => Aim { place, gap: gap_behind_chick }
-    else => Aim { place: leader.position, gap: gap_behind_parent }
-  }
+  in_front.max_by(place => leader.position.distance_to(place))
 }
 
 // A push away from anyone who's too close, which grows as they get closer.
