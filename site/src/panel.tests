@@ -82,3 +82,9 @@ test "the portrait sets the prop in hand, as it's dressed, beside the hen" {
   expect tab.texts(css("figcaption span"))
     == ["The boot green, tall, hops", "The hen brown, feathered, struts"]
 }
+
+test "a double click begins the last day, and doesn't open the door as well" {
+  tab = resume_game(6, Kind.hen.own_look)
+  tab.double_click("Begin the day")
+  expect tab.is_visible("Open the door")
+}

@@ -57,7 +57,13 @@ fn aim_of(chick: ChickId, scene: Scene, minds: PerChick<Mind>, lines: Following)
 }
 
 // Where the chick is that's one place nearer to the same leader.
-fn next_in_file(chick: ChickId, leader: Figure, scene: Scene, minds: PerChick<Mind>, lines: Following) -> Vector? {
+fn next_in_file(
+  chick: ChickId,
+  leader: Figure,
+  scene: Scene,
+  minds: PerChick<Mind>,
+  lines: Following,
+) -> Vector? {
   own_distance = leader.position.distance_to(try scene.eyes[chick])
   var in_front = List<Vector>()
   for other, eye in scene.eyes {
