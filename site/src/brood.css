@@ -45,6 +45,10 @@ li {
   gap: 6px;
 }
 
+.name {
+  min-height: 24px;
+}
+
 .name > i {
   flex: none;
   width: 10px;
@@ -70,13 +74,14 @@ li {
 }
 
 .parent {
-  font: italic 0.95rem/1.1 var(--font-heading);
+  font: italic 0.88rem/1.08 var(--font-heading);
 }
 
 .parent svg {
   flex: none;
-  width: 46px;
-  height: 46px;
+  width: 42px;
+  height: 42px;
+  margin-block: 2px;
   border-radius: 50%;
   background: #f5ead3;
   stroke: var(--ink);
@@ -89,6 +94,7 @@ li {
   display: flex;
   align-items: center;
   min-height: 2.5em;
+  text-wrap: balance;
   color: var(--soft-ink);
 }
 

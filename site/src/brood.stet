@@ -1,6 +1,6 @@
 // A card for each chick, which says what it remembers, whom it follows and what it needs.
 import icons { Icon }
-import ./art/daydream { parent_paint, silhouette }
+import ./art/daydream { face, parent_paint, silhouette }
 import ./art/dyes { tuft_colors }
 import ./narration { leader_words, parent_words }
 import ./rules/cast { ChickId, Kind, chick_ids, chick_names }
@@ -43,6 +43,7 @@ view ChickCard(id: ChickId) {
     <span class="parent">
       <svg viewBox="-32 -52 64 64" aria-hidden="true">
         <path d={silhouette(@memory.picture.main_shape())} fill={parent_paint(@memory.picture)}/>
+        <path d={face(@memory.picture.main_shape())} fill="none"/>
       </svg>
       <span>{parent_words(@memory.picture)}</span>
     </span>

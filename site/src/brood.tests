@@ -15,7 +15,8 @@ test "Bean's card fills in as it hatches and stares at the cat" {
   wait(3s)
   expect tab.texts(css(".parent"))[1] == "Mother is brown, long, and glides"
   expect tab.texts(css(".leader"))[1] == "Follows the cat (100% match)"
-  expect tab.attribute(css(".brood li:nth-child(2) .parent path"), "fill") == some("#a9652f")
+  expect tab.attribute(css(".brood li:nth-child(2) .parent path:first-child"), "fill")
+    == some("#a9652f")
   expect tab.texts(css(".likeness"))[..2] == ["0% hen", "33% hen"]
 }
 

@@ -8,6 +8,7 @@ header {
 }
 
 h1 {
+  margin: 0;
   font: italic 700 clamp(1.4rem, 3vw, 1.8rem) / 1.2 var(--font-heading);
 }
 
@@ -19,6 +20,7 @@ h1 {
 
 .learning {
   gap: 3px;
+  margin: 0;
   font-size: 0.85rem;
 }
 
@@ -38,4 +40,10 @@ h1 {
 
 .learning span {
   margin-inline-start: 4px;
+}
+
+@media (max-width: 640px) {
+  h1 {
+    width: 100%;
+  }
 }

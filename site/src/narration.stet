@@ -9,6 +9,7 @@ pub fn names_of(chicks: [ChickId]) -> Text {
   match names.size {
     0 => "Nobody"
     1 => names[0]
+    size if size == brood_size => "All six"
     else => "{names[..names.size - 1].join(", ")} and {names[names.size - 1]}"
   }
 }
@@ -150,7 +151,9 @@ pub fn fitting_report(kitchen: Kitchen, prop: Kind) -> Text {
     "The {prop.label} looks too strange for all of them. They'll hang back, and learn nothing from it."
   } else if not doubting.is_empty() {
     "{names_of(trusting)} will trust the {prop.label} like this, but {names_of(doubting)} won't."
-  } else if kitchen.minds.any(mind => mind.percent(look) < by_heart_percent) {
+  } else if kitchen.minds.any(
+    mind => mind.percent(look) < by_heart_percent or not mind.is_learning()
+  ) {
     "All six will trust the {prop.label} like this."
   } else if look == Kind.hen.own_look {
     "No {prop.label} could look more like a hen."

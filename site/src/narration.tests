@@ -4,7 +4,7 @@ import ./rules/mind { Mind }
 
 test "names are listed as in a sentence" {
   expect names_of([]) == "Nobody" and names_of([2]) == "Dot"
-  expect names_of([0, 1, 5]) == "Pip, Bean and Tuck"
+  expect names_of([0, 1, 5]) == "Pip, Bean and Tuck" and names_of(chick_ids) == "All six"
 }
 
 test "the advice keeps up with a chick that falls for the cat" {
@@ -53,4 +53,10 @@ test "the last evening of learning names the chicks that aren't ready" {
 test "the epilogue says who went and who stayed" {
   expect epilogue([1, 2, 3, 5])
     .starts_with("Bean, Dot, Fig and Tuck followed the hen into the sun. Pip and Moss stayed")
+}
+
+test "the fitting report asks for a change only while the chicks can still learn one" {
+  expect fitting_report(raised_until(5, []).kitchen, :teapot).contains("Change one thing")
+  expect fitting_report(raised_until(6, []).kitchen, :teapot)
+    == "All six will trust the teapot like this."
 }

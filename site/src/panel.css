@@ -17,8 +17,8 @@ hgroup p {
   text-transform: uppercase;
 }
 
-h2 {
-  font-size: 1.5rem;
+p {
+  margin: 0;
 }
 
 .story {
@@ -67,4 +67,16 @@ footer {
   display: grid;
   gap: 6px;
   margin-top: auto;
+}
+
+@media (max-height: 740px) {
+  .panel {
+    gap: 7px;
+    padding-block: 10px;
+  }
+
+  .story {
+    font-size: 0.92rem;
+    line-height: 1.25;
+  }
 }

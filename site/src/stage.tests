@@ -1,4 +1,4 @@
-import test_tabs { BrowserTab, css, open_tab, wait }
+import test_tabs { BrowserTab, css, open_blank_tab, open_tab, wait }
 import ./player { click_floor, color_at, is_teapot_at, open_game, point_at }
 
 with test_tabs
@@ -65,5 +65,26 @@ test "the floor is shaded where it can't see the teapot, or where a watched chic
 }
 
 test "Pip begins by dreaming of something red" {
-  expect color_at(open_game(), 156, 322) == player.teapot_red
+  expect color_at(open_game(), 156, 313) == player.teapot_red
+}
+
+test "the page fits a phone, where a finger drags the teapot" {
+  tab = open_blank_tab()
+  tab.add_touch_screen()
+  tab.resize(390, 800)
+  tab.visit("/")
+  tab.set_frame_rate(4)
+  expect not tab.overflows_horizontally(css("html"))
+
+  scale = tab.bounding_box(css("#kitchen")).width / 1040.0
+  tab.finger_down(css("#kitchen"), 265.0 * scale, 395.0 * scale)
+  tab.finger_move(css("#kitchen"), 600.0 * scale, 520.0 * scale)
+  tab.finger_up()
+  wait(3s)
+  expect is_teapot_at(tab, 600, 550)
+}
+
+test "clicking about at random breaks nothing" {
+  set_time_limit(120s)
+  open_game().run_random_steps(25)
 }

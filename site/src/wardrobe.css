@@ -36,8 +36,9 @@ button i {
 
 .hens::after {
   position: absolute;
-  top: -7px;
-  right: -3px;
+  top: 2px;
+  right: 3px;
+  font-size: 0.75rem;
   line-height: 1;
 }
 

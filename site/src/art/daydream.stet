@@ -15,6 +15,14 @@ pub table silhouette(shape: Shape?) -> Literal {
   some(:feathered) => "M0 0q-17 0 -19 -16l-5 -8l5 1l-2 -10l6 5l2 -8q3 14 11 14q7 0 7 -9q0 -7 4 -8l1 -5l3 3l3 -3l1 5q2 1 2 3l5 3l-5 2q6 31 -19 31z"
 }
 
+// Whatever it is, the chick remembers a kind face.
+pub table face(shape: Shape?) -> Literal {
+  none                        => ""
+  some(:round) or some(:long) => "M-10 -20q3 -4 6 0M4 -20q3 -4 6 0M-3 -15q3 3 6 0"
+  some(:tall)                 => "M-6 -31q2 -3 4 0M2 -31q2 -3 4 0M-2 -25q2 2 4 0"
+  some(:feathered)            => "M9 -28q2 -3 5 0M-10 -15q6 11 17 1"
+}
+
 pub fn parent_paint(picture: Picture) -> Literal {
   match picture.main_color() {
     some(color) => paint(color)
@@ -30,11 +38,12 @@ pub fn draw_daydream(pen: Pen, picture: Picture, time: F64) {
     motion = picture.main_motion()
     drift = if motion == some(:glide) { 9.0 * gait.swing(2.0) } else { 0.0 }
     pen.at(drift, 0.0, () => {
-      gait.carry(
-        pen,
-        motion else :glide,
-        () => pen.shape(silhouette(picture.main_shape()), parent_paint(picture)),
-      )
+      gait.carry(pen, motion else :glide, () => draw_parent(pen, picture))
     })
   })
+}
+
+fn draw_parent(pen: Pen, picture: Picture) {
+  pen.shape(silhouette(picture.main_shape()), parent_paint(picture))
+  pen.line(face(picture.main_shape()))
 }

@@ -3,16 +3,17 @@
 import ../rules/attention { Scene }
 import ../rules/cast { ChickId, chick_ids }
 import ../rules/kitchen { Kitchen }
-import ../rules/room { Room, sight_range, wall_x }
+import ../rules/room { Room, sight_range }
 import ../rules/vector { Circle, Vector }
 import ./daydream { draw_daydream }
 import ./dyes { tuft_colors }
 import ./interior { skirting_y }
 import ./pen { Pen, box, cream, disc, oval }
+import ./yard { wall_face_x }
 
 // Shades all of the floor that has no line of sight to `eye`.
 pub fn draw_blind_spots(pen: Pen, room: Room, eye: Vector, darkness: F64) {
-  floor = box(0.0, skirting_y, wall_x, 500.0)
+  floor = box(0.0, skirting_y, wall_face_x, 500.0)
 
   // The disc winds the other way from the rest, and so it makes a hole in the shade.
   var shade = floor + disc(eye.x, eye.y, sight_range)

@@ -3,6 +3,7 @@ import ../rules/room { door_bottom, door_top, wall_x }
 import ../rules/vector { Vector }
 import ./pen { Pen, box, cream, disc, oval, scatter }
 
+pub const wall_face_x = wall_x - 14.0
 const yard_width = 1040.0
 
 pub fn draw_yard(pen: Pen) {
@@ -76,7 +77,7 @@ fn draw_henhouse(pen: Pen) {
 }
 
 pub fn draw_side_wall(pen: Pen, is_door_open: Bool) {
-  left = wall_x - 14.0
+  left = wall_face_x
   doorway = door_bottom - door_top
   for stone in 0..19 {
     pen.shape(
