@@ -37,7 +37,7 @@ view Morning() {
     </p>
   }
   <footer>
-    <Onward label="Begin the day" on.press={session.play(:wake)}/>
+    <button class="primary" on.click={session.play(:wake)}>"Begin the day"</button>
   </footer>
 }
 
@@ -69,14 +69,17 @@ view Daytime() {
   <Advice/>
   <footer>
     if session.game.is_last_day() {
-      <Onward label="Open the door" is_advised={@is_all_done} on.press={session.play(:open_door)}/>
+      <button class.primary={@is_all_done} on.click={session.play(:open_door)}>
+        "Open the door"
+      </button>
     } else {
-      <Onward
-        label="Tuck them in"
-        is_advised={@is_all_done}
+      <button
+        class.primary={@is_all_done}
         disabled={not session.game.can_tuck_in()}
-        on.press={session.tuck_in(@is_all_done)}
-      />
+        on.click={session.tuck_in(@is_all_done)}
+      >
+        "Tuck them in"
+      </button>
     }
   </footer>
 }
@@ -87,7 +90,7 @@ view Evening() {
   <p class="advice">{outlook(session.game.kitchen)}</p>
   <footer>
     <button on.click={session.replay_day()}>"Try this day again"</button>
-    <Onward label="On to morning" on.press={session.sleep_until_morning()}/>
+    <button class="primary" on.click={session.sleep_until_morning()}>"On to morning"</button>
   </footer>
 }
 
@@ -110,13 +113,6 @@ view Ending(outdoors: [ChickId]) {
 
 view Tally(label: Str, done: Int, total: Int) {
   <li class.done={done == total}><span>{label}</span><b>"{done} of {total}"</b></li>
-}
-
-// Each of these is replaced by the next in the same spot, so a double click must count only once.
-view Onward(label: Str, is_advised: Bool = true, on.press, ...button) {
-  <button class.primary={is_advised} on.click={if event.click_count < 2 { on.press() }} ...>
-    {label}
-  </button>
 }
 
 // A chick may lose sight of its leader for just a moment, so each piece of advice is held for long
