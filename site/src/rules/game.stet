@@ -1,5 +1,5 @@
 // The story from the first morning to the open door, and what the player may do at each point.
-import ./cast { ChickId, Kind, chick_ids, props }
+import ./cast { ChickId, Kind, brood_size, chick_ids, props }
 import ./dawn { Dawn, Outfit }
 import ./days { last_day, parade, way_out }
 import ./kitchen { Kitchen, never_reopened }
@@ -38,6 +38,12 @@ pub fn Game.new(take dawn: Dawn) -> Game { Game { kitchen: Kitchen(dawn), dawn }
 pub fn Game.play(edit self, move: Move) {
   // The early learning period never reopens.
   claim never_reopened(old @kitchen.minds, @kitchen.minds)
+
+  // Nothing is learned or forgotten except in a step of the kitchen, where it takes a line of
+  // sight.
+  claim move is :pass(_) or every chick in 0..brood_size {
+    identical(@kitchen.minds[chick].picture, (old @kitchen.minds)[chick].picture)
+  }
 
   match move {
     :dress(prop, look) => if @can_dress(prop, look) { @kitchen.dress(prop, look) }

@@ -44,6 +44,7 @@ pub type Kitchen {
 
 pub fn Kitchen.new(dawn: Dawn) -> Kitchen {
   claim identical(result.minds, dawn.minds)
+  claim all_follow_their_best(result)
 
   floor = floor_at(dawn)
   lines = floor.scene().choose_leaders(dawn.minds, Following())
@@ -82,10 +83,7 @@ pub fn Kitchen.step(edit self, ms: StepMs) {
     learned_by_sight(@floor.scene(), chick, (old @minds)[chick], @minds[chick])
   }
 
-  // It follows the visible thing that's closest to its remembered parent.
-  claim every chick in 0..brood_size {
-    is_best_leader(@floor.scene(), chick, @minds[chick], @lines, @lines.leaders[chick])
-  }
+  claim all_follow_their_best(self)
 
   claim never_reopened(old @minds, @minds)
 
@@ -93,6 +91,19 @@ pub fn Kitchen.step(edit self, ms: StepMs) {
   scene = @floor.scene()
   @minds = List.filled_by(brood_size, chick => @after_lesson(chick, scene, ms))
   @lines = scene.choose_leaders(@minds, @lines)
+}
+
+// Each chick follows the visible thing that's closest to its remembered parent.
+spec fn all_follow_their_best(kitchen: Kitchen) -> Bool {
+  every chick in 0..brood_size {
+    is_best_leader(
+      kitchen.floor.scene(),
+      chick,
+      kitchen.minds[chick],
+      kitchen.lines,
+      kitchen.lines.leaders[chick],
+    )
+  }
 }
 
 // No chick has more days of learning left than it had, and a mind that had closed is unchanged.
@@ -141,6 +152,9 @@ pub fn Kitchen.look_of(self, who: Who) -> Look {
 
 // The chicks then choose as if they'd just woken, so trying on an outfit leaves no trace.
 pub fn Kitchen.dress(edit self, prop: Kind, look: Look) {
+  claim all_follow_their_best(self)
+  claim identical(@minds, old @minds)
+
   if edit @thing(prop) is some(thing) { thing.look = look }
   @lines = @floor.scene().choose_leaders(@minds, Following())
 }
