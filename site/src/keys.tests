@@ -1,5 +1,5 @@
 import test_tabs { css, wait }
-import ./player { click_floor, is_teapot_at, open_game }
+import ./player { click_floor, is_teapot_at, open_game, resume_game }
 
 with test_tabs
 
@@ -44,4 +44,14 @@ test "a paused day can be tried again, and the new one isn't paused" {
   tab.click("Begin the day")
   wait(1.5s)
   expect tab.is_visible("119 s to dusk") and is_teapot_at(tab, 265, 425)
+}
+
+test "a pause doesn't outlast a day that's ended during it" {
+  tab = resume_game(2, Kind.teapot.own_look)
+  tab.click("Begin the day")
+  tab.press("p")
+  expect tab.is_visible("Paused")
+  tab.click("Tuck them in")
+  tab.click("End the day")
+  expect not tab.is_visible("Paused")
 }

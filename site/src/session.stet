@@ -28,7 +28,13 @@ pub live is_playing = @game.is_running() and not @is_interrupted
 
 var held_arrows = Set<Text>()
 
-pub fn play(move: Move) { @game.play(move) }
+pub fn play(move: Move) {
+  phase = @game.phase
+  @game.play(move)
+
+  // The panel's buttons work during a pause, and moving the story on ends it.
+  if @game.phase != phase { @is_paused = false }
+}
 
 pub fn sleep_until_morning() {
   play(:sleep)
