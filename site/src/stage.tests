@@ -88,3 +88,26 @@ test "clicking about at random breaks nothing" {
   set_time_limit(120s)
   open_game().run_random_steps(25)
 }
+
+test "a red thread runs from Pip to the teapot" {
+  tab = open_game()
+
+  // The thread is dashed, and has much less green in it than the floor has.
+  greens = List.filled_by(8, i => Text(color_at(tab, 213 + i, 422)[3..5]))
+  expect greens.any(green => green < "80") and greens.any(green => green > "b0")
+}
+
+test "the outer half of a spill disappears when one chick has eaten" {
+  tab = open_game()
+
+  // These are the middles of the first and the last seed of the nearest spill.
+  (inner, outer) = (color_at(tab, 371, 545), color_at(tab, 386, 573))
+  expect is_seed(inner) and is_seed(outer)
+  click_floor(tab, 370, 545)
+  wait(5s)
+  click_floor(tab, 370, 400)
+  wait(2s)
+  expect is_seed(color_at(tab, 371, 545)) and not is_seed(color_at(tab, 386, 573))
+}
+
+fn is_seed(color: Str) -> Bool { color == "#f6c445" }

@@ -13,6 +13,7 @@ test "one change is trusted, two are too many, and a third isn't allowed" {
   tab.click("feathered")
   expect tab.is_visible("0 changes left today") and tab.is_disabled("strut")
   expect tab.has_text(css(".advice"), "too strange for all of them")
+  expect tab.texts(css(".leader"))[0] == "Doubtfully trails Bean (33% match)"
   tab.click("jug")
   expect tab.is_disabled("red") and not tab.is_disabled("blue")
 
@@ -34,6 +35,7 @@ test "a walk in a new disguise is remembered the next morning" {
   tab = resume_game(3, Kind.teapot.own_look)
   tab.click("brown")
   tab.click("Begin the day")
+  expect tab.texts(css(".chores b"))[0] == "0 of 6"
   for lap in 0..12 {
     click_floor(tab, if lap % 2 == 0 { 60 } else { 280 }, 425)
     wait(1s)
@@ -45,6 +47,8 @@ test "a walk in a new disguise is remembered the next morning" {
   tab.click("On to morning")
   tab.reload()
   expect tab.texts(css(".likeness")) == List.filled(6, "33% hen")
+  (bar, filled) = (css(".brood li:first-child .bar"), css(".brood li:first-child .bar span"))
+  expect (100.0 * tab.bounding_box(filled).width / tab.bounding_box(bar).width).round() == 33.0
   expect tab.attribute("brown", "aria-pressed") == some("true")
   expect tab.is_visible("2 changes left today") and tab.count(css("[data-tip=Weary]")) == 6
 }

@@ -53,20 +53,34 @@ pub fn draw_halo(pen: Pen, place: Vector, time: F64) {
 // A hatchling's thoughts show for at least this long.
 const first_thoughts_ms = 4400
 
+type Feeling = wonder | doubt | growing_love | calm
+
+fn feeling_of(kitchen: Kitchen, scene: Scene, chick: ChickId) -> Feeling {
+  (mind, leader) = (kitchen.minds[chick], kitchen.lines.leaders[chick])
+  if kitchen.floor.chicks[chick].awake_ms < first_thoughts_ms or not mind.is_attached() {
+    return :wonder
+  }
+
+  if not (leader is some(who) and mind.trusts(kitchen.look_of(who))) { return :doubt }
+  teacher = scene.teacher(chick, mind, leader) else return :calm
+  if mind.is_learning() and mind.percent(teacher.look) < 100 { :growing_love } else { :calm }
+}
+
 pub fn draw_feelings(pen: Pen, kitchen: Kitchen, scene: Scene, watched: ChickId?, time: F64) {
   for chick in chick_ids {
     place = scene.eyes[chick] else continue
-    (mind, leader) = (kitchen.minds[chick], kitchen.lines.leaders[chick])
-    is_new = kitchen.floor.chicks[chick].awake_ms < first_thoughts_ms or not mind.is_attached()
+    feeling = if watched == some(chick) {
+      Feeling.wonder
+    } else {
+      feeling_of(kitchen, scene, chick)
+    }
+
     beat = time + F64(chick) * 0.37
-    pen.at(place.x, place.y, () => {
-      if is_new or watched == some(chick) {
-        draw_daydream(pen, mind.picture, time)
-      } else if not (leader is some(who) and mind.trusts(kitchen.look_of(who))) {
-        draw_doubt(pen, beat)
-      } else if mind.is_learning() and scene.teacher(chick, mind, leader) is some(teacher) {
-        if mind.percent(teacher.look) < 100 { draw_heart(pen, beat.floor_mod(1.0)) }
-      }
+    pen.at(place.x, place.y, () => match feeling {
+      :wonder => draw_daydream(pen, kitchen.minds[chick].picture, time)
+      :doubt => draw_doubt(pen, beat)
+      :growing_love => draw_heart(pen, beat.floor_mod(1.0))
+      :calm => {}
     })
   }
 }

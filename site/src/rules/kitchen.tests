@@ -59,6 +59,23 @@ test "a weary chick learns half as fast" {
   expect kitchen.minds[0].percent(look) == percent
 }
 
+test "a weary chick walks more slowly" {
+  (is_weary, x) = each((false, 306.0), (true, 271.0))
+  var kitchen = Kitchen(Dawn { ..Dawn.first(), weary: List.filled(brood_size, is_weary) })
+  kitchen.send(:teapot, Vector(600.0, 420.0))
+  run(edit kitchen, 1s)
+  expect kitchen.floor.chicks[0].body.position.x.round() == x
+}
+
+test "the scene holds each thing as it's dressed, and each chick that has hatched" {
+  look = Look(:white, :round, :glide)
+  scene = Kitchen(Dawn { ..Dawn.first(), outfits: [Outfit { prop: :teapot, look }] }).floor.scene()
+  things = [Kind.teapot, :jug, :loaf, :boot, :cat, :mouse].map(kind => Who.thing(kind))
+  expect scene.figures.map(figure => figure.who) == things + [Who.chick(0)]
+  expect scene.figures[0].look == look and scene.figures[0].position == Vector(265.0, 425.0)
+  expect scene.eyes == [some(Vector(166.0, 420.0)), none, none, none, none, none]
+}
+
 test "the cat can't be sent anywhere" {
   var kitchen = Kitchen(Dawn.first())
   kitchen.send(:cat, hearth.center)
