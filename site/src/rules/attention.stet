@@ -116,6 +116,8 @@ pub fn Scene.choose_leaders(self, minds: PerChick<Mind>, last: Following) -> Fol
   var lines = Following()
   for chick in 0..brood_size {
     invariant every later in chick..brood_size { lines.leaders[later] is none }
+
+    // A later choice can only rule out more leaders, so an earlier one stays the best.
     invariant every earlier in 0..chick {
       is_best_leader(self, earlier, minds[earlier], lines, lines.leaders[earlier])
     }
