@@ -103,19 +103,34 @@ test "moves that don't fit the first morning do nothing" {
 
 type Coordinate = Int where -100 <= it <= 1200
 
-test "wherever props are sent, everyone stays indoors and out of the furniture" (
-  day: days.DayNumber,
-  orders: List<(Kind, Coordinate, Coordinate)>,
-) {
+// Gives an order each half second, with a brood that has never met the hen.
+fn after_orders(day: days.DayNumber, orders: [(Kind, Coordinate, Coordinate)]) -> Game {
   var game = Game(Dawn { ..Dawn.first(), day })
   game.play(:wake)
-  for (kind, x, y) in orders {
+  for index, (kind, x, y) in orders {
     game.play(:send(kind, Vector(F64(x), F64(y))))
     pass_time(edit game, 500ms)
+    is_last_dusk = day == 6 and 500ms * (index + 1) >= 2m
     scene = game.kitchen.floor.scene()
+    expect scene.room.is_door_open == is_last_dusk
     for figure in scene.figures {
-      expect not is_outdoors(figure.position)
+      expect not is_outdoors(figure.position) or (is_last_dusk and figure.who == :thing(:hen))
       expect not scene.room.furniture.any(item => item.footprint.holds(figure.position))
     }
   }
+
+  game
+}
+
+test "wherever props are sent, all keep out of the furniture, and only the hen leaves, at the last dusk" (
+  day: days.DayNumber,
+  orders: List<(Kind, Coordinate, Coordinate)>,
+) {
+  _ = after_orders(day, orders)
+}
+
+test "the hen goes out at the last dusk, and a prop that's sent after her stays in" {
+  order: (Kind, Coordinate, Coordinate) = (:teapot, 1200, 400)
+  game = after_orders(6, List.filled(249, order))
+  expect game.kitchen.thing(:hen) is some(hen) and is_outdoors(hen.body.position)
 }
