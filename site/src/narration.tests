@@ -1,4 +1,4 @@
-import ./rules/dawn { Dawn }
+import ./rules/dawn { Dawn, all_attached_to, dawn_of }
 import ./rules/farmer { gentle_disguises, pass_time, raised_until }
 import ./rules/mind { Mind }
 
@@ -35,17 +35,17 @@ test "the bedtime report tells the hungry from the cold" {
 }
 
 test "the fitting report says who would be left out" {
-  var dawn = Dawn.first()
-  dawn.minds =
+  minds =
     chick_ids.map(id => Mind.attached_to((if id < 4 { Kind.cat } else { Kind.mouse }).own_look))
-  expect fitting_report(Kitchen(dawn), :jug)
+  expect fitting_report(Kitchen(dawn_of(1, minds: minds)), :jug)
     == "Moss and Tuck will trust the jug like this, but Pip, Bean, Dot and Fig won't."
 }
 
 test "the last evening of learning names the chicks that aren't ready" {
-  var dawn = raised_until(5, gentle_disguises).dawn
-  expect outlook(Kitchen(dawn)).starts_with("Every one")
-  dawn.minds[3] = Mind.attached_to(Kind.goose.own_look)
+  expect outlook(raised_until(5, gentle_disguises).kitchen).starts_with("Every one")
+  var minds = all_attached_to(Kind.hen.own_look)
+  minds[3] = Mind.attached_to(Kind.goose.own_look)
+  dawn = dawn_of(5, minds: minds)
   expect outlook(Kitchen(dawn)).ends_with("for good. Fig won't go outdoors with the hen.")
   expect outlook(Kitchen(Dawn.first())).starts_with("There are 4 more days")
 }

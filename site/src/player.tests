@@ -1,10 +1,9 @@
 // Steps that the page tests share. Places are in the kitchen's own units.
 import json
 import test_tabs { BrowserTab, css, open_tab, wait }
-import ./rules/dawn { Dawn, Outfit }
+import ./rules/dawn { all_attached_to, dawn_of }
 import ./rules/days { DayNumber }
 import ./rules/looks { Look }
-import ./rules/mind { Mind }
 
 pub const teapot_red = "#d8402f"
 
@@ -17,17 +16,7 @@ pub fn open_game() -> BrowserTab {
 
 // Opens a saved game, in which the teapot is dressed as `mother` and all six chicks love it.
 pub fn resume_game(day: DayNumber, mother: Look) -> BrowserTab {
-  var mind = Mind.attached_to(mother)
-  for _ in 1..day { mind.sleep() }
-  outfits: List<Outfit> = [Outfit { prop: :teapot, look: mother }]
-  dawn = Dawn {
-    day,
-    minds: List.filled(6, mind),
-    weary: List.filled(6, false),
-    outfits,
-    snug_nights: day / 2,
-  }
-
+  dawn = dawn_of(day, minds: all_attached_to(mother), teapot: mother)
   tab = open_game()
   tab.store(:local, "dawn", json.encode(dawn))
   tab.reload()

@@ -1,3 +1,4 @@
+import json
 import test_tabs { BrowserTab, css, wait }
 import ./player { is_teapot_at, click_floor, open_game, resume_game }
 
@@ -46,4 +47,13 @@ test "a save that can't be read gives a new game" {
   tab.store(:local, "dawn", `{"day":3,"minds":[],"weary":[]}`)
   tab.reload()
   expect tab.is_visible("Day 1 of 6")
+}
+
+test "a save for the last day that has learning left gives a new game" {
+  tab = open_game()
+  forged = json.encode(Dawn.first()).replace(`"day":1`, `"day":6`)
+  expect forged.contains(`"day":6`)
+  tab.store(:local, "dawn", forged)
+  tab.reload()
+  expect tab.is_visible("Day 1 of 6") and tab.is_visible("5 days of learning left")
 }

@@ -1,20 +1,23 @@
 // All that lasts from one day to the next.
 import json { Json }
 import ./cast { Kind, PerChick, brood_size }
-import ./days { DayNumber }
+import ./days { DayNumber, last_day }
 import ./looks { Look }
 import ./mind { Mind }
 
 pub data Outfit { prop: Kind, look: Look }
 
-pub data Dawn {
-  day: DayNumber,
-  minds: PerChick<Mind>,
-  weary: PerChick<Bool>,
-  outfits: List<Outfit> = [],
+// A save that breaks one of these claims isn't read.
+pub type Dawn {
+  pub readonly day: DayNumber,
+  pub readonly minds: PerChick<Mind>,
+  pub readonly weary: PerChick<Bool>,
+  pub readonly outfits: List<Outfit> = [],
   // How many nights the whole brood has gone to bed fed and warm.
-  snug_nights: Int = 0,
+  pub readonly snug_nights: Int = 0,
 } where 0 <= snug_nights < day
+  claim @minds.all(mind => mind.days_left == last_day - @day)
+  claim @outfits.all(outfit => outfit.prop.is_prop)
 
 pub Dawn is Json
 
@@ -25,6 +28,22 @@ pub fn Dawn.first() -> Dawn {
   })
 
   Dawn { day: 1, minds, weary: List.filled(brood_size, false) }
+}
+
+// The morning after this one, given how things stood at bedtime.
+pub fn Dawn.next(
+  self,
+  take minds: PerChick<Mind>,
+  take weary: PerChick<Bool>,
+  take outfits: List<Outfit>,
+) -> Dawn {
+  proved require @day < last_day
+  proved require minds.all(mind => mind.days_left == last_day - @day)
+  proved require outfits.all(outfit => outfit.prop.is_prop)
+
+  for edit mind in minds { mind.sleep() }
+  snug_nights = @snug_nights + (if weary.has(true) { 0 } else { 1 })
+  Dawn { day: @day + 1, minds, weary, outfits, snug_nights }
 }
 
 pub fn Dawn.look_of(self, kind: Kind) -> Look {

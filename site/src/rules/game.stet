@@ -31,8 +31,17 @@ pub type Game {
   pub readonly phase: Phase = :morning,
   pub readonly elapsed_ms: Int = 0,
 }
+  // Wherever a game started from, the day's number says how much learning is left.
+  claim every chick in 0..brood_size { @kitchen.minds[chick].days_left == 6 - @dawn.day }
+  claim never_reopened(@kitchen.minds, @dawn.minds)
+  claim if @phase == :evening { @dawn.day < last_day }
 
 pub fn Game.new(take dawn: Dawn) -> Game { Game { kitchen: Kitchen(dawn), dawn } }
+
+// Trying a day again and reloading both start a game from the dawn of the one being played.
+pub proof fn going_back_never_reopens(game: Game) {
+  claim if Game(game.dawn) returns again { never_reopened(game.kitchen.minds, again.kitchen.minds) }
+}
 
 // This is the only way to change a game. A move that doesn't fit the moment does nothing.
 pub fn Game.play(edit self, move: Move) {
@@ -105,16 +114,9 @@ fn Game.open_door(edit self) {
 }
 
 fn Game.next_dawn(self) -> Dawn {
-  floor = @kitchen.floor
-  weary = floor.chicks.map(chick => not chick.is_content())
-  var minds = copy @kitchen.minds
-  for edit mind in minds { mind.sleep() }
+  proved require @phase == :evening
 
-  Dawn {
-    day: @dawn.day + 1,
-    minds,
-    outfits: props.map(prop => Outfit { prop, look: @kitchen.look_of(:thing(prop)) }),
-    snug_nights: @dawn.snug_nights + (if weary.has(true) { 0 } else { 1 }),
-    weary,
-  }
+  weary = @kitchen.floor.chicks.map(chick => not chick.is_content())
+  outfits = props.map(prop => Outfit { prop, look: @kitchen.look_of(:thing(prop)) })
+  @dawn.next(copy @kitchen.minds, weary, outfits)
 }

@@ -1,3 +1,4 @@
+import ./dawn { dawn_of }
 import ./farmer { gentle_disguises, lead_to, pass_time, raised_until }
 import ./mind { Mind }
 
@@ -35,13 +36,10 @@ test "the door opens by itself at dusk, and those who doubt the hen don't hold u
   chosen = each(0..64)
   devoted = chick_ids.filter(chick => (chosen >> chick) % 2 == 1)
   minds = chick_ids.map(chick => {
-    var mind =
-      Mind.attached_to(Look(:brown, :feathered, if devoted.has(chick) { :strut } else { :glide }))
-    for _ in 0..5 { mind.sleep() }
-    mind
+    Mind.attached_to(Look(:brown, :feathered, if devoted.has(chick) { :strut } else { :glide }))
   })
 
-  var game = Game(Dawn { ..Dawn.first(), day: last_day, minds })
+  var game = Game(dawn_of(last_day, minds: minds))
   for edit chick in game.kitchen.floor.chicks { chick.body.position.x += 680.0 }
   game.elapsed_ms = day_ms - 5000
   game.play(:wake)
@@ -74,7 +72,7 @@ test "a brood that's looked after sleeps snug, and one that's left alone wakes w
 }
 
 test "a morning has two changes among all the props, and one that's put back is free" {
-  var game = Game(Dawn { ..Dawn.first(), day: 2 })
+  var game = Game(dawn_of(2))
   expect not game.can_dress(:teapot, Kind.hen.own_look)
   expect not game.can_dress(:cat, Look(:red, :long, :glide))
   game.play(:dress(:teapot, Look(:brown, :round, :glide)))
@@ -105,7 +103,7 @@ type Coordinate = Int where -100 <= it <= 1200
 
 // Gives an order each half second, with a brood that has never met the hen.
 fn after_orders(day: days.DayNumber, orders: [(Kind, Coordinate, Coordinate)]) -> Game {
-  var game = Game(Dawn { ..Dawn.first(), day })
+  var game = Game(dawn_of(day))
   game.play(:wake)
   for index, (kind, x, y) in orders {
     game.play(:send(kind, Vector(F64(x), F64(y))))

@@ -1,5 +1,5 @@
 import ./chick { full_belly }
-import ./dawn { Outfit }
+import ./dawn { all_attached_to, dawn_of }
 import ./room { hearth }
 
 fn run(edit kitchen: Kitchen, time: Duration) {
@@ -8,12 +8,8 @@ fn run(edit kitchen: Kitchen, time: Duration) {
 
 // The third day, for a brood that loves the plain teapot, which is now dressed as `look`.
 fn teapot_brood(look: Look, is_weary: Bool = false) -> Kitchen {
-  Kitchen(Dawn {
-    day: 3,
-    minds: List.filled(brood_size, Mind.attached_to(Kind.teapot.own_look)),
-    weary: List.filled(brood_size, is_weary),
-    outfits: [Outfit { prop: :teapot, look }],
-  })
+  minds = all_attached_to(Kind.teapot.own_look)
+  Kitchen(dawn_of(3, minds: minds, is_weary: is_weary, teapot: look))
 }
 
 test "left alone, the hatchlings fall for the cat and the tin mouse" {
@@ -61,7 +57,7 @@ test "a weary chick learns half as fast" {
 
 test "a weary chick walks more slowly" {
   (is_weary, x) = each((false, 306.0), (true, 271.0))
-  var kitchen = Kitchen(Dawn { ..Dawn.first(), weary: List.filled(brood_size, is_weary) })
+  var kitchen = Kitchen(dawn_of(1, is_weary: is_weary))
   kitchen.send(:teapot, Vector(600.0, 420.0))
   run(edit kitchen, 1s)
   expect kitchen.floor.chicks[0].body.position.x.round() == x
@@ -69,7 +65,7 @@ test "a weary chick walks more slowly" {
 
 test "the scene holds each thing as it's dressed, and each chick that has hatched" {
   look = Look(:white, :round, :glide)
-  scene = Kitchen(Dawn { ..Dawn.first(), outfits: [Outfit { prop: :teapot, look }] }).floor.scene()
+  scene = Kitchen(dawn_of(1, teapot: look)).floor.scene()
   things = [Kind.teapot, :jug, :loaf, :boot, :cat, :mouse].map(kind => Who.thing(kind))
   expect scene.figures.map(figure => figure.who) == things + [Who.chick(0)]
   expect scene.figures[0].look == look and scene.figures[0].position == Vector(265.0, 425.0)
