@@ -8,8 +8,9 @@ import ./rules/game { Game, Move }
 import ./rules/mind { longest_step_ms }
 import ./rules/vector { Vector }
 
-// Each dawn is saved, so a reload goes back to the start of the day.
-live saved = storage.slot("dawn", Dawn.first())
+// Each dawn is saved, so a reload goes back to the start of the day. Every tab moves on to a dawn
+// that's saved, or one that was left behind would later save an earlier day, and reopen learning.
+live saved = storage.slot("dawn", Dawn.first(), on.outside_change: catch_up())
 
 pub var game = Game(@saved.value)
 
@@ -45,9 +46,11 @@ pub fn toggle_pause() { @is_paused = @game.is_running() and not @is_paused }
 
 pub fn show_help(is_shown: Bool) { @shows_help = is_shown }
 
-pub fn replay_day() { go_back_to(@game.dawn) }
+pub fn replay_day() { begin_at(@game.dawn) }
 
-fn go_back_to(take dawn: Dawn) {
+fn catch_up() { begin_at(@saved.value) }
+
+fn begin_at(take dawn: Dawn) {
   @game = Game(dawn)
   @is_paused = false
 }
@@ -63,7 +66,7 @@ pub action start_over() {
       is_destructive: true,
     )
   if not is_sure { return }
-  go_back_to(Dawn.first())
+  begin_at(Dawn.first())
   @saved.set(@game.dawn)
   @in_hand = :teapot
   @watched = none

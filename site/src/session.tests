@@ -57,3 +57,31 @@ test "a save for the last day that has learning left gives a new game" {
   tab.reload()
   expect tab.is_visible("Day 1 of 6") and tab.is_visible("5 days of learning left")
 }
+
+test "a tab that was left behind can't bring back learning that ended in another" {
+  set_time_limit(120s)
+  ahead = resume_game(4, Kind.teapot.own_look)
+  behind = open_game()
+  behind.click("Begin the day")
+  give_up_on_the_day(behind)
+  for _ in 4..=5 {
+    ahead.click("Begin the day")
+    give_up_on_the_day(ahead)
+    ahead.click("On to morning")
+  }
+
+  wait(500ms)
+  if behind.is_visible("On to morning") { behind.click("On to morning") }
+  ahead.reload()
+  for tab in [ahead, behind] {
+    expect tab.is_visible("Day 6 of 6") and tab.is_visible("Their learning is over")
+  }
+}
+
+test "new eggs in one tab are new eggs in all" {
+  (one, other) = (resume_game(3, Kind.teapot.own_look), open_game())
+  one.click("Start over")
+  one.click("Hatch new eggs")
+  wait(500ms)
+  expect other.is_visible("Day 1 of 6")
+}
