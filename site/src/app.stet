@@ -6,8 +6,13 @@ import ./help { Help }
 import ./keys
 import ./masthead { Masthead }
 import ./panel { Panel }
+import ./rules/game { Game }
 import ./session
 import ./stage { Stage }
+
+// Apart from making a move, the page can only go back to dawn, load the save or hatch new eggs.
+claim never uses Game.new except [Game.play, session.resumed, session.begin_at]
+claim never uses session.begin_at except [session.replay_day, session.catch_up, session.start_over]
 
 view Page() {
   <main

@@ -12,7 +12,9 @@ import ./rules/vector { Vector }
 // that's saved, or one that was left behind would later save an earlier day, and reopen learning.
 live saved = storage.slot("dawn", Dawn.first(), on.outside_change: catch_up())
 
-pub var game = Game(@saved.value)
+pub var game = resumed()
+
+fn resumed() -> Game { Game(@saved.value) }
 
 // The prop that the pointer, the arrow keys and the wardrobe act on.
 pub var in_hand = Kind.teapot
