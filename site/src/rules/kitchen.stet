@@ -19,6 +19,30 @@ const awake_before_dawn_ms = 60_000
 pub data Floor { room: Room, things: List<Thing>, chicks: PerChick<Chick>, spills: List<Spill> }
 
 pub fn Floor.scene(self) -> Scene {
+  claim identical(result.room, @room)
+
+  // A chick looks out from where it stands, once it has hatched.
+  claim every id, chick in @chicks {
+    identical(result.eyes[id], if chick.awake_ms < 0 { none } else { some(chick.body.position) })
+  }
+
+  // The scene has every thing and every hatched chick, and nothing else.
+  claim every thing in @things {
+    any figure in result.figures { shows_thing(figure, thing) }
+  }
+
+  claim every id in 0..brood_size {
+    @chicks[id].awake_ms < 0
+      or any figure in result.figures { shows_chick(figure, id, @chicks[id]) }
+  }
+
+  claim every figure in result.figures {
+    match figure.who {
+      :thing(_) => any thing in @things { shows_thing(figure, thing) }
+      :chick(id) => @chicks[id].awake_ms >= 0 and shows_chick(figure, id, @chicks[id])
+    }
+  }
+
   var figures = @things.map(thing => thing.figure())
   for id, chick in @chicks {
     if not chick.is_hatched() { continue }
@@ -33,6 +57,18 @@ pub fn Floor.scene(self) -> Scene {
 
   eyes = @chicks.map(chick => if chick.is_hatched() { some(chick.body.position) } else { none })
   Scene { room: @room, figures, eyes }
+}
+
+spec fn shows_thing(figure: Figure, thing: Thing) -> Bool {
+  figure.who == :thing(thing.kind) and figure.look == thing.look and shows_body(figure, thing.body)
+}
+
+spec fn shows_chick(figure: Figure, id: ChickId, chick: Chick) -> Bool {
+  figure.who == :chick(id) and figure.look == chick_look and shows_body(figure, chick.body)
+}
+
+spec fn shows_body(figure: Figure, body: Body) -> Bool {
+  identical(figure.position, body.position) and figure.is_moving == body.is_moving()
 }
 
 // Other files may move things about the floor, but only this one can touch the minds and the lines.

@@ -86,3 +86,9 @@ test "once the cat has gone, the loaf can fetch the chicks that loved it" {
   run(edit kitchen, 5s)
   expect kitchen.lines.leaders[1..4].all(leader => leader == some(:thing(:loaf)))
 }
+
+// A leader is known by its kind, so two of a kind could be mistaken for each other.
+test "no day has two things of one kind" {
+  kinds = Kitchen(dawn_of(each(1..=6))).floor.things.map(thing => thing.kind)
+  expect Set.of(kinds).size == kinds.size
+}
