@@ -19,7 +19,11 @@ pub fn Impression.new() -> Impression { Impression { strengths: [0; most_traits]
 
 pub fn Impression.of(self, seen: Trait) -> Strength { @strengths[seen] }
 
-pub fn Impression.is_blank(self) -> Bool { @strengths.all(strength => strength == 0) }
+pub fn Impression.is_blank(self) -> Bool {
+  claim result == every seen in 0..most_traits { @of(seen) == 0 }
+
+  @strengths.all(strength => strength == 0)
+}
 
 // Strengthens the trait that was seen, and lets each of the others fade by as much.
 pub fn Impression.deepen(edit self, seen: Trait, amount: Strength) {

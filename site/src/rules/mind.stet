@@ -52,17 +52,68 @@ pub fn Mind.is_attached(self) -> Bool { not @picture.motion.is_blank() }
 
 // How close a look is to the remembered parent. Color, shape and motion count equally.
 pub fn Mind.likeness(self, look: Look) -> Int {
+  claim result == remembered_of(@picture, look).sum()
+
   @picture.color.of(Int(look.color))
     + @picture.shape.of(Int(look.shape))
     + @picture.motion.of(Int(look.motion))
 }
 
+spec fn remembered_of(picture: Picture, look: Look) -> [Int] {
+  [
+    picture.color.of(Int(look.color)),
+    picture.shape.of(Int(look.shape)),
+    picture.motion.of(Int(look.motion)),
+  ]
+}
+
+// Whether a picture is of this one look, with no trace of another.
+spec fn is_just(picture: Picture, parent: Look) -> Bool {
+  (every c: Color {
+    picture.color.of(Int(c)) == if c == parent.color { full_strength } else { 0 }
+  })
+    and (every s: Shape {
+      picture.shape.of(Int(s)) == if s == parent.shape { full_strength } else { 0 }
+    })
+    and (every m: Motion {
+      picture.motion.of(Int(m)) == if m == parent.motion { full_strength } else { 0 }
+    })
+}
+
+// Nothing outscores the parent itself, and each way in which a look differs costs a third.
+pub proof fn each_difference_costs_a_third(mind: Mind, parent: Look, look: Look) {
+  require is_just(mind.picture, parent)
+
+  claim mind.percent(look) == [100, 66, 33, 0][look.differences(parent)]
+  claim mind.trusts(look) == (look.differences(parent) <= 1)
+  claim mind.is_devoted_to(look) == (look == parent)
+}
+
 // This rounds down, so that a figure on the page never promises more than the chick will do.
-pub fn Mind.percent(self, look: Look) -> Int { @likeness(look) * 100 / perfect_likeness }
+pub fn Mind.percent(self, look: Look) -> Int {
+  claim 0 <= result <= 100
+  claim is_match(self, look, result) and not is_match(self, look, result + 1)
 
-pub fn Mind.trusts(self, look: Look) -> Bool { @percent(look) >= trusting_percent }
+  @likeness(look) * 100 / perfect_likeness
+}
 
-pub fn Mind.is_devoted_to(self, look: Look) -> Bool { @percent(look) >= devoted_percent }
+// Whether a look is at least this good a match, with no rounding. Claims spell out the figure that
+// the player is promised, so that a slip in a constant can't change both.
+pub spec fn is_match(mind: Mind, look: Look, percent: Int) -> Bool {
+  100 * remembered_of(mind.picture, look).sum() >= percent * 3 * full_strength
+}
+
+pub fn Mind.trusts(self, look: Look) -> Bool {
+  claim result == is_match(self, look, 50)
+
+  @percent(look) >= trusting_percent
+}
+
+pub fn Mind.is_devoted_to(self, look: Look) -> Bool {
+  claim result == is_match(self, look, 75)
+
+  @percent(look) >= devoted_percent
+}
 
 pub fn Picture.main_color(self) -> Color? {
   if @color.is_blank() { none } else { Color.all.max_by(color => @color.of(Int(color))) }
@@ -95,6 +146,12 @@ pub fn Mind.watch(edit self, look: Look, ms: StepMs) {
   claim if not old @is_learning() { identical(self, old self) }
   claim if old @is_attached() and not old @trusts(look) { identical(self, old self) }
   claim gained_only_from(old @picture, @picture, look)
+
+  // A chick never loses its parent, and a look that it trusts grows on it until it's a full match.
+  claim if old @is_attached() { @is_attached() }
+  claim if old @is_learning() and old @is_attached() and old @trusts(look) {
+    @likeness(look) >= min(old @likeness(look) + ms, 3 * full_strength)
+  }
 
   if not @is_learning() { return }
   if not @is_attached() {

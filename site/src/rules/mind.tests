@@ -42,3 +42,35 @@ test "learning lasts for five days, and no number of nights brings it back" {
   study(edit mind, brown_teapot, 10_000)
   expect mind.percent(brown_teapot) == (if nights < 5 { 100 } else { 66 })
 }
+
+// The mind of a chick on its first day, which finds the hen just this good a match, from 34% up.
+pub fn percent_hen(percent: Int) -> Mind {
+  var mind = Mind.attached_to(brown_teapot)
+  for look in [Look(:brown, :feathered, :glide), hen] {
+    while mind.percent(hen) < percent and mind.percent(look) < 100 { mind.watch(look, 50) }
+  }
+
+  mind
+}
+
+test "trust begins at a 50% match, and devotion at 75%" {
+  percent = each(34..=100)
+  mind = percent_hen(percent)
+  expect mind.percent(hen) == percent
+  expect mind.trusts(hen) == (percent >= 50)
+  expect mind.is_devoted_to(hen) == (percent >= 75)
+}
+
+test "a 49% match teaches nothing, and a 50% match is learned by heart" {
+  (before, after) = each((49, 49), (50, 100))
+  var mind = percent_hen(before)
+  study(edit mind, hen, 10_000)
+  expect mind.percent(hen) == after
+}
+
+test "a first look at just one thing leaves a picture of just that thing" (
+  parent: Look,
+  look: Look,
+) {
+  expect Mind.attached_to(parent).percent(look) == [100, 66, 33, 0][look.differences(parent)]
+}
