@@ -24,3 +24,10 @@ test "each visitor reaches all of its stops, and then leaves or begins again" {
     expect (visitor.presence() == 0.0) == start.route.is_empty()
   }
 }
+
+test "the furniture stands on the floor, at a size that the proof of sight covers" {
+  for item in day(each(1..=last_day)).furniture {
+    expect Room { furniture: [] }.nearest_free(item.footprint.center) == item.footprint.center
+    expect 1.0 <= item.footprint.radius <= 100.0
+  }
+}
