@@ -50,9 +50,18 @@ fn joined(behind: Behind, chick: ChickId, next: ChickId) -> Behind {
 
 // The thing at the front of a chick's line, if there is one.
 pub fn Following.head(self, chick: ChickId) -> Kind? {
+  claim every kind: Kind { (result == some(kind)) == is_in_line_behind(self, chick, kind) }
+
   match try @leaders[chick] {
     :thing(kind) => kind
     :chick(next) => @head(next)
+  }
+}
+
+// Whether a chick follows a thing, or is somewhere behind a chick that does.
+pub spec fn is_in_line_behind(following: Following, chick: ChickId, kind: Kind) -> Bool {
+  any front in 0..brood_size {
+    (front == chick or following.behind[chick][front]) and following.leaders[front] == some(:thing(kind))
   }
 }
 

@@ -5,8 +5,7 @@ import ./days { last_day, parade, way_out }
 import ./kitchen { Kitchen, never_reopened }
 import ./looks { Look }
 import ./mind { StepMs }
-import ./procession { would_go_outdoors }
-import ./room { is_outdoors }
+import ./procession { loves_the_hen, only_hers_went_out, would_go_outdoors }
 import ./vector { Vector }
 
 pub const day_ms = 120_000
@@ -35,6 +34,20 @@ pub type Game {
   claim every chick in 0..brood_size { @kitchen.minds[chick].days_left == 6 - @dawn.day }
   claim never_reopened(@kitchen.minds, @dawn.minds)
   claim if @phase == :evening { @dawn.day < last_day }
+  claim @kitchen.floor.room.is_door_open == (@phase is :leaving | :ended(_))
+  claim if @kitchen.floor.room.is_door_open { @dawn.day == last_day }
+  // No chick that doubts the hen is ever in the yard.
+  claim every id, chick in @kitchen.floor.chicks {
+    if chick.is_outdoors() {
+      @kitchen.floor.room.is_door_open and loves_the_hen(@kitchen.minds[id])
+    }
+  }
+  // For as long as the ending shows, it counts each chick that's outdoors once, and no other.
+  claim if @phase is :ended(counted) {
+    every id in 0..brood_size {
+      counted.count_of(id) == if @kitchen.floor.chicks[id].is_outdoors() { 1 } else { 0 }
+    }
+  }
 
 pub fn Game.new(take dawn: Dawn) -> Game { Game { kitchen: Kitchen(dawn), dawn } }
 
@@ -53,6 +66,12 @@ pub fn Game.play(edit self, move: Move) {
   claim move is :pass(_) or every chick in 0..brood_size {
     identical(@kitchen.minds[chick].picture, (old @kitchen.minds)[chick].picture)
   }
+
+  // A chick goes outdoors only behind the hen, and at 75% or more.
+  spec was = old @kitchen
+  claim only_hers_went_out(
+    was.floor.chicks, @kitchen.floor.chicks, was.floor.room, was.minds, was.lines,
+  )
 
   match move {
     :dress(prop, look) => if @can_dress(prop, look) { @kitchen.dress(prop, look) }
@@ -98,14 +117,19 @@ fn Game.pass(edit self, ms: StepMs) {
   @elapsed_ms += ms
   if @phase == :daytime and @elapsed_ms >= day_ms {
     if @is_last_day() { @open_door() } else { @phase = :evening }
-  } else if @phase == :leaving and @kitchen.thing(:hen) is some(hen) and hen.ahead.is_empty() {
-    @phase = :ended(
-      @hens_chicks().filter(chick => is_outdoors(@kitchen.floor.chicks[chick].body.position))
-    )
+  } else if @phase is :ended(_) or (@phase == :leaving and has_hen_left(@kitchen)) {
+    // The chicks go on walking after the ending, so they're counted again at each step.
+    @phase = :ended(@kitchen.chicks_outdoors())
   }
 }
 
+fn has_hen_left(kitchen: Kitchen) -> Bool {
+  kitchen.thing(:hen) is some(hen) and hen.ahead.is_empty()
+}
+
 fn Game.open_door(edit self) {
+  proved require @is_last_day()
+
   @phase = :leaving
   @kitchen.floor.room.is_door_open = true
   edit hen = @kitchen.thing(:hen) else panic("the hen is always there on the last day")

@@ -1,6 +1,7 @@
 import ./dawn { dawn_of }
 import ./farmer { gentle_disguises, lead_to, pass_time, raised_until }
-import ./mind { Mind }
+import ./mind { Mind, percent_hen }
+import ./room { is_outdoors }
 
 fn ending(disguises: [Look], from: Dawn = Dawn.first()) -> Phase {
   var game = raised_until(last_day, disguises, from: from)
@@ -49,6 +50,58 @@ test "the door opens by itself at dusk, and those who doubt the hen don't hold u
   pass_time(edit game, 15s)
   expect game.phase == :ended(devoted)
   expect game.kitchen.floor.chicks.count(chick => is_outdoors(chick.body.position)) == devoted.size
+}
+
+// The door has just opened, on chicks that stand by the hen and find her this good a match.
+fn at_the_open_door(percents: [Int; brood_size]) -> Game {
+  var game = Game(dawn_of(last_day, minds: percents.map(percent => percent_hen(percent))))
+  game.kitchen.floor.things.retain(thing => thing.kind != :goose)
+  for edit chick in game.kitchen.floor.chicks { chick.body.position.x += 680.0 }
+  game.play(:wake)
+  game.play(:pass(50))
+  game.play(:open_door)
+  game
+}
+
+test "a chick crosses the doorstep at 75% hen, and not at 74%" {
+  var game = at_the_open_door([74, 75, 70, 100, 76, 73])
+  expect chick_ids.all(chick => game.kitchen.lines.head(chick) == some(:hen))
+  pass_time(edit game, 15s)
+  expect game.phase == :ended([1, 3, 4])
+}
+
+test "a chick that loves the hen stays in if it isn't behind her" {
+  var game = at_the_open_door([100; brood_size])
+  game.kitchen.floor.chicks[2].body.position = Vector(100.0, 420.0)
+  pass_time(edit game, 15s)
+  expect game.phase == :ended([0, 1, 3, 4, 5])
+}
+
+test "a chick of the hen's isn't counted in the ending until it's outdoors" {
+  var game = at_the_open_door([100; brood_size])
+
+  // The line is held strung out, with its tail just inside the door.
+  while game.phase == :leaving {
+    for chick, x in [1400.0, 1350.0, 1300.0, 1250.0, 1100.0, 900.0] {
+      game.kitchen.floor.chicks[chick].body.position = Vector(x, 400.0)
+    }
+
+    game.play(:pass(50))
+  }
+
+  expect game.hens_chicks() == chick_ids and game.phase == :ended([0, 1, 2, 3, 4])
+  pass_time(edit game, 2s)
+  expect game.phase == :ended(chick_ids)
+}
+
+test "a chick that loses sight of the hen in the yard still counts as outdoors" {
+  var game = at_the_open_door([100; brood_size])
+  while game.phase == :leaving {
+    game.kitchen.floor.chicks[0].body.position = Vector(1000.0, 580.0)
+    game.play(:pass(50))
+  }
+
+  expect game.hens_chicks() == [1, 2, 3, 4, 5] and game.phase == :ended(chick_ids)
 }
 
 test "nobody goes out for a teapot that was never dressed, half dressed, or dressed in a hurry" {

@@ -1,14 +1,14 @@
 // One day in the kitchen, a step at a time.
 import ./attention { Figure, Scene, is_best_leader, learned_by_sight }
 import ./body { Body }
-import ./cast { ChickId, Kind, PerChick, Who, brood_size, chick_look, props }
+import ./cast { ChickId, Kind, PerChick, Who, brood_size, chick_ids, chick_look, props }
 import ./chick { Chick, Spill, place_in_nest }
 import ./dawn { Dawn }
 import ./days { day, home_of }
 import ./following { Following }
 import ./looks { Look }
 import ./mind { Mind, StepMs }
-import ./procession { march }
+import ./procession { march, only_hers_went_out }
 import ./room { Room }
 import ./thing { Thing }
 import ./vector { Vector }
@@ -81,6 +81,8 @@ pub type Kitchen {
 pub fn Kitchen.new(dawn: Dawn) -> Kitchen {
   claim identical(result.minds, dawn.minds)
   claim all_follow_their_best(result)
+  claim not result.floor.room.is_door_open
+  claim every chick in result.floor.chicks { not chick.is_outdoors() }
 
   floor = floor_at(dawn)
   lines = floor.scene().choose_leaders(dawn.minds, Following())
@@ -122,6 +124,8 @@ pub fn Kitchen.step(edit self, ms: StepMs) {
   claim all_follow_their_best(self)
 
   claim never_reopened(old @minds, @minds)
+
+  claim only_hers_went_out(old @floor.chicks, @floor.chicks, @floor.room, old @minds, old @lines)
 
   @floor.step(@minds, @lines, ms)
   scene = @floor.scene()
@@ -167,6 +171,10 @@ fn Kitchen.after_lesson(self, chick: ChickId, scene: Scene, ms: StepMs) -> Mind 
   attention_ms = if @floor.chicks[chick].is_weary { ms / 2 } else { ms }
   scene.teach(chick, edit mind, @lines.leaders[chick], attention_ms)
   mind
+}
+
+pub fn Kitchen.chicks_outdoors(self) -> List<ChickId> {
+  chick_ids.filter(chick => @floor.chicks[chick].is_outdoors())
 }
 
 pub fn Kitchen.thing(self, kind: Kind) -> edit Thing? {

@@ -3,9 +3,9 @@ import ./attention { Figure, Scene }
 import ./body { stride }
 import ./cast { ChickId, Kind, PerChick, Who, brood_size }
 import ./chick { Aim, Chick }
-import ./following { Following }
-import ./mind { Mind }
-import ./room { is_outdoors }
+import ./following { Following, is_in_line_behind }
+import ./mind { Mind, is_match }
+import ./room { Room }
 import ./vector { Vector }
 
 const gap_behind_parent = 46.0
@@ -22,10 +22,12 @@ pub fn march(
   lines: Following,
   ms: Int,
 ) {
+  claim only_hers_went_out(old chicks, chicks, scene.room, minds, lines)
+
   for id in 0..brood_size {
     edit chick = chicks[id]
     if not chick.is_hatched() { continue }
-    may_leave = is_outdoors(chick.body.position) or would_go_outdoors(id, minds[id], lines)
+    may_leave = chick.is_outdoors() or would_go_outdoors(id, minds[id], lines)
     next = match aim_of(id, scene, minds, lines) {
       some(aim) => chick.next_step(aim, scene.room, may_leave, ms)
       none => chick.body.position
@@ -38,7 +40,26 @@ pub fn march(
 
 // The doorstep is frightening. A chick only crosses it behind the hen, and only if it loves her.
 pub fn would_go_outdoors(chick: ChickId, mind: Mind, lines: Following) -> Bool {
+  claim result == (is_in_line_behind(lines, chick, :hen) and loves_the_hen(mind))
+
   lines.head(chick) == some(:hen) and mind.is_devoted_to(Kind.hen.own_look)
+}
+
+pub spec fn loves_the_hen(mind: Mind) -> Bool { is_match(mind, Kind.hen.own_look, 75) }
+
+// Each chick that has gone outdoors had an open door, was behind the hen, and loved her.
+pub spec fn only_hers_went_out(
+  before: PerChick<Chick>,
+  after: PerChick<Chick>,
+  room: Room,
+  minds: PerChick<Mind>,
+  lines: Following,
+) -> Bool {
+  every chick in 0..brood_size {
+    if after[chick].is_outdoors() and not before[chick].is_outdoors() {
+      room.is_door_open and is_in_line_behind(lines, chick, :hen) and loves_the_hen(minds[chick])
+    }
+  }
 }
 
 fn aim_of(chick: ChickId, scene: Scene, minds: PerChick<Mind>, lines: Following) -> Aim? {

@@ -73,17 +73,20 @@ fn Room.heading(self, from: Vector, goal: Vector) -> Vector {
 
 // Moves a point out of the furniture and the walls.
 pub fn Room.nearest_free(self, point: Vector, may_leave: Bool = false) -> Vector {
-  var free = Vector(max(point.x, floor_left), point.y.clamp(floor_top, floor_bottom))
-  fits_doorway = door_top + doorpost_margin <= free.y <= door_bottom - doorpost_margin
-  if not (may_leave and @is_door_open and (fits_doorway or is_outdoors(free))) {
-    free.x = min(free.x, floor_right)
-  }
+  claim if is_outdoors(result) { may_leave and @is_door_open }
 
+  var free = Vector(max(point.x, floor_left), point.y.clamp(floor_top, floor_bottom))
   for item in @furniture {
     Circle { center, radius } = item.footprint
     if center.distance_to(free) >= radius + clearance { continue }
     outward = if free == center { Vector(0.0, 1.0) } else { free - center }
     free = center + outward.resized(radius + clearance)
+  }
+
+  // The wall comes last, so that no furniture can push anyone through it.
+  fits_doorway = door_top + doorpost_margin <= free.y <= door_bottom - doorpost_margin
+  if not (may_leave and @is_door_open and (fits_doorway or is_outdoors(free))) {
+    free.x = min(free.x, floor_right)
   }
 
   free

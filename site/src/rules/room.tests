@@ -71,3 +71,8 @@ test "going outdoors takes an open door, and leave to use it" {
 
   expect is_outdoors(here) == (is_door_open and may_leave)
 }
+
+test "furniture by the wall pushes nobody through it" {
+  room = Room { furniture: [Furniture(:tub, 900.0, 400.0)] }
+  expect not is_outdoors(room.nearest_free(Vector(920.0, 400.0)))
+}
