@@ -73,6 +73,12 @@ pub fn Game.play(edit self, move: Move) {
     was.floor.chicks, @kitchen.floor.chicks, was.floor.room, was.minds, was.lines,
   )
 
+  claim if move == :sleep and old @phase == :evening {
+    is_the_morning_after(old self, self)
+  } else {
+    identical(@dawn, old @dawn)
+  }
+
   match move {
     :dress(prop, look) => if @can_dress(prop, look) { @kitchen.dress(prop, look) }
     :wake => if @phase == :morning { @phase = :daytime }
@@ -82,6 +88,19 @@ pub fn Game.play(edit self, move: Move) {
     :sleep => if @phase == :evening { self = Game(@next_dawn()) }
     :open_door => if @phase == :daytime and @is_last_day() { @open_door() }
   }
+}
+
+// Every prop has kept its outfit, and the weary chicks are those that went to bed hungry or cold.
+spec fn is_the_morning_after(evening: Game, morning: Game) -> Bool {
+  morning.dawn.day == evening.dawn.day + 1
+    and (every kind: Kind {
+      if kind.is_prop {
+        morning.kitchen.look_of(:thing(kind)) == evening.kitchen.look_of(:thing(kind))
+      }
+    })
+    and every id, chick in evening.kitchen.floor.chicks {
+      morning.kitchen.floor.chicks[id].is_weary == (not chick.is_fed() or not chick.is_warm())
+    }
 }
 
 pub fn Game.is_last_day(self) -> Bool { @dawn.day == last_day }

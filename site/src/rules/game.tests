@@ -124,6 +124,37 @@ test "a brood that's looked after sleeps snug, and one that's left alone wakes w
   expect game.dawn.day == 2 and game.dawn.snug_nights == 0 and game.dawn.weary[0]
 }
 
+test "one chick that's hungry or cold wakes weary, and spoils a snug night" {
+  (is_hungry, is_cold) = (each(false, true), each(false, true))
+  var game = Game(dawn_of(3))
+  game.play(:wake)
+  for edit chick in game.kitchen.floor.chicks { (chick.belly, chick.warmth) = (3000, 18_000) }
+  if is_hungry { game.kitchen.floor.chicks[4].belly -= 1 }
+  if is_cold { game.kitchen.floor.chicks[4].warmth -= 1 }
+  game.play(:tuck_in)
+  game.play(:sleep)
+  weary = chick_ids.filter(chick => game.kitchen.floor.chicks[chick].is_weary)
+  if is_hungry or is_cold {
+    expect weary == [4] and game.dawn.snug_nights == 1
+  } else {
+    expect weary == [] and game.dawn.snug_nights == 2
+  }
+}
+
+test "each prop keeps its outfit, night after night" {
+  prop = each(Kind.teapot, Kind.jug, Kind.loaf, Kind.boot)
+  outfit = Look { ..prop.own_look, color: :white, shape: :feathered }
+  var game = Game(dawn_of(2))
+  game.play(:dress(prop, outfit))
+  for day in 3..=6 {
+    for move in [Move.wake, :tuck_in, :sleep] { game.play(move) }
+    expect game.dawn.day == day and game.changes_made() == 0
+    for thing in game.kitchen.floor.things {
+      expect thing.look == if thing.kind == prop { outfit } else { thing.kind.own_look }
+    }
+  }
+}
+
 test "a morning has two changes among all the props, and one that's put back is free" {
   var game = Game(dawn_of(2))
   expect not game.can_dress(:teapot, Kind.hen.own_look)
