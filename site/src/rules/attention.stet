@@ -32,6 +32,20 @@ pub fn Scene.teacher(self, chick: ChickId, mind: Mind, leader: Who?) -> Figure? 
     }
   }
 
+  claim if result is some(figure) {
+    figure.who is :thing(_) and (not mind.is_attached() or leader == some(figure.who))
+  }
+
+  // A chick never overlooks a thing that it's following, while that moves in its sight.
+  claim every seen in @figures {
+    if leader == some(seen.who)
+        and seen.who is :thing(_)
+        and seen.is_moving
+        and @sees(chick, seen) {
+      result is not none
+    }
+  }
+
   @figures
     .filter(figure => @sees(chick, figure) and figure.catches_the_eye())
     .filter(figure => not mind.is_attached() or leader == some(figure.who))

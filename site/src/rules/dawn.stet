@@ -41,6 +41,11 @@ pub fn Dawn.next(
   proved require minds.all(mind => mind.days_left == last_day - @day)
   proved require outfits.all(outfit => outfit.prop.is_prop)
 
+  claim result.day == @day + 1 and result.weary == old weary and result.outfits == old outfits
+  claim every chick in 0..brood_size {
+    identical(result.minds[chick].picture, (old minds)[chick].picture)
+  }
+
   for edit mind in minds { mind.sleep() }
   snug_nights = @snug_nights + (if weary.has(true) { 0 } else { 1 })
   Dawn { day: @day + 1, minds, weary, outfits, snug_nights }

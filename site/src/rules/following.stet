@@ -50,7 +50,9 @@ fn joined(behind: Behind, chick: ChickId, next: ChickId) -> Behind {
 
 // The thing at the front of a chick's line, if there is one.
 pub fn Following.head(self, chick: ChickId) -> Kind? {
-  claim every kind: Kind { (result == some(kind)) == is_in_line_behind(self, chick, kind) }
+  claim every kind: Kind {
+    (result == some(kind)) == is_in_line_behind(self, chick, kind)
+  }
 
   match try @leaders[chick] {
     :thing(kind) => kind
@@ -61,7 +63,8 @@ pub fn Following.head(self, chick: ChickId) -> Kind? {
 // Whether a chick follows a thing, or is somewhere behind a chick that does.
 pub spec fn is_in_line_behind(following: Following, chick: ChickId, kind: Kind) -> Bool {
   any front in 0..brood_size {
-    (front == chick or following.behind[chick][front]) and following.leaders[front] == some(:thing(kind))
+    (front == chick or following.behind[chick][front])
+      and following.leaders[front] == some(:thing(kind))
   }
 }
 
@@ -77,6 +80,15 @@ pub proof fn never_loops(following: Following, chick: ChickId, steps: Size) {
   claim steps == 0 or ahead(following, chick, steps) != some(chick)
 
   is_behind_all_ahead(following, chick, steps)
+}
+
+// A leader is ruled out only if going from leader to leader would come back to the chick.
+pub proof fn only_a_loop_is_refused(following: Following, chick: ChickId, leader: Who) {
+  claim following.would_loop(chick, leader) == match leader {
+    :thing(_) => false
+    :chick(other) => other == chick
+      or (following.leaders[other] is some(next) and following.would_loop(chick, next))
+  }
 }
 
 proof fn is_behind_all_ahead(following: Following, chick: ChickId, steps: Size) {

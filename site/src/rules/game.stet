@@ -1,8 +1,9 @@
 // The story from the first morning to the open door, and what the player may do at each point.
+import ./attention { learned_by_sight }
 import ./cast { ChickId, Kind, brood_size, chick_ids, props }
 import ./dawn { Dawn, Outfit }
 import ./days { last_day, parade, way_out }
-import ./kitchen { Kitchen, never_reopened }
+import ./kitchen { Kitchen, all_follow_their_best, is_as_at, never_reopened }
 import ./looks { Look }
 import ./mind { StepMs }
 import ./procession { loves_the_hen, only_hers_went_out, would_go_outdoors }
@@ -32,7 +33,9 @@ pub type Game {
 }
   // Wherever a game started from, the day's number says how much learning is left.
   claim every chick in 0..brood_size { @kitchen.minds[chick].days_left == 6 - @dawn.day }
+  // Going back to dawn wouldn't add any.
   claim never_reopened(@kitchen.minds, @dawn.minds)
+  // The last day has an open door in place of an evening.
   claim if @phase == :evening { @dawn.day < last_day }
   claim @kitchen.floor.room.is_door_open == (@phase is :leaving | :ended(_))
   claim if @kitchen.floor.room.is_door_open { @dawn.day == last_day }
@@ -49,7 +52,12 @@ pub type Game {
     }
   }
 
-pub fn Game.new(take dawn: Dawn) -> Game { Game { kitchen: Kitchen(dawn), dawn } }
+pub fn Game.new(take dawn: Dawn) -> Game {
+  claim identical(result.dawn, old dawn) and is_as_at(result.kitchen, old dawn)
+  claim result.phase == :morning and all_follow_their_best(result.kitchen)
+
+  Game { kitchen: Kitchen(dawn), dawn }
+}
 
 // Trying a day again and reloading both start a game from the dawn of the one being played.
 pub proof fn going_back_never_reopens(game: Game) {
@@ -58,17 +66,27 @@ pub proof fn going_back_never_reopens(game: Game) {
 
 // This is the only way to change a game. A move that doesn't fit the moment does nothing.
 pub fn Game.play(edit self, move: Move) {
-  // The early learning period never reopens.
-  claim never_reopened(old @kitchen.minds, @kitchen.minds)
+  spec was = old @kitchen
+  spec is_a_step = move is :pass(_) and old @is_running()
 
-  // Nothing is learned or forgotten except in a step of the kitchen, where it takes a line of
-  // sight.
-  claim move is :pass(_) or every chick in 0..brood_size {
-    identical(@kitchen.minds[chick].picture, (old @kitchen.minds)[chick].picture)
+  // The early learning period never reopens.
+  claim never_reopened(was.minds, @kitchen.minds)
+
+  // Nothing is learned or forgotten except in a step, where it takes a line of sight.
+  claim every chick in 0..brood_size {
+    if is_a_step {
+      learned_by_sight(@kitchen.floor.scene(), chick, was.minds[chick], @kitchen.minds[chick])
+    } else {
+      identical(@kitchen.minds[chick].picture, was.minds[chick].picture)
+    }
+  }
+
+  // If the door swings open at the end of a step, the chicks look through it in the next.
+  claim if is_a_step and not (old @phase == :daytime and @phase == :leaving) {
+    all_follow_their_best(@kitchen)
   }
 
   // A chick goes outdoors only behind the hen, and at 75% or more.
-  spec was = old @kitchen
   claim only_hers_went_out(
     was.floor.chicks, @kitchen.floor.chicks, was.floor.room, was.minds, was.lines,
   )
@@ -85,7 +103,7 @@ pub fn Game.play(edit self, move: Move) {
     :send(prop, place) => if @is_running() { @kitchen.send(prop, place) }
     :pass(ms) => if @is_running() { @pass(ms) }
     :tuck_in => if @can_tuck_in() { @phase = :evening }
-    :sleep => if @phase == :evening { self = Game(@next_dawn()) }
+    :sleep => if @phase == :evening { self = @next_morning() }
     :open_door => if @phase == :daytime and @is_last_day() { @open_door() }
   }
 }
@@ -132,6 +150,8 @@ pub fn Game.hens_chicks(self) -> List<ChickId> {
 }
 
 fn Game.pass(edit self, ms: StepMs) {
+  claim (old @phase == :daytime and @phase == :leaving) or all_follow_their_best(@kitchen)
+
   @kitchen.step(ms)
   @elapsed_ms += ms
   if @phase == :daytime and @elapsed_ms >= day_ms {
@@ -156,10 +176,12 @@ fn Game.open_door(edit self) {
   hen.route = parade
 }
 
-fn Game.next_dawn(self) -> Dawn {
+fn Game.next_morning(self) -> Game {
   proved require @phase == :evening
+
+  claim is_the_morning_after(self, result)
 
   weary = @kitchen.floor.chicks.map(chick => not chick.is_content())
   outfits = props.map(prop => Outfit { prop, look: @kitchen.look_of(:thing(prop)) })
-  @dawn.next(copy @kitchen.minds, weary, outfits)
+  Game(@dawn.next(copy @kitchen.minds, weary, outfits))
 }

@@ -79,7 +79,7 @@ pub type Kitchen {
 }
 
 pub fn Kitchen.new(dawn: Dawn) -> Kitchen {
-  claim identical(result.minds, dawn.minds)
+  claim is_as_at(result, dawn)
   claim all_follow_their_best(result)
   claim not result.floor.room.is_door_open
   claim every chick in result.floor.chicks { not chick.is_outdoors() }
@@ -87,6 +87,15 @@ pub fn Kitchen.new(dawn: Dawn) -> Kitchen {
   floor = floor_at(dawn)
   lines = floor.scene().choose_leaders(dawn.minds, Following())
   Kitchen { floor, minds: dawn.minds, lines }
+}
+
+// The minds, the outfits and the weary chicks are the ones that the dawn holds.
+pub spec fn is_as_at(kitchen: Kitchen, dawn: Dawn) -> Bool {
+  identical(kitchen.minds, dawn.minds)
+    and (every kind: Kind {
+      not kind.is_prop or kitchen.look_of(:thing(kind)) == dawn.look_of(kind)
+    })
+    and every id, chick in kitchen.floor.chicks { chick.is_weary == dawn.weary[id] }
 }
 
 fn floor_at(dawn: Dawn) -> Floor {
@@ -134,7 +143,7 @@ pub fn Kitchen.step(edit self, ms: StepMs) {
 }
 
 // Each chick follows the visible thing that's closest to its remembered parent.
-spec fn all_follow_their_best(kitchen: Kitchen) -> Bool {
+pub spec fn all_follow_their_best(kitchen: Kitchen) -> Bool {
   every chick in 0..brood_size {
     is_best_leader(
       kitchen.floor.scene(),

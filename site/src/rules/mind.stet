@@ -1,7 +1,7 @@
 // What a chick remembers of its parent, and how that changes. The fields can't be written from
 // outside, so `watch` and `sleep` are the only ways to change a mind.
 import json { Json }
-import ./impression { Impression, full_strength }
+import ./impression { Impression, Trait, full_strength }
 import ./looks { Color, Look, Motion, Shape }
 
 pub const learning_days = 5
@@ -48,7 +48,11 @@ pub fn Mind.attached_to(look: Look) -> Mind {
 pub fn Mind.is_learning(self) -> Bool { @days_left > 0 }
 
 // Whether the first picture is finished. Its motion is the last part to be filled in.
-pub fn Mind.is_attached(self) -> Bool { not @picture.motion.is_blank() }
+pub fn Mind.is_attached(self) -> Bool {
+  claim result == any motion: Trait { @picture.motion.of(motion) > 0 }
+
+  not @picture.motion.is_blank()
+}
 
 // How close a look is to the remembered parent. Color, shape and motion count equally.
 pub fn Mind.likeness(self, look: Look) -> Int {

@@ -1,13 +1,35 @@
-// What a line of sight is, and the proof that `Room.has_line_of_sight` finds just those.
+// What a line of sight is, and the proof that a chick sees along just those.
+import ./attention { Figure }
+import ./cast { ChickId }
 import ./geometry { cuts_unless_it_misses, hair, is_on_map, misses, squared_distance }
+import ./kitchen { Floor }
 import ./room { Room, door_bottom, door_top, wall_x }
 import ./vector { Vector }
 
-pub proof fn sight_is_a_clear_line(room: Room, from: Vector, to: Vector) {
-  require is_on_map(from), is_on_map(to)
-  require every item in room.furniture {
+pub proof fn a_chick_sees_along_clear_lines(floor: Floor, chick: ChickId, figure: Figure) {
+  require is_on_map(floor.chicks[chick].body.position), is_on_map(figure.position)
+  require is_to_scale(floor.room)
+
+  spec eye = floor.chicks[chick].body.position
+  claim if floor.scene() returns scene {
+    if scene.sees(chick, figure) {
+      floor.chicks[chick].is_hatched() and is_clear(floor.room, eye, figure.position, -hair)
+    } else {
+      not (floor.chicks[chick].is_hatched() and is_clear(floor.room, eye, figure.position, hair))
+    }
+  }
+
+  sight_is_a_clear_line(floor.room, eye, figure.position)
+}
+
+spec fn is_to_scale(room: Room) -> Bool {
+  every item in room.furniture {
     is_on_map(item.footprint.center) and 1.0 <= item.footprint.radius <= 100.0
   }
+}
+
+pub proof fn sight_is_a_clear_line(room: Room, from: Vector, to: Vector) {
+  require is_on_map(from), is_on_map(to), is_to_scale(room)
 
   claim if room.has_line_of_sight(from, to) { is_clear(room, from, to, -hair) }
   claim if is_clear(room, from, to, hair) { room.has_line_of_sight(from, to) }
