@@ -1,5 +1,6 @@
-import ./dawn { dawn_of }
+import ./dawn { all_attached_to, dawn_of }
 import ./farmer { gentle_disguises, lead_to, pass_time, raised_until }
+import ./looks { Color, Motion, Shape }
 import ./mind { Mind, percent_hen }
 import ./room { is_outdoors }
 
@@ -215,4 +216,46 @@ test "the hen goes out at the last dusk, and a prop that's sent after her stays 
   order: (Kind, Coordinate, Coordinate) = (:teapot, 1200, 400)
   game = after_orders(6, List.filled(249, order))
   expect game.kitchen.thing(:hen) is some(hen) and is_outdoors(hen.body.position)
+}
+
+type Turn =
+  | restyle(Kind, Color?, Shape?, Motion?)
+  | point(Kind, Coordinate, Coordinate)
+  | linger
+  | other(Move)
+
+type Turns = List<Turn> where it.size <= 60
+
+test "whatever is played, the wardrobe keeps its limit, and everyone stays where sight is proved" (
+  day: days.DayNumber,
+  turns: Turns,
+) {
+  var game = Game(dawn_of(day, minds: all_attached_to(Kind.hen.own_look)))
+  for edit chick in game.kitchen.floor.chicks { chick.body.position.x += 680.0 }
+  for turn in turns {
+    before = copy game
+    match turn {
+      :restyle(kind, color, shape, motion) => {
+        worn = game.kitchen.look_of(:thing(kind))
+        game.play(
+          :dress(kind, Look(color else worn.color, shape else worn.shape, motion else worn.motion))
+        )
+      }
+      :point(kind, x, y) => game.play(:send(kind, Vector(F64(x), F64(y))))
+      :linger => pass_time(edit game, 3s)
+      :other(move) => game.play(move)
+    }
+
+    var changes = 0
+    for thing in game.kitchen.floor.things {
+      may_change = thing.kind.is_prop and before.phase == :morning and before.dawn.day >= 2
+      expect may_change or thing.look == before.kitchen.look_of(:thing(thing.kind))
+      changes += thing.look.differences(game.dawn.look_of(thing.kind))
+    }
+
+    expect changes <= 2
+    for figure in game.kitchen.floor.scene().figures {
+      expect 0.0 <= figure.position.x <= 4000.0 and 0.0 <= figure.position.y <= 4000.0
+    }
+  }
 }

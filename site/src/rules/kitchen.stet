@@ -192,6 +192,8 @@ pub fn Kitchen.thing(self, kind: Kind) -> edit Thing? {
 }
 
 pub fn Kitchen.send(edit self, prop: Kind, place: Vector) {
+  // A pointer on a canvas with no width is at NaN, which would spread from the prop to the chicks.
+  if place.x.is_nan() or place.y.is_nan() { return }
   goal = @floor.room.nearest_free(place)
   if prop.is_prop and edit @thing(prop) is some(thing) { thing.send_to(goal) }
 }

@@ -78,6 +78,13 @@ test "the cat can't be sent anywhere" {
   expect kitchen == Kitchen(Dawn.first())
 }
 
+test "a prop can't be sent to a place that isn't a number" {
+  nowhere = 0.0 / 0.0
+  var kitchen = Kitchen(Dawn.first())
+  kitchen.send(:jug, each(Vector(nowhere, 0.0), Vector(0.0, nowhere)))
+  expect kitchen == Kitchen(Dawn.first())
+}
+
 test "once the cat has gone, the loaf can fetch the chicks that loved it" {
   var kitchen = Kitchen(Dawn.first())
   run(edit kitchen, 40s)
