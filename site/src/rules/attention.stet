@@ -53,16 +53,19 @@ pub fn Scene.teacher(self, chick: ChickId, mind: Mind, leader: Who?) -> Figure? 
 }
 
 // Either the mind is unchanged, or all that it gained is from one moving thing that the chick sees.
-pub spec fn learned_by_sight(scene: Scene, chick: ChickId, before: Mind, after: Mind) -> Bool {
+// Once it has a parent in mind, that thing is its leader.
+pub spec fn learned_by_sight(scene: Scene, chick: ChickId, leader: Who?, before: Mind, after: Mind) -> Bool {
   identical(before, after) or any seen in scene.figures {
     scene.sees(chick, seen)
       and seen.is_moving
+      and seen.who is :thing(_)
+      and (not before.is_attached() or leader == some(seen.who))
       and gained_only_from(before.picture, after.picture, seen.look)
   }
 }
 
 pub fn Scene.teach(self, chick: ChickId, edit mind: Mind, leader: Who?, ms: StepMs) {
-  claim learned_by_sight(self, chick, old mind, mind)
+  claim learned_by_sight(self, chick, leader, old mind, mind)
   claim mind.days_left == old mind.days_left
   claim if not old mind.is_learning() { identical(mind, old mind) }
 

@@ -127,7 +127,13 @@ fn floor_at(dawn: Dawn) -> Floor {
 pub fn Kitchen.step(edit self, ms: StepMs) {
   // A chick learns only from things in its line of sight.
   claim every chick in 0..brood_size {
-    learned_by_sight(@floor.scene(), chick, (old @minds)[chick], @minds[chick])
+    learned_by_sight(
+      @floor.scene(),
+      chick,
+      (old @lines).leaders[chick],
+      (old @minds)[chick],
+      @minds[chick],
+    )
   }
 
   claim all_follow_their_best(self)

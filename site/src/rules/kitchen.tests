@@ -55,6 +55,48 @@ test "a weary chick learns half as fast" {
   expect kitchen.minds[0].percent(look) == percent
 }
 
+test "each chick learns from its own leader, at its own pace" {
+  var minds = all_attached_to(Look(:brown, :round, :glide))
+  for chick in 3..6 {
+    minds[chick] = Mind.attached_to(Look(:white, :tall, :wobble))
+  }
+
+  var kitchen = Kitchen(dawn_of(3, minds: minds))
+  kitchen.floor.chicks[4].is_weary = true
+  kitchen.send(:jug, Vector(215.0, 560.0))
+  run(edit kitchen, 1s)
+  expect kitchen.minds[..3].map(mind => mind.percent(Kind.teapot.own_look)) == [66, 66, 66]
+  expect kitchen.minds[3..].map(mind => mind.percent(Kind.jug.own_look)) == [70, 68, 70]
+}
+
+test "a chick walks up to the leader that it chose" {
+  prop = each(Kind.teapot, Kind.jug, Kind.loaf, Kind.boot)
+  var minds = Dawn.first().minds
+  minds[0] = Mind.attached_to(prop.own_look)
+  var kitchen = Kitchen(dawn_of(1, minds: minds))
+  run(edit kitchen, 2s)
+  expect kitchen.floor.chicks[0].body.position.distance_to(home_of(prop)).round() == 46.0
+}
+
+test "a chick trails a leader that it doubts at a distance" {
+  var kitchen = Kitchen(dawn_of(1, teapot: Look(:red, :tall, :strut)))
+  kitchen.send(:teapot, Vector(400.0, 400.0))
+  run(edit kitchen, 2s)
+  expect kitchen.floor.chicks[0].body.position.distance_to(Vector(400.0, 400.0)).round() == 150.0
+}
+
+test "a chick keeps its leader when a double is nearer, until an outfit has it choose afresh" {
+  var kitchen = Kitchen(Dawn.first())
+  kitchen.dress(:boot, Kind.teapot.own_look)
+  kitchen.send(:boot, home_of(:boot) - Vector(1.0, 0.0))
+  run(edit kitchen, 1s)
+  kitchen.floor.chicks[0].body.position = place_in_nest(0)
+  kitchen.step(20)
+  expect kitchen.lines.leaders[0] == some(:thing(:boot))
+  kitchen.dress(:boot, Kind.teapot.own_look)
+  expect kitchen.lines.leaders[0] == some(:thing(:teapot))
+}
+
 test "a weary chick walks more slowly" {
   (is_weary, x) = each((false, 306.0), (true, 271.0))
   var kitchen = Kitchen(dawn_of(1, is_weary: is_weary))
