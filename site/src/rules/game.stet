@@ -75,7 +75,13 @@ pub fn Game.play(edit self, move: Move) {
   // Nothing is learned or forgotten except in a step, where it takes a line of sight.
   claim every chick in 0..brood_size {
     if is_a_step {
-      learned_by_sight(@kitchen.floor.scene(), chick, was.lines.leaders[chick], was.minds[chick], @kitchen.minds[chick])
+      learned_by_sight(
+        @kitchen.floor.scene(),
+        chick,
+        was.lines.leaders[chick],
+        was.minds[chick],
+        @kitchen.minds[chick],
+      )
     } else {
       identical(@kitchen.minds[chick].picture, was.minds[chick].picture)
     }

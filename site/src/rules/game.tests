@@ -184,6 +184,24 @@ test "moves that don't fit the first morning do nothing" {
   expect game == Game(Dawn.first())
 }
 
+test "moves that don't fit the evening or the ending do nothing" {
+  var evening = Game(dawn_of(3)), ended = at_the_open_door([100; brood_size])
+  for move in [Move.wake, :tuck_in] { evening.play(move) }
+  pass_time(edit ended, 15s)
+  (game, move) = each(
+    (evening, Move.wake),
+    (evening, Move.pass(50)),
+    (evening, Move.open_door),
+    (ended, Move.wake),
+    (ended, Move.open_door),
+    (ended, Move.tuck_in),
+    (ended, Move.sleep),
+  )
+  var after = copy game
+  after.play(move)
+  expect after == game
+}
+
 type Coordinate = Int where -100 <= it <= 1200
 
 // Gives an order each half second, with a brood that has never met the hen.
