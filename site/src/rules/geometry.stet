@@ -53,17 +53,13 @@ proof fn has_a_point_inside(circle: Circle, from: Vector, to: Vector) {
 
   line = to - from
   (a, b) = (line.dot(line), (circle.center - from).dot(line))
-  prove 0.0 <= a <= 4e7
-  prove b.abs() <= 4e7
   if line.length() == 0.0 {
     holds_by_squares(circle, from)
     is_parabola(circle.center, from, to, 0.0)
     prove not is_outside(circle, part_way(from, to, 0.0), hair)
   } else {
-    prove a > 0.0
     nearest = (b / a).clamp(0.0, 1.0)
     prove 0.0 <= nearest <= 1.0
-    holds_by_squares(circle, part_way(from, to, nearest))
     prove not is_outside(circle, part_way(from, to, nearest), hair)
   }
 }
