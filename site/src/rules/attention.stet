@@ -1,6 +1,7 @@
 // What each chick sees, whom it follows, and what it learns from.
 import ./cast { ChickId, PerChick, Who, brood_size }
 import ./following { Following }
+import ./impression { full_strength }
 import ./looks { Look }
 import ./mind { Mind, StepMs, gained_only_from }
 import ./room { Room }
@@ -54,7 +55,13 @@ pub fn Scene.teacher(self, chick: ChickId, mind: Mind, leader: Who?) -> Figure? 
 
 // Either the mind is unchanged, or all that it gained is from one moving thing that the chick sees.
 // Once it has a parent in mind, that thing is its leader.
-pub spec fn learned_by_sight(scene: Scene, chick: ChickId, leader: Who?, before: Mind, after: Mind) -> Bool {
+pub spec fn learned_by_sight(
+  scene: Scene,
+  chick: ChickId,
+  leader: Who?,
+  before: Mind,
+  after: Mind,
+) -> Bool {
   identical(before, after) or any seen in scene.figures {
     scene.sees(chick, seen)
       and seen.is_moving
@@ -68,6 +75,15 @@ pub fn Scene.teach(self, chick: ChickId, edit mind: Mind, leader: Who?, ms: Step
   claim learned_by_sight(self, chick, leader, old mind, mind)
   claim mind.days_left == old mind.days_left
   claim if not old mind.is_learning() { identical(mind, old mind) }
+
+  // A lesson that the chick is ready for isn't skipped.
+  spec was = old mind
+  claim if @teacher(chick, was, leader) is some(figure)
+      and was.is_learning()
+      and was.is_attached()
+      and was.trusts(figure.look) {
+    mind.likeness(figure.look) >= min(was.likeness(figure.look) + ms, 3 * full_strength)
+  }
 
   if @teacher(chick, mind, leader) is some(figure) { mind.watch(figure.look, ms) }
 }
