@@ -15,23 +15,38 @@ It's a game on a 2D canvas, written in Stet. Stet's pages are experimental, and 
 - **Dress up.** From the second morning on, you may make two changes of color, shape or motion among all your props. Chicks get used to one change by walking behind it, but learn nothing from a leader that's less than a 50% match.
 - **Let go.** Bring them to the hen, and keep still or hide. A chick only goes outdoors if its picture of its mother is at least 75% hen.
 
-A cat, a tin mouse, a ball of wool and a goose will each adopt any chick that you mislay. Press a chick's card to see what it sees. P pauses, and ? opens the help. Each dawn is saved in the browser, in one save that all tabs share.
+A cat, a tin mouse, a ball of wool and a goose will each adopt any chick that you mislay. Press a chick's card to see what it sees. P pauses, and ? opens the help. Each dawn is saved in the browser, in one save that all tabs share. When one tab saves a dawn, the others move to it too.
 
 ## The rules, and what's proved
 
-1. **A chick learns only from things in its line of sight.** It's proved that whatever a chick's picture gains in a step comes from one moving thing in its line of sight, and that no other move changes the picture.
-2. **It follows the visible thing closest to its remembered parent.** It's proved that at dawn, after a change of outfit and after each step, its leader is in sight, and nothing else that it could follow is a closer match. It has no leader only if its first picture isn't finished, or there's nothing that it could follow. It can follow anything in sight but itself and the chicks in the line behind it.
-3. **Its early learning period never reopens.** It's proved that no move in a game adds a day of learning, or changes a mind whose learning is over.
+1. **A chick learns only from things in its line of sight.** It's proved that whatever a chick's picture gains in a step comes from one moving thing that it sees, and that no other move changes the picture. Once its first picture is finished, that thing is its leader. A look that's under a 50% match then teaches it nothing, and a lesson from a better one does improve the match.
+2. **It follows the visible thing closest to its remembered parent.** It's proved that at dawn, after a change of outfit and after each step, its leader is in sight, and nothing else that it could follow is a closer match. It has no leader only if its first picture isn't finished, or there's nothing that it could follow. It can follow anything in sight but itself and the chicks in the line behind it. When the door opens, it looks through at the next step.
+3. **Its early learning period never reopens.** It's proved that no move adds a day of learning, or changes a mind whose learning is over, and that going back to dawn doesn't either. In every game, even one from a save, each chick has five days left on day 1, one fewer each day, and none on day 6. A save that says otherwise is refused as it's read, and gives a new game.
 4. **Each chick follows at most one leader, and following never forms a loop.** The type has room for one leader, and it's proved that going from leader to leader never comes back to the same chick.
+5. **Success is following the hen outdoors.** It's proved that a chick goes outdoors only while the door is open on day 6, in a line behind the hen, and with a picture that's at least 75% hen. For as long as the ending shows, it counts each chick that's outdoors, and no other.
 
-Those proofs rest on three things that are only tested: the geometry of a line of sight, the list of who stands where and looks like what, and the sum that scores a match.
+What the first two rest on is proved too:
+
+- **Sight.** A hatched chick sees something just if the straight line to it is at most 300 units long, misses all the furniture, and meets the wall only in the open doorway. Rounding may decide a line that only grazes one of those limits.
+- **Who stands where.** The chicks choose among all the things and hatched chicks on the floor, where they stand and as they're dressed, and nothing else.
+- **The match.** Color, shape and motion count equally, and the percentage is rounded down. For a picture of just one look, each way in which a thing differs costs a third.
+
+So is the night: every prop keeps its outfit, and the chicks that wake weary are just those that went to bed hungry or cold.
+
+### Where the proofs stop
+
+- The proof of sight covers places from 0 to 4,000 units each way, and furniture with a radius from 1 to 100. That the game stays within those is only tested.
+- The proofs know a leader by its kind. That no day has two of a kind is only tested.
+- They're about moves that finish. That none panics is only tested.
+- They're about the game, and not the page. The compiler checks that the page only starts a game when it loads, tries a day again, hears of another tab's save or starts over. That it picks the right dawn each time is only tested.
 
 These are only tested too:
 
-- that a chick does learn from its leader, how fast, and that the fifth night is when it stops
-- hatching, walking, food, warmth, the doorstep, and the limit of two changes
+- that a hatchling does form a first picture, and how fast a chick learns in a day
+- that a chick walks toward its leader, and does go out when it may
+- hatching, ties between leaders, what counts as moving, fed or warm, and the limit of two changes
 - that the game can be won and lost, which a scripted player shows
-- the controls, the save, and what the page says and draws. The canvas is checked at a few points, and nobody has listened to the sound.
+- the controls, saving, and what the page says and draws. The canvas is checked at a few points, and nobody has listened to the sound.
 
 ## Where the brief was silent
 
@@ -41,11 +56,12 @@ These are only tested too:
 - A tie goes to a thing that's moving, then to the last leader, and then to the nearest. Where two chicks would follow each other, the older one chooses first.
 - Chicks see all the way round, for about a third of the kitchen's width. Furniture and the wall block their sight, and props and animals don't.
 - No chick comes to harm.
+- The chicks go on walking during the ending, and a straggler is counted once it's out.
 - Trying a day again, or reloading, goes back to that day's dawn and no further. So it can't undo the night on which learning ended.
 
 ## The code
 
-- site/src/rules has the game, with no vars or views. Start at game.stet. The four rules are kept in mind.stet, attention.stet and following.stet, and kitchen.stet puts them together.
+- site/src/rules has the game, with no vars or views. Start at game.stet. The first four rules are kept in mind.stet, attention.stet and following.stet, and kitchen.stet puts them together. The doorstep is in procession.stet. sight.stet and geometry.stet hold only proofs.
 - site/src/art draws on the canvas.
 - The rest of site/src is the page, whose state is in session.stet.
 
