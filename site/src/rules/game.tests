@@ -71,6 +71,22 @@ test "a chick crosses the doorstep at 75% hen, and not at 74%" {
   expect game.phase == :ended([1, 3, 4])
 }
 
+test "chicks that stop on the doorstep don't shut in a weary one that loves the hen" {
+  var game = at_the_open_door([100, 60, 60, 60, 60, 60])
+  while game.kitchen.thing(:hen) is some(hen) and not is_outdoors(hen.body.position) {
+    game.play(:pass(16))
+  }
+
+  game.kitchen.floor.chicks[0].is_weary = true
+  game.kitchen.floor.chicks[0].body.position = Vector(880.0, 394.0)
+  for chick in 1..brood_size {
+    game.kitchen.floor.chicks[chick].body.position = Vector(925.0, 330.0 + 25.0 * F64(chick))
+  }
+
+  while game.phase == :leaving { game.play(:pass(16)) }
+  expect game.phase == :ended([0])
+}
+
 test "a chick that loves the hen stays in if it isn't behind her" {
   var game = at_the_open_door([100; brood_size])
   game.kitchen.floor.chicks[2].body.position = Vector(100.0, 420.0)

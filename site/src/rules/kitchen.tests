@@ -1,9 +1,13 @@
 import ./chick { full_belly }
 import ./dawn { all_attached_to, dawn_of }
-import ./room { hearth }
+import ./room { Furniture, hearth }
 
 fn run(edit kitchen: Kitchen, time: Duration) {
   for _ in 0..time.ms() / 20 { kitchen.step(20) }
+}
+
+fn standing(kind: Kind, x: F64, y: F64) -> Thing {
+  Thing { kind, look: kind.own_look, body: Body { position: Vector(x, y) } }
 }
 
 // The third day, for a brood that loves the plain teapot, which is now dressed as `look`.
@@ -76,6 +80,15 @@ test "a chick walks up to the leader that it chose" {
   var kitchen = Kitchen(dawn_of(1, minds: minds))
   run(edit kitchen, 2s)
   expect kitchen.floor.chicks[0].body.position.distance_to(home_of(prop)).round() == 46.0
+}
+
+test "a chick squeezes between a parked prop and a sack to reach its leader" {
+  var kitchen = Kitchen(dawn_of(1))
+  kitchen.floor.room.furniture = [Furniture(:sack, 640.0, 520.0)]
+  kitchen.floor.things = [standing(:teapot, 800.0, 400.0), standing(:jug, 624.0, 460.0)]
+  kitchen.floor.chicks[0].body.position = Vector(612.0, 476.0)
+  run(edit kitchen, 3s)
+  expect kitchen.floor.chicks[0].body.position.distance_to(Vector(800.0, 400.0)).round() == 46.0
 }
 
 test "a chick trails a leader that it doubts at a distance" {
