@@ -13,6 +13,8 @@ const gap_behind_chick = 31.0
 const gap_from_stranger = 150.0
 
 const elbow_room = 27.0
+
+// Even a weary chick walks faster than this, so it can push through any crowd.
 const jostling_speed = 70.0
 
 pub fn march(
@@ -99,7 +101,7 @@ fn next_in_file(
   in_front.max_by(place => leader.position.distance_to(place))
 }
 
-// A push away from anyone who's too close, which grows as they get closer.
+// A push away from anyone who's too close, which grows as they get closer, up to a length of 1.
 fn crowding(chick: ChickId, scene: Scene) -> Vector {
   var push = Vector(0.0, 0.0)
   here = scene.eyes[chick] else return push
@@ -108,5 +110,5 @@ fn crowding(chick: ChickId, scene: Scene) -> Vector {
     push += away.resized(max(elbow_room - away.length(), 0.0) / 4.0)
   }
 
-  push
+  push.resized(min(push.length(), 1.0))
 }
