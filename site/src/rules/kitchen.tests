@@ -91,6 +91,20 @@ test "a chick squeezes between a parked prop and a sack to reach its leader" {
   expect kitchen.floor.chicks[0].body.position.distance_to(Vector(800.0, 400.0)).round() == 46.0
 }
 
+test "a chick keeps to the leader that it sees, and doesn't file after a chick that it can't" {
+  var kitchen = teapot_brood(Kind.teapot.own_look)
+  kitchen.floor.room.furniture = [Furniture(:tub, 400.0, 440.0)]
+  kitchen.floor.things = [standing(:teapot, 560.0, 330.0)]
+  for edit chick in kitchen.floor.chicks { chick.body.position = Vector(60.0, 580.0) }
+  kitchen.floor.chicks[0].body.position = Vector(320.0, 390.0)
+  kitchen.floor.chicks[1].body.position = Vector(440.0, 520.0)
+  kitchen.send(:teapot, Vector(560.0, 240.0))
+  for _ in 0..50 {
+    kitchen.step(20)
+    expect kitchen.lines.leaders[..2].all(leader => leader == some(:thing(:teapot)))
+  }
+}
+
 test "a chick trails a leader that it doubts at a distance" {
   var kitchen = Kitchen(dawn_of(1, teapot: Look(:red, :tall, :strut)))
   kitchen.send(:teapot, Vector(400.0, 400.0))
