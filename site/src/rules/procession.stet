@@ -65,6 +65,19 @@ pub spec fn only_hers_went_out(
 }
 
 fn aim_of(chick: ChickId, scene: Scene, minds: PerChick<Mind>, lines: Following) -> Aim? {
+  // A chick heads for its own leader, or for a chick in its sight that has the same one.
+  claim if result is some(aim) {
+    (any leader in scene.figures {
+      lines.leaders[chick] == some(leader.who) and identical(aim.place, leader.position)
+    })
+      or any other in 0..brood_size {
+        lines.leaders[other] == lines.leaders[chick]
+          and identical(scene.eyes[other], some(aim.place))
+          and scene.eyes[chick] is some(eye)
+          and scene.room.has_line_of_sight(eye, aim.place)
+      }
+  }
+
   who = try lines.leaders[chick]
   leader = try scene.figures.first_where(figure => figure.who == who)
   if who is :chick(_) { return Aim { place: leader.position, gap: gap_behind_chick } }
