@@ -92,7 +92,7 @@ fn aim_of(chick: ChickId, scene: Scene, minds: PerChick<Mind>, lines: Following)
   }
 }
 
-// Where the chick is that's one place nearer to the same leader.
+// Where the chick is that's one place nearer to the same leader, among those in sight.
 fn next_in_file(
   chick: ChickId,
   leader: Figure,
@@ -100,11 +100,13 @@ fn next_in_file(
   minds: PerChick<Mind>,
   lines: Following,
 ) -> Vector? {
-  own_distance = leader.position.distance_to(try scene.eyes[chick])
+  here = try scene.eyes[chick]
+  own_distance = leader.position.distance_to(here)
   var in_front = List<Vector>()
   for other, eye in scene.eyes {
     place = eye else continue
     if lines.leaders[other] != some(leader.who) or not minds[other].trusts(leader.look) { continue }
+    if not scene.room.has_line_of_sight(here, place) { continue }
 
     // One that's going to stop at the doorstep mustn't hold up the rest.
     if scene.room.is_door_open and not would_go_outdoors(other, minds[other], lines) { continue }
