@@ -59,6 +59,20 @@ test "a weary chick learns half as fast" {
   expect kitchen.minds[0].percent(look) == percent
 }
 
+// How much Pip learns of a brown teapot that's on the move, in steps of these lengths.
+fn learned_in(steps: [StepMs], is_weary: Bool) -> Int {
+  look = Look(:brown, :round, :glide)
+  var kitchen = teapot_brood(look, is_weary: is_weary)
+  before = kitchen.minds[0].likeness(look)
+  kitchen.send(:teapot, Vector(265.0, 215.0))
+  for ms in steps { kitchen.step(ms) }
+  kitchen.minds[0].likeness(look) - before
+}
+
+test "a weary chick still learns half as fast at 144 frames a second" {
+  expect learned_in(List.filled(100, StepMs(7)), true) == 350
+}
+
 test "each chick learns from its own leader, at its own pace" {
   var minds = all_attached_to(Look(:brown, :round, :glide))
   for chick in 3..6 {
