@@ -73,6 +73,14 @@ test "a weary chick still learns half as fast at 144 frames a second" {
   expect learned_in(List.filled(100, StepMs(7)), true) == 350
 }
 
+type Steps = List<StepMs> where it.size <= 20
+
+test "what a chick learns depends on the time, and not on how it's cut into steps" (steps: Steps) {
+  time = steps.sum(ms => Int(ms))
+  expect learned_in(steps, false) == time
+  expect learned_in(steps, true) == time / 2
+}
+
 test "each chick learns from its own leader, at its own pace" {
   var minds = all_attached_to(Look(:brown, :round, :glide))
   for chick in 3..6 {
