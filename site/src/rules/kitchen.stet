@@ -180,10 +180,12 @@ fn Floor.step(edit self, minds: PerChick<Mind>, lines: Following, ms: StepMs) {
   }
 }
 
-// A weary chick takes in half as much.
+// A weary chick takes in half as much. An odd millisecond is carried over to the next step.
 fn Kitchen.after_lesson(self, chick: ChickId, scene: Scene, ms: StepMs) -> Mind {
   var mind = @minds[chick]
-  attention_ms = if @floor.chicks[chick].is_weary { ms / 2 } else { ms }
+  Chick { is_weary, awake_ms, .. } = @floor.chicks[chick]
+  carried_ms = (awake_ms - ms).floor_mod(2)
+  attention_ms = if is_weary { (carried_ms + ms) / 2 } else { ms }
   scene.teach(chick, edit mind, @lines.leaders[chick], attention_ms)
   mind
 }
