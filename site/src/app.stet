@@ -8,7 +8,10 @@ import ./masthead { Masthead }
 import ./panel { Panel }
 import ./rules/game { Game }
 import ./session
+import ./sound { Speaker, WebAudio }
 import ./stage { Stage }
+
+with Speaker = WebAudio {}
 
 // Apart from making a move, the page can only go back to dawn, load the save or hatch new eggs.
 claim never uses Game.new except [Game.play, session.resumed, session.begin_at]

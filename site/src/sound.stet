@@ -11,25 +11,36 @@ pub live is_on = not @muted.value
 
 pub fn toggle() { @muted.set(@is_on) }
 
+// Plays a note that slides between two pitches. The times are in seconds.
+pub port Speaker {
+  play(from_hz: F64, to_hz: F64, length: F64, delay: F64)
+}
+
+fn note(from_hz: F64, to_hz: F64, length: F64, delay: F64 = 0.0) {
+  if @is_on { Speaker.play(from_hz, to_hz, length, delay) }
+}
+
 // A browser allows sound only after a click or a key, so this is made for the first note.
 var audio: AudioContext? = none
 
-// Plays a note that slides between two pitches. The times are in seconds.
-fn note(from_hz: F64, to_hz: F64, length: F64, delay: F64 = 0.0) {
-  if not @is_on { return }
-  if @audio is none and window.supports("AudioContext") { @audio = AudioContext() }
-  context = @audio else return
-  start = context.current_time + delay
-  (tone, volume) = (OscillatorNode(context), GainNode(context))
-  tone.frequency.set_value_at_time(from_hz, start)
-  tone.frequency.exponential_ramp_to_value_at_time(to_hz, start + length)
-  volume.gain.set_value_at_time(0.0, start)
-  volume.gain.linear_ramp_to_value_at_time(0.05, start + 0.015)
-  volume.gain.exponential_ramp_to_value_at_time(0.001, start + length)
-  tone.connect(volume)
-  volume.connect(context.destination)
-  tone.start(start)
-  tone.stop(start + length)
+pub data WebAudio {}
+
+pub WebAudio is Speaker {
+  fn play(self, from_hz: F64, to_hz: F64, length: F64, delay: F64) {
+    if sound.audio is none and window.supports("AudioContext") { sound.audio = AudioContext() }
+    context = sound.audio else return
+    start = context.current_time + delay
+    (tone, volume) = (OscillatorNode(context), GainNode(context))
+    tone.frequency.set_value_at_time(from_hz, start)
+    tone.frequency.exponential_ramp_to_value_at_time(to_hz, start + length)
+    volume.gain.set_value_at_time(0.0, start)
+    volume.gain.linear_ramp_to_value_at_time(0.05, start + 0.015)
+    volume.gain.exponential_ramp_to_value_at_time(0.001, start + length)
+    tone.connect(volume)
+    volume.connect(context.destination)
+    tone.start(start)
+    tone.stop(start + length)
+  }
 }
 
 task chatter {

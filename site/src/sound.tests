@@ -1,4 +1,4 @@
-import test_tabs
+import test_tabs { wait }
 import ./player { open_game }
 
 test "the sound stays off after a reload" with test_tabs {
@@ -7,4 +7,19 @@ test "the sound stays off after a reload" with test_tabs {
   tab.reload()
   tab.click("Turn the sound on")
   expect tab.is_visible("Turn the sound off")
+}
+
+type Earplugs {}
+
+Earplugs is Speaker {
+  fn play(self, _from_hz: F64, _to_hz: F64, _length: F64, _delay: F64) {}
+}
+
+test "the chicks peep while the day goes on" with test_tabs, Speaker = Earplugs {} {
+  tab = open_game()
+  wait(2s)
+  expect Speaker.play.calls.is_empty()
+  tab.click("Begin the day")
+  wait(10s)
+  expect not Speaker.play.calls.is_empty()
 }
