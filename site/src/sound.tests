@@ -23,3 +23,11 @@ test "the chicks peep while the day goes on" with test_tabs, Speaker = Earplugs 
   wait(10s)
   expect not Speaker.play.calls.is_empty()
 }
+
+test "the chicks don't peep from a hidden tab" with test_tabs, Speaker = Earplugs {} {
+  tab = open_game()
+  tab.click("Begin the day")
+  tab.hide()
+  wait(10s)
+  expect Speaker.play.calls.is_empty()
+}
