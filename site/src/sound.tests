@@ -1,5 +1,6 @@
 import test_tabs { wait }
-import ./player { open_game }
+import ./player { open_game, resume_game }
+import ./rules/cast { Kind }
 
 test "the sound stays off after a reload" with test_tabs {
   tab = open_game()
@@ -30,4 +31,36 @@ test "the chicks don't peep from a hidden tab" with test_tabs, Speaker = Earplug
   tab.hide()
   wait(10s)
   expect Speaker.play.calls.is_empty()
+}
+
+type Hush = hidden | muted | paused | helping | asking | morning
+
+test "there's no sound while the game is muted or stands still, and it comes back afterward"
+    with test_tabs, Speaker = Earplugs {} {
+  hush = each(Hush.hidden, Hush.muted, Hush.paused, Hush.helping, Hush.asking, Hush.morning)
+  tab = resume_game(2, Kind.teapot.own_look)
+  if hush != :morning { tab.click("Begin the day") }
+  match hush {
+    :hidden => tab.hide()
+    :muted => tab.click("Turn the sound off")
+    :paused => tab.click("Pause")
+    :helping => tab.click("How to play")
+    :asking => tab.click("Start over")
+    :morning => {}
+  }
+
+  heard = Speaker.play.calls.size
+  wait(3s)
+  expect Speaker.play.calls.size == heard
+  match hush {
+    :hidden => tab.show()
+    :muted => tab.click("Turn the sound on")
+    :paused => tab.click("Go on")
+    :helping => tab.click("Back to the kitchen")
+    :asking => tab.click("Cancel")
+    :morning => tab.click("Begin the day")
+  }
+
+  wait(1.5s)
+  expect Speaker.play.calls.size > heard
 }
