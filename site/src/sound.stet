@@ -16,8 +16,9 @@ pub port Speaker {
   play(from_hz: F64, to_hz: F64, length: F64, delay: F64)
 }
 
+// The game stands still in a hidden tab, but its timers don't.
 fn note(from_hz: F64, to_hz: F64, length: F64, delay: F64 = 0.0) {
-  if @is_on { Speaker.play(from_hz, to_hz, length, delay) }
+  if @is_on and Window.is_visible() { Speaker.play(from_hz, to_hz, length, delay) }
 }
 
 // A browser allows sound only after a click or a key, so this is made for the first note.
