@@ -1,6 +1,7 @@
 import json
 import test_tabs { BrowserTab, css, wait }
 import ./player { is_teapot_at, click_floor, open_game, resume_game }
+import ./rules/dawn { dawn_of }
 
 with test_tabs
 
@@ -76,6 +77,16 @@ test "a tab that was left behind can't bring back learning that ended in another
   for tab in [ahead, behind] {
     expect tab.is_visible("Day 6 of 6") and tab.is_visible("Their learning is over")
   }
+}
+
+test "a tab that hasn't yet heard that learning ended can't save over that" {
+  tab = resume_game(4, Kind.teapot.own_look)
+  tab.click("Begin the day")
+  give_up_on_the_day(tab)
+  tab.store(:local, "dawn", json.encode(dawn_of(6)), is_heard: false)
+  tab.click("On to morning")
+  tab.reload()
+  expect tab.is_visible("Day 6 of 6") and tab.is_visible("Their learning is over")
 }
 
 test "new eggs in one tab are new eggs in all" {
