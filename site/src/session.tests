@@ -89,6 +89,29 @@ test "a tab that hasn't yet heard that learning ended can't save over that" {
   expect tab.is_visible("Day 6 of 6") and tab.is_visible("Their learning is over")
 }
 
+test "a night never replaces what another tab saved first, whichever day that is" {
+  day = each(1, 4, 5)
+  tab = resume_game(3, Kind.teapot.own_look)
+  tab.click("Begin the day")
+  give_up_on_the_day(tab)
+  theirs = json.encode(dawn_of(day))
+  tab.store(:local, "dawn", theirs, is_heard: false)
+  tab.click("On to morning")
+  expect tab.stored(:local, "dawn") == some(theirs) and tab.is_visible("Day {day} of 6")
+}
+
+test "the days go on when they can't be saved, and the page says so" {
+  tab = resume_game(4, Kind.teapot.own_look)
+  tab.set_storage_full(true)
+  for _ in 4..=5 {
+    tab.click("Begin the day")
+    give_up_on_the_day(tab)
+    tab.click("On to morning")
+  }
+
+  expect tab.is_visible("Day 6 of 6") and tab.screen().contains("couldn't be saved")
+}
+
 test "new eggs in one tab are new eggs in all" {
   (one, other) = (resume_game(3, Kind.teapot.own_look), open_game())
   one.click("Start over")
