@@ -40,6 +40,9 @@ pub fn play(move: Move) {
 }
 
 pub fn sleep_until_morning() {
+  // Another tab may have saved a dawn that this one hasn't heard of, and then that one stands.
+  @saved.read_again()
+  if @game.phase != :evening { return }
   play(:sleep)
   @saved.set(@game.dawn)
 }
