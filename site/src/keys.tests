@@ -55,3 +55,15 @@ test "a pause doesn't outlast a day that's ended during it" {
   tab.click("End the day")
   expect not tab.is_visible("Paused")
 }
+
+test "the keyboard can find out a color's name, and what a chick needs" {
+  (target, tip) = each(
+    (css("[aria-label=brown]"), "brown"),
+    (css(".brood li:first-child button"), "Hungry, Cold"),
+  )
+  tab = resume_game(2, Kind.teapot.own_look)
+  tab.press_in(target, "tab")
+  tab.press("shift+tab")
+  wait(500ms)
+  expect tab.is_focused(target) and tab.texts(css("[role=tooltip]")) == [tip]
+}
