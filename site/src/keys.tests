@@ -67,3 +67,12 @@ test "the keyboard can find out a color's name, and what a chick needs" {
   wait(500ms)
   expect tab.is_focused(target) and tab.texts(css("[role=tooltip]")) == [tip]
 }
+
+test "no screen has a tooltip that the focus can't get to" {
+  tab = resume_game(2, Kind.teapot.own_look)
+  for step in ["Begin the day", "Tuck them in", "End the day", "On to morning", "How to play"] {
+    tab.click(step)
+    expect tab.count(css("[data-tip]")) > 0
+    expect tab.count(css("[data-tip]:not(button, button[data-tip] *)")) == 0
+  }
+}
