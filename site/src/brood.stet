@@ -4,6 +4,7 @@ import ./art/daydream { face, parent_paint, silhouette }
 import ./art/dyes { tuft_colors }
 import ./narration { leader_words, parent_words }
 import ./rules/cast { ChickId, Kind, chick_ids, chick_names }
+import ./rules/chick { Chick }
 import ./rules/mind { devoted_percent }
 import ./session
 
@@ -17,27 +18,33 @@ view ChickCard(id: ChickId) {
   live chick = session.game.kitchen.floor.chicks[id]
   live memory = session.game.kitchen.minds[id]
   live hen_percent = @memory.percent(Kind.hen.own_look)
+  live needs = if @chick.is_hatched() and not session.game.is_last_day() {
+    needs_of(@chick)
+  } else {
+    []
+  }
 
   <button
     class="chick plain"
     aria-pressed={session.watched == some(id)}
+    data-tip={
+      if @needs.is_empty() { none } else { some(@needs.map(need => need.words).join(", ")) }
+    }
     on.click={session.toggle_watching(id)}
   >
     <span class="name">
       <i style.background-color={tuft_colors[id]}></i>
       <b>{chick_names[id]}</b>
-      if @chick.is_hatched() and not session.game.is_last_day() {
-        if @chick.is_weary { <Need icon={icons.snail} words="Weary" is_met={true}/> }
-        <Need
-          icon={icons.wheat}
-          words={if @chick.is_fed() { "Fed" } else { "Hungry" }}
-          is_met={@chick.is_fed()}
-        />
-        <Need
-          icon={icons.flame}
-          words={if @chick.is_warm() { "Warm" } else { "Cold" }}
-          is_met={@chick.is_warm()}
-        />
+      for need in @needs {
+        <span
+          class="need"
+          class.met={need.is_met}
+          role="img"
+          aria-label={need.words}
+          data-tip={need.words}
+        >
+          <Icon name={need.icon}/>
+        </span>
       }
     </span>
     <span class="parent">
@@ -57,8 +64,26 @@ view ChickCard(id: ChickId) {
   </button>
 }
 
-view Need(icon: icons.Drawing, words: Str, is_met: Bool) {
-  <span class="need" class.met={is_met} role="img" aria-label={words} data-tip={words}>
-    <Icon name={icon}/>
-  </span>
+data Need { key words: Text, icon: icons.Drawing, is_met: Bool }
+
+fn needs_of(chick: Chick) -> List<Need> {
+  var needs = List<Need>()
+  (is_fed, is_warm) = (chick.is_fed(), chick.is_warm())
+  if chick.is_weary {
+    needs.push(Need { words: "Weary", icon: icons.snail, is_met: true })
+  }
+
+  needs.push(Need {
+    words: if is_fed { "Fed" } else { "Hungry" },
+    icon: icons.wheat,
+    is_met: is_fed,
+  })
+
+  needs.push(Need {
+    words: if is_warm { "Warm" } else { "Cold" },
+    icon: icons.flame,
+    is_met: is_warm,
+  })
+
+  needs
 }

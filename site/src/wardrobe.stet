@@ -18,8 +18,9 @@ pub view Wardrobe() {
           label={color.name}
           look={Look { ..session.worn, color }}
           is_hens={color == hen.color}
+          data-tip={color.name}
         >
-          <i style.background-color={paint(color)} data-tip={color.name}></i>
+          <i style.background-color={paint(color)}></i>
         </Choice>
       }
     </div>
@@ -53,13 +54,14 @@ pub view Wardrobe() {
   <p class="advice" role="status">{fitting_report(session.game.kitchen, session.in_hand)}</p>
 }
 
-view Choice(label: Str, look: Look, is_hens: Bool, children: view()) {
+view Choice(label: Str, look: Look, is_hens: Bool, children: view(), ...button) {
   <button
     aria-label={label}
     aria-pressed={look == session.worn}
     class.hens={is_hens}
     disabled={not session.game.can_dress(session.in_hand, look)}
     on.click={session.play(:dress(session.in_hand, look))}
+    ...
   >
     children()
   </button>
