@@ -76,3 +76,15 @@ test "no screen has a tooltip that the focus can't get to" {
     expect tab.count(css("[data-tip]:not(button, button[data-tip] *)")) == 0
   }
 }
+
+test "the keys can outrun the chicks, as the pointer can" {
+  tab = open_game()
+  tab.click("Begin the day")
+  wait(500ms)
+  tab.key_down("shift")
+  tab.key_down("right")
+  wait(2s)
+  tab.key_up("right")
+  wait(500ms)
+  expect is_teapot_at(tab, 645, 425)
+}
