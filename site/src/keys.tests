@@ -88,3 +88,20 @@ test "the keys can outrun the chicks, as the pointer can" {
   wait(500ms)
   expect is_teapot_at(tab, 645, 425)
 }
+
+test "a prop hurries for just as long as Shift is held, whichever key goes down first" {
+  (hurries_first, hurries_next, x) =
+    each((true, false, 590), (false, true, 590), (false, false, 535))
+  tab = open_game()
+  tab.click("Begin the day")
+  wait(500ms)
+  if hurries_first { tab.key_down("shift") }
+  tab.key_down("right")
+  wait(1s)
+  if hurries_first { tab.key_up("shift") }
+  if hurries_next { tab.key_down("shift") }
+  wait(1s)
+  tab.key_up("right")
+  wait(500ms)
+  expect is_teapot_at(tab, x, 425)
+}
