@@ -10,7 +10,7 @@ It's a game on a 2D canvas, written in Stet. Stet's pages are experimental, and 
 
 ## How to play
 
-- **Lead.** Drag the teapot, the jug, the loaf or the boot. You can also tap the floor, or use the arrow keys and 1 to 4. A prop can outrun the chicks, and a chick in the shade can't see it.
+- **Lead.** Drag the teapot, the jug, the loaf or the boot. You can also tap the floor, or use the arrow keys and 1 to 4, with Shift to hurry. A prop can outrun the chicks, and a chick in the shade can't see it.
 - **Look after them.** Take them to the grain, and to the rug by the stove. A chick that goes to bed hungry or cold walks and learns more slowly the next day.
 - **Dress up.** From the second morning on, you may make two changes of color, shape or motion among all your props. Chicks get used to one change by walking behind it, but learn nothing from a leader that's less than a 50% match.
 - **Let go.** Bring them to the hen, and keep still or hide. A chick only goes outdoors if its picture of its mother is at least 75% hen.

@@ -21,7 +21,7 @@ view Page() {
   <main
     class="game light"
     on.keydown={keys.press(event)}
-    on.keyup={session.release_arrow(event.key)}
+    on.keyup={keys.release(event)}
   >
     <Masthead/>
     <Stage/>

@@ -15,7 +15,7 @@ pub view Help() {
       </dd>
       <dt>"It follows the best match in sight"</dt>
       <dd>
-        "Drag a prop, tap the floor or use the arrow keys. A chick in the shade can't see your prop. Press a chick's card to see what it sees."
+        "Drag a prop, tap the floor or use the arrow keys, with Shift to hurry. A chick in the shade can't see your prop. Press a chick's card to see what it sees."
       </dd>
       <dt>"It accepts small changes"</dt>
       <dd>

@@ -16,6 +16,8 @@ pub const commands: List<Command<Wish>> = List.filled_by(props.size, i => {
 var listener = shortcuts.Listener()
 
 pub fn press(event: KeyEvent) {
+  session.hurry(event.shift)
+
   // Alt or Command with an arrow belongs to the browser.
   if session.direction_of(event.key) is not none and not event.alt and not event.meta {
     if session.hold_arrow(event.key) { event.prevent_default() }
@@ -27,4 +29,9 @@ pub fn press(event: KeyEvent) {
     :pause => session.toggle_pause()
     :help => session.show_help(true)
   }
+}
+
+pub fn release(event: KeyEvent) {
+  session.hurry(event.shift)
+  session.release_arrow(event.key)
 }

@@ -6,6 +6,7 @@ import ./rules/cast { ChickId, Kind }
 import ./rules/dawn { Dawn }
 import ./rules/game { Game, Move }
 import ./rules/mind { longest_step_ms }
+import ./rules/thing { prop_speed }
 import ./rules/vector { Vector }
 
 // Each dawn is saved, so a reload goes back to the start of the day. Every tab moves on to a dawn
@@ -30,6 +31,7 @@ live is_interrupted = @is_paused or @shows_help or tuck_in.running or start_over
 pub live is_playing = @game.is_running() and not @is_interrupted
 
 var held_arrows = Set<Text>()
+var is_hurrying = false
 
 pub fn play(move: Move) {
   phase = @game.phase
@@ -115,6 +117,8 @@ pub fn hold_arrow(key: Str) -> Bool {
 
 pub fn release_arrow(key: Str) { @held_arrows.swap_remove(key) }
 
+pub fn hurry(is_on: Bool) { @is_hurrying = is_on }
+
 // A key that's let go in another window is never reported.
 task release_arrows_on_blur {
   loop {
@@ -145,7 +149,8 @@ fn advance(ms: Int) {
   }
 }
 
-// The keys can't be eased off as a pointer can, so they go at a pace that a chick can match.
+// The keys can't be eased off as a pointer can, so they go at a pace that a chick can match
+// unless the player hurries.
 const arrow_speed = 135.0
 
 fn steer_by_arrows(ms: Int) {
@@ -153,5 +158,6 @@ fn steer_by_arrows(ms: Int) {
   var heading = Vector(0.0, 0.0)
   for key in @held_arrows { heading += direction_of(key) else continue }
   here = @game.kitchen.thing(@in_hand)?.body.position else return
-  play(:send(@in_hand, here + heading.resized(stride(arrow_speed, ms))))
+  speed = if @is_hurrying { prop_speed } else { arrow_speed }
+  play(:send(@in_hand, here + heading.resized(stride(speed, ms))))
 }

@@ -46,12 +46,14 @@ pub fn Thing.presence(self) -> F64 {
 }
 
 // A prop can outrun the chicks, so leading them takes some care.
+pub const prop_speed = 190.0
+
 table speed(kind: Kind) -> F64 {
   :cat            => 70.0
   :hen            => 80.0
   :goose          => 90.0
   :mouse or :wool => 105.0
-  else            => 190.0
+  else            => prop_speed
 }
 
 pub fn Thing.send_to(edit self, place: Vector) { @ahead = [Stop { place, pause_ms: 0 }] }
