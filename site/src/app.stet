@@ -18,11 +18,7 @@ claim never uses Game.new except [Game.play, session.resumed, session.begin_at]
 claim never uses session.begin_at except [session.replay_day, session.catch_up, session.start_over]
 
 view Page() {
-  <main
-    class="game light"
-    on.keydown={keys.press(event)}
-    on.keyup={keys.release(event)}
-  >
+  <main class="game light" on.keydown={keys.press(event)} on.keyup={keys.release(event)}>
     <Masthead/>
     <Stage/>
     <Panel/>
