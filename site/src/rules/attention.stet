@@ -3,7 +3,7 @@ import ./cast { ChickId, PerChick, Who, brood_size }
 import ./following { Following }
 import ./impression { full_strength }
 import ./looks { Look }
-import ./mind { Mind, StepMs, gained_only_from }
+import ./mind { Mind, StepMs, gained_only_from, is_match }
 import ./room { Room }
 import ./vector { Vector }
 
@@ -54,7 +54,7 @@ pub fn Scene.teacher(self, chick: ChickId, mind: Mind, leader: Who?) -> Figure? 
 }
 
 // Either the mind is unchanged, or all that it gained is from one moving thing that the chick sees.
-// Once it has a parent in mind, that thing is its leader.
+// Once it has a parent in mind, that thing is its leader, and at least a 50% match.
 pub spec fn learned_by_sight(
   scene: Scene,
   chick: ChickId,
@@ -66,7 +66,8 @@ pub spec fn learned_by_sight(
     scene.sees(chick, seen)
       and seen.is_moving
       and seen.who is :thing(_)
-      and (not before.is_attached() or leader == some(seen.who))
+      and (not before.is_attached()
+        or (leader == some(seen.who) and is_match(before, seen.look, 50)))
       and gained_only_from(before.picture, after.picture, seen.look)
   }
 }
@@ -88,19 +89,12 @@ pub fn Scene.teach(self, chick: ChickId, edit mind: Mind, leader: Who?, ms: Step
   if @teacher(chick, mind, leader) is some(figure) { mind.watch(figure.look, ms) }
 }
 
-// Whether a chick could follow a figure: it has a parent in mind, it sees the figure, and the
-// figure isn't in the line behind it.
-pub fn Scene.could_follow(
-  self,
-  chick: ChickId,
-  mind: Mind,
-  lines: Following,
-  figure: Figure,
-) -> Bool {
+fn Scene.could_follow(self, chick: ChickId, mind: Mind, lines: Following, figure: Figure) -> Bool {
   mind.is_attached() and @sees(chick, figure) and not lines.would_loop(chick, figure.who)
 }
 
-// Of all that the chick could follow, none is closer to its remembered parent than `leader`.
+// Nothing in the chick's sight is closer to its remembered parent than `leader`, apart from itself
+// and the line behind it. This doesn't call `could_follow`, so a slip there can't change the rule.
 pub spec fn is_best_leader(
   scene: Scene,
   chick: ChickId,
@@ -109,13 +103,15 @@ pub spec fn is_best_leader(
   leader: Who?,
 ) -> Bool {
   match leader {
-    none => every other in scene.figures { not scene.could_follow(chick, mind, lines, other) }
+    none => not mind.is_attached() or every other in scene.figures {
+      not scene.sees(chick, other) or lines.would_loop(chick, other.who)
+    }
     some(who) => any chosen in scene.figures {
       chosen.who == who
         and mind.is_attached()
         and scene.sees(chick, chosen)
         and every other in scene.figures {
-          if scene.could_follow(chick, mind, lines, other) {
+          if scene.sees(chick, other) and not lines.would_loop(chick, other.who) {
             mind.likeness(other.look) <= mind.likeness(chosen.look)
           }
         }
