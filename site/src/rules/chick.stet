@@ -3,7 +3,7 @@ import math { tau }
 import ./attention { Figure }
 import ./body { Body, stride }
 import ./cast { ChickId, brood_size }
-import ./room { Room, hearth, is_outdoors, nest }
+import ./room { Room, hearth, is_outdoors, nest, wall_x }
 import ./vector { Circle, Vector }
 
 // A chick eats one grain for each millisecond that it pecks.
@@ -35,10 +35,15 @@ pub fn place_in_nest(chick: ChickId) -> Vector {
 }
 
 pub fn Chick.is_hatched(self) -> Bool { @awake_ms >= 0 }
-pub fn Chick.is_outdoors(self) -> Bool { is_outdoors(@body.position) }
 pub fn Chick.is_fed(self) -> Bool { @belly == full_belly }
 pub fn Chick.is_warm(self) -> Bool { @warmth >= fully_warm / 2 }
 pub fn Chick.is_content(self) -> Bool { @is_fed() and @is_warm() }
+
+pub fn Chick.is_outdoors(self) -> Bool {
+  claim result == (@body.position.x > wall_x)
+
+  is_outdoors(@body.position)
+}
 
 pub fn Chick.eat(edit self, edit spills: [Spill], ms: Int) {
   @is_pecking = false

@@ -92,6 +92,8 @@ pub fn Game.play(edit self, move: Move) {
     all_follow_their_best(@kitchen)
   }
 
+  claim if move is :dress(_, _) { identical(@kitchen, was) or all_follow_their_best(@kitchen) }
+
   // A chick goes outdoors only behind the hen, and at 75% or more.
   claim only_hers_went_out(
     was.floor.chicks, @kitchen.floor.chicks, was.floor.room, was.minds, was.lines,

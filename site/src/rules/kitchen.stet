@@ -6,6 +6,7 @@ import ./chick { Chick, Spill, place_in_nest }
 import ./dawn { Dawn }
 import ./days { day, home_of }
 import ./following { Following }
+import ./impression { full_strength }
 import ./looks { Look }
 import ./mind { Mind, StepMs }
 import ./procession { march, only_hers_went_out }
@@ -134,6 +135,17 @@ pub fn Kitchen.step(edit self, ms: StepMs) {
       (old @minds)[chick],
       @minds[chick],
     )
+  }
+
+  // A chick that's ready for a lesson gets it, at half the pace if not more.
+  claim every chick, was in old @minds {
+    if @floor.scene().teacher(chick, was, (old @lines).leaders[chick]) is some(figure)
+        and was.is_learning()
+        and was.is_attached()
+        and was.trusts(figure.look) {
+      @minds[chick].likeness(figure.look)
+        >= min(was.likeness(figure.look) + ms / 2, 3 * full_strength)
+    }
   }
 
   claim all_follow_their_best(self)
