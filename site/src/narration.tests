@@ -1,4 +1,6 @@
+import json
 import ./rules/dawn { Dawn, all_attached_to, dawn_of }
+import ./rules/days { DayNumber }
 import ./rules/farmer { gentle_disguises, pass_time, raised_until }
 import ./rules/mind { Mind }
 
@@ -59,4 +61,28 @@ test "the fitting report asks for a change only while the chicks can still learn
   expect fitting_report(raised_until(5, []).kitchen, :teapot).contains("Change one thing")
   expect fitting_report(raised_until(6, []).kitchen, :teapot)
     == "All six will trust the teapot like this."
+}
+
+// A save that was written by hand can hold pictures that no play would give.
+test "a day can be played and told, whatever pictures its save holds" (
+  day: DayNumber,
+  minds: [Mind; brood_size],
+) {
+  odd_minds = minds.map(mind => {
+    json.encode(mind).replace(`"days_left":` + "{mind.days_left}", `"days_left":` + "{6 - day}")
+  })
+
+  save =
+    json.encode(dawn_of(day)).replace(json.encode(dawn_of(day).minds), "[{odd_minds.join(",")}]")
+  var game = Game(json.decode<Dawn>(save))
+  expect chick_ids.all(chick => game.kitchen.minds[chick].picture == minds[chick].picture)
+  game.play(:wake)
+  for _ in 0..3 {
+    pass_time(edit game, 2s)
+    expect not advice(game).is_empty() and not outlook(game.kitchen).is_empty()
+    for chick in chick_ids {
+      expect not leader_words(game.kitchen, chick).is_empty()
+      expect not parent_words(game.kitchen.minds[chick].picture).is_empty()
+    }
+  }
 }
