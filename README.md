@@ -8,6 +8,13 @@ It's a game on a 2D canvas, written in Stet. Stet's pages are experimental, and 
     stet test           # needs Node 22.15 or later, and Chromium
     stet prove
 
+## Questions for the owner
+
+1. **May a player take back a day of learning?** "Try this day again", or a reload, rewinds to that day's dawn. So day 1 can be hatched again, and day 5 replayed from its evening. The alternative is to save as the day goes on, and offer no retry.
+2. **Should a night wait until it's saved?** If the browser's storage is full, the page says that it couldn't save, and the game goes on. A reload then goes back to the last dawn that was saved, even from day 6, which reopens learning. The alternative leaves such a player unable to get past the evening.
+3. **Should the page ask before it gives up a game?** It doesn't when another tab saves a dawn, when the save can't be read, or for new eggs after the ending.
+4. **Should "Open the door" wait for stragglers?** The advice counts every chick that's behind the hen and loves her. One that's far back can still lose sight of her, or turn to a prop, and stay in. The alternative is to count only those that are close to her.
+
 ## How to play
 
 - **Lead.** Drag the teapot, the jug, the loaf or the boot. You can also tap the floor, or use the arrow keys and 1 to 4, with Shift to hurry. A prop can outrun the chicks, and a chick in the shade can't see it.
@@ -19,8 +26,8 @@ A cat, a tin mouse, a ball of wool and a goose will each adopt any chick that yo
 
 ## The rules, and what's proved
 
-1. **A chick learns only from things in its line of sight.** It's proved that whatever a chick's picture gains in a step comes from one moving thing that it sees, and that no other move changes the picture. Once its first picture is finished, that thing is its leader. A look that's under a 50% match then teaches it nothing, and a lesson from a better one does improve the match.
-2. **It follows the visible thing closest to its remembered parent.** It's proved that at dawn, after a change of outfit and after each step, its leader is in sight, and nothing else that it could follow is a closer match. It has no leader only if its first picture isn't finished, or there's nothing that it could follow. It can follow anything in sight but itself and the chicks in the line behind it. When the door opens, it looks through at the next step.
+1. **A chick learns only from things in its line of sight.** It's proved that whatever a chick's picture gains in a step comes from one moving thing that it sees, and that no other move changes the picture. Once its first picture is finished, that thing is its leader. A look that's under a 50% match then teaches it nothing, and while it can still learn, time behind a better one that's moving does improve the match.
+2. **It follows the visible thing closest to its remembered parent.** It's proved that at dawn, after a change of outfit and after each step, its leader is in sight, and nothing else that it could follow is a closer match. It has no leader only if its first picture isn't finished, or there's nothing that it could follow. It can follow anything in sight but itself and the chicks in the line behind it. When the door opens, it looks through at the next step. It's also proved that the place that it aims for is where its leader stands, or a chick in its sight that has the same leader.
 3. **Its early learning period never reopens.** It's proved that no move adds a day of learning, or changes a mind whose learning is over, and that going back to dawn doesn't either. In every game, even one from a save, each chick has five days left on day 1, one fewer each day, and none on day 6. A save that says otherwise is refused as it's read, and gives a new game.
 4. **Each chick follows at most one leader, and following never forms a loop.** The type has room for one leader, and it's proved that going from leader to leader never comes back to the same chick.
 5. **Success is following the hen outdoors.** It's proved that a chick goes outdoors only while the door is open on day 6, in a line behind the hen, and with a picture that's at least 75% hen. For as long as the ending shows, it counts each chick that's outdoors, and no other.
@@ -38,15 +45,15 @@ So is the night: every prop keeps its outfit, and the chicks that wake weary are
 - The proof of sight covers places from 0 to 4,000 units each way, and furniture with a radius from 1 to 100. That the game stays within those is only tested.
 - The proofs know a leader by its kind. That no day has two of a kind is only tested.
 - They're about moves that finish. That none panics is only tested.
-- They're about the game, and not the page. The compiler checks that the page only starts a game when it loads, tries a day again, hears of another tab's save or starts over. That it picks the right dawn each time is only tested.
+- They're about the game, and not the page. The compiler checks that only four of the page's functions start a game: those for loading the save, trying a day again, hearing of another tab's save and starting over. When they're called, and which dawn they pick, is only tested.
 
 These are only tested too:
 
 - that a hatchling does form a first picture, and how fast a chick learns in a day
-- that a chick walks toward its leader, and does go out when it may
+- that a chick does walk to the place that it aims for, even through a crowd, and does go out when it may
 - hatching, ties between leaders, what counts as moving, fed or warm, and the limit of two changes
 - that the game can be won and lost, which a scripted player shows
-- the controls, saving, and what the page says and draws. The canvas is checked at a few points, and nobody has listened to the sound.
+- the controls, saving, and what the page says and draws. The canvas is checked at a few points, and the sound only for when it plays. Nobody has listened to it.
 
 ## Where the brief was silent
 
@@ -55,9 +62,12 @@ These are only tested too:
 - A chick follows the best match even if that's a poor one, but doesn't go near a thing that it doubts.
 - A tie goes to a thing that's moving, then to the last leader, and then to the nearest. Where two chicks would follow each other, the older one chooses first.
 - Chicks see all the way round, for about a third of the kitchen's width. Furniture and the wall block their sight, and props and animals don't.
+- A crowd or a prop can slow a chick, or push it aside, but can't stop it.
+- A weary chick learns half as fast.
 - No chick comes to harm.
+- In a hidden tab, the game stands still and makes no sound.
 - The chicks go on walking during the ending, and a straggler is counted once it's out.
-- Trying a day again, or reloading, goes back to that day's dawn and no further. So it can't undo the night on which learning ended.
+- Trying a day again, or reloading, goes back to that day's dawn and no further. So it can't undo the night on which learning ended, as long as the browser kept that night's save.
 
 ## The code
 
