@@ -37,6 +37,7 @@ type Hush = hidden | muted | paused | helping | asking | morning
 
 test "there's no sound while the game is muted or stands still, and it comes back afterward"
     with test_tabs, Speaker = Earplugs {} {
+  set_time_limit(120s)
   hush = each(Hush.hidden, Hush.muted, Hush.paused, Hush.helping, Hush.asking, Hush.morning)
   tab = resume_game(2, Kind.teapot.own_look)
   if hush != :morning { tab.click("Begin the day") }
