@@ -1,6 +1,6 @@
 # Whatever They Saw First
 
-Six eggs are hatching in a farm kitchen, and Pip already believes that a red teapot is its mother. You have five days to talk the brood round to a real hen. On the sixth, the door opens.
+Six eggs are hatching in a farm kitchen, and Pip already believes that a red teapot is its mother. You have five days to raise the brood, and to talk it round to a real hen. On the sixth, the door opens. Then there are three more broods, each with a hen of its own.
 
 It's a game on a 2D canvas, written in Stet. Stet's pages are experimental, and this one has only been tried in Chromium.
 
@@ -8,21 +8,43 @@ It's a game on a 2D canvas, written in Stet. Stet's pages are experimental, and 
     stet test           # needs Node 22.15 or later, and Chromium
     stet prove
 
-## Questions for the owner
-
-1. **May a player take back a day of learning?** "Try this day again", or a reload, rewinds to that day's dawn. So day 1 can be hatched again, and day 5 replayed from its evening. The alternative is to save as the day goes on, and offer no retry.
-2. **Should a night wait until it's saved?** If the browser's storage is full, the page says that it couldn't save, and the game goes on. A reload then goes back to the last dawn that was saved, even from day 6, which reopens learning. The alternative leaves such a player unable to get past the evening.
-3. **Should the page ask before it gives up a game?** It doesn't when another tab saves a dawn, when the save can't be read, or for new eggs after the ending.
-4. **Should "Open the door" wait for stragglers?** The advice counts every chick that's behind the hen and loves her. One that's far back can still lose sight of her, or turn to a prop, and stay in. The alternative is to count only those that are close to her.
-
 ## How to play
 
 - **Lead.** Drag the teapot, the jug, the loaf or the boot. You can also tap the floor, or use the arrow keys and 1 to 4, with Shift to hurry. A prop can outrun the chicks, and a chick in the shade can't see it.
-- **Look after them.** Take them to the grain, and to the rug by the stove. A chick that goes to bed hungry or cold walks and learns more slowly the next day.
+- **Look after them.** Take them to the grain, and to the rug by the stove. A chick that goes to bed hungry or cold walks and learns more slowly the next day. One that's both fed and warm has had a good night, and it needs three of the five to go outdoors.
 - **Dress up.** From the second morning on, you may make two changes of color, shape or motion among all your props. Chicks get used to one change by walking behind it, but learn nothing from a leader that's less than a 50% match.
 - **Let go.** Bring them to the hen, and keep still or hide. A chick only goes outdoors if its picture of its mother is at least 75% hen.
 
-A cat, a tin mouse, a ball of wool and a goose will each adopt any chick that you mislay. Press a chick's card to see what it sees. P pauses, and ? opens the help. Each dawn is saved in the browser, in one save that all tabs share. When one tab saves a dawn, the others move to it too.
+A cat, a tin mouse, a ball of wool and a goose will each adopt any chick that you mislay. Press a chick's card to see what it sees. P pauses, and ? opens the help.
+
+## The broods
+
+| Brood | Its hen, always feathered | Hatched at first dawn, with a finished picture of | Days 2, 3 and 4 |
+|-|-|-|-|
+| 1. The Teapot's Own | brown, struts | Pip: teapot | knitting, baking, washing |
+| 2. The Odd Couple | red, wobbles | Pip: teapot. Bean: jug | baking, washing, knitting |
+| 3. The Three Pairs | blue, struts | Pip, Bean: teapot. Dot, Fig: loaf. Moss, Tuck: jug | washing, knitting, baking |
+| 4. The Strays | white, hops | Pip: cat. Bean: tin mouse. Dot: ball of wool | baking, knitting, washing |
+
+- Each of the other eggs hatches at its own time, whatever the brood: Bean 4.5 seconds into the first day, Dot at 9, and so on.
+- A day brings its furniture, grain and visitors with it. "The hen" is always this brood's hen.
+- A first visit begins brood 1. "Start over" and "Hatch another brood" offer all four, and the game stands still meanwhile. The offer warns if the game hasn't reached its ending. Choosing always hatches new eggs, and cancelling changes nothing.
+- A brood's best result is the most chicks that any of its endings has counted, stragglers included. It outlasts reloads and new eggs, and never falls. Recording one restarts no day in any tab.
+
+## Growing strong
+
+- A good night counts when morning comes, so a day that's tried again counts only the last time.
+- A chick's card shows its good nights. It looks more grown with each of the first three, and not with the days. That changes neither its speed nor how other chicks see it.
+- Each evening names any chick that can no longer reach three, counting that night.
+- On day 6, only chicks that are strong enough count as ready. That morning names those that can't go out and why, and the ending says why each chick stayed in.
+
+## Saving, and its limits
+
+- Each dawn is saved in the browser, in one save that all tabs share. When one tab saves a dawn, the others move to it too.
+- "Try this day again", or a reload, goes back to that day's dawn and no further. That takes back everything since, so it isn't a reopening of learning.
+- If the browser's storage is full, the page says that it couldn't save, and the game goes on. A reload then goes back to the last dawn that was saved, even from day 6, and to the best results that were saved.
+- The page gives up a game without asking when another tab saves a dawn, and when the save can't be read. It gives no warning for new eggs after the ending.
+- A save from before there were four broods opens as brood 1, with every past night counted as good. A save with more good nights than nights is refused, and gives a new game.
 
 ## The rules, and what's proved
 
@@ -67,7 +89,7 @@ These are only tested too:
 - No chick comes to harm.
 - In a hidden tab, the game stands still and makes no sound.
 - The chicks go on walking during the ending, and a straggler is counted once it's out.
-- Trying a day again, or reloading, goes back to that day's dawn and no further. So it can't undo the night on which learning ended, as long as the browser kept that night's save.
+- "Open the door" doesn't wait for stragglers. The advice counts every chick that's behind the hen and able to go out, and one that's far back can still lose sight of her, or turn to a prop, and stay in.
 
 ## The code
 
