@@ -10,7 +10,7 @@ test "names are listed as in a sentence" {
 }
 
 test "the advice keeps up with a chick that falls for the cat" {
-  var game = Game(Dawn.first())
+  var game = Game(Dawn.first(:teapots_own))
   game.play(:wake)
   expect advice(game).starts_with("Keep the teapot moving")
   pass_time(edit game, 26s)
@@ -28,7 +28,7 @@ test "the advice owns up when a disguise has gone too far" {
 }
 
 test "the bedtime report tells the hungry from the cold" {
-  var kitchen = Kitchen(Dawn.first())
+  var kitchen = Kitchen(Dawn.first(:teapots_own))
   for edit one in kitchen.floor.chicks { (one.belly, one.warmth) = (3000, 18_000) }
   expect bedtime_report(kitchen) == "All six fell asleep full and warm."
   kitchen.floor.chicks[1].belly -= 1
@@ -49,7 +49,7 @@ test "the last evening of learning names the chicks that aren't ready" {
   minds[3] = Mind.attached_to(Kind.goose.own_look)
   dawn = dawn_of(5, minds: minds)
   expect outlook(Kitchen(dawn)).ends_with("for good. Fig won't go outdoors with the hen.")
-  expect outlook(Kitchen(Dawn.first())).starts_with("There are 4 more days")
+  expect outlook(Kitchen(Dawn.first(:teapots_own))).starts_with("There are 4 more days")
 }
 
 test "the epilogue says who went and who stayed" {

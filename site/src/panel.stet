@@ -8,12 +8,13 @@ import ./session
 import ./wardrobe { Wardrobe }
 
 live today = session.game.dawn.day
+live plan = day(session.game.dawn.brood, @today)
 
 pub view Panel() {
   <section class="panel" aria-label="Today">
     <hgroup>
       <p>"Day {@today} of {last_day}"</p>
-      <h2>{day(@today).title}</h2>
+      <h2>{@plan.title}</h2>
     </hgroup>
     match session.game.phase {
       :morning => <Morning/>
@@ -26,7 +27,7 @@ pub view Panel() {
 }
 
 view Morning() {
-  <p class="story">{day(@today).story}</p>
+  <p class="story">{@plan.story}</p>
   if session.game.is_wardrobe_open() {
     <PropPicker/>
     <Wardrobe/>

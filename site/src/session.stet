@@ -11,7 +11,7 @@ import ./rules/vector { Vector }
 
 // Each dawn is saved, so a reload goes back to the start of the day. Every tab moves on to a dawn
 // that's saved, or one that was left behind would later save an earlier day, and reopen learning.
-live saved = storage.slot("dawn", Dawn.first(), on.outside_change: catch_up())
+live saved = storage.slot("dawn", Dawn.first(:teapots_own), on.outside_change: catch_up())
 
 pub var game = resumed()
 
@@ -73,7 +73,7 @@ pub action start_over() {
       is_destructive: true,
     )
   if not is_sure { return }
-  begin_at(Dawn.first())
+  begin_at(Dawn.first(:teapots_own))
   @saved.set(@game.dawn)
   @in_hand = :teapot
   @watched = none

@@ -52,7 +52,7 @@ test "a save that can't be read gives a new game" {
 
 test "a save for the last day that has learning left gives a new game" {
   tab = open_game()
-  forged = json.encode(Dawn.first()).replace(`"day":1`, `"day":6`)
+  forged = json.encode(Dawn.first(:teapots_own)).replace(`"day":1`, `"day":6`)
   expect forged.contains(`"day":6`)
   tab.store(:local, "dawn", forged)
   tab.reload()

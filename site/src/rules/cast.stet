@@ -9,7 +9,8 @@ pub const chick_ids: List<ChickId> = [0, 1, 2, 3, 4, 5]
 pub const chick_names: List<Text> = ["Pip", "Bean", "Dot", "Fig", "Moss", "Tuck"]
 pub const chick_look = Look(:yellow, :round, :hop)
 
-// The player moves and dresses the props. The rest go their own way.
+// The player moves and dresses the props. The rest go their own way. Each brood has a hen of its
+// own in place of this one, so ask the brood how she looks.
 pub table Kind | label: Str     | is_prop: Bool | own_look: Look {
   teapot       | "teapot"       | true          | Look(:red, :round, :glide)
   jug          | "jug"          | true          | Look(:blue, :tall, :wobble)

@@ -1,5 +1,6 @@
 // All that lasts from one day to the next.
 import json { Json }
+import ./broods { Brood }
 import ./cast { Kind, PerChick, brood_size }
 import ./days { DayNumber, last_day }
 import ./looks { Look }
@@ -9,6 +10,7 @@ pub data Outfit { prop: Kind, look: Look }
 
 // A save that breaks one of these claims isn't read.
 pub type Dawn {
+  pub readonly brood: Brood = :teapots_own,
   pub readonly day: DayNumber,
   pub readonly minds: PerChick<Mind>,
   pub readonly weary: PerChick<Bool>,
@@ -21,13 +23,14 @@ pub type Dawn {
 
 pub Dawn is Json
 
-// Pip has already met the teapot, and the rest haven't hatched.
-pub fn Dawn.first() -> Dawn {
+// The chicks that have hatched have already met their first mothers.
+pub fn Dawn.first(brood: Brood) -> Dawn {
+  mothers = brood.first_mothers()
   minds = List.filled_by(brood_size, chick => {
-    if chick == 0 { Mind.attached_to(Kind.teapot.own_look) } else { Mind() }
+    if mothers.get(chick) is some(mother) { Mind.attached_to(mother.own_look) } else { Mind() }
   })
 
-  Dawn { day: 1, minds, weary: List.filled(brood_size, false) }
+  Dawn { brood, day: 1, minds, weary: List.filled(brood_size, false) }
 }
 
 // The morning after this one, given how things stood at bedtime.
@@ -41,6 +44,7 @@ pub fn Dawn.next(
   proved require minds.all(mind => mind.days_left == last_day - @day)
   proved require outfits.all(outfit => outfit.prop.is_prop)
 
+  claim result.brood == @brood
   claim result.day == @day + 1 and result.weary == old weary and result.outfits == old outfits
   claim every chick in 0..brood_size {
     identical(result.minds[chick].picture, (old minds)[chick].picture)
@@ -48,9 +52,9 @@ pub fn Dawn.next(
 
   for edit mind in minds { mind.sleep() }
   snug_nights = @snug_nights + (if weary.has(true) { 0 } else { 1 })
-  Dawn { day: @day + 1, minds, weary, outfits, snug_nights }
+  Dawn { brood: @brood, day: @day + 1, minds, weary, outfits, snug_nights }
 }
 
 pub fn Dawn.look_of(self, kind: Kind) -> Look {
-  @outfits.first_where(outfit => outfit.prop == kind)?.look else kind.own_look
+  @outfits.first_where(outfit => outfit.prop == kind)?.look else @brood.look_of(kind)
 }

@@ -3,15 +3,17 @@ import ./cast { ChickId, chick_ids }
 // The dawn of any day, for a brood whose minds were like this on the first.
 pub fn dawn_of(
   day: DayNumber,
-  take minds: PerChick<Mind> = Dawn.first().minds,
+  take minds: PerChick<Mind> = Dawn.first(:teapots_own).minds,
   is_weary: Bool = false,
   teapot: Look = Kind.teapot.own_look,
+  brood: Brood = :teapots_own,
 ) -> Dawn {
   for edit mind in minds {
     for _ in 1..day { mind.sleep() }
   }
 
   Dawn {
+    brood,
     day,
     minds,
     weary: List.filled(brood_size, is_weary),
@@ -29,13 +31,14 @@ test "a saved dawn reads back as it was" (
   lessons: List<(ChickId, Look)>,
   is_weary: Bool,
   teapot: Look,
+  brood: Brood,
 ) {
-  var minds = Dawn.first().minds
+  var minds = Dawn.first(:teapots_own).minds
   for (chick, look) in lessons {
     for _ in 0..15 { minds[chick].watch(look, 50) }
   }
 
-  dawn = dawn_of(day, minds: minds, is_weary: is_weary, teapot: teapot)
+  dawn = dawn_of(day, minds: minds, is_weary: is_weary, teapot: teapot, brood: brood)
   expect json.try_decode<Dawn>(json.encode(dawn)) == some(dawn)
 }
 
@@ -47,8 +50,8 @@ test "a save is read only if every chick has the days of learning that its day l
 }
 
 test "a save can't dress the hen" {
-  expect json.try_decode<Dawn>(json.encode(dawn_of(6)).replace("teapot", "jug")) is not none
-  expect json.try_decode<Dawn>(json.encode(dawn_of(6)).replace("teapot", "hen")) is none
+  expect json.try_decode<Dawn>(json.encode(dawn_of(6)).replace(`"teapot"`, `"jug"`)) is not none
+  expect json.try_decode<Dawn>(json.encode(dawn_of(6)).replace(`"teapot"`, `"hen"`)) is none
 }
 
 test "a save that the first release wrote is still read" {

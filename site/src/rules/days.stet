@@ -1,4 +1,5 @@
 // The six days of the story, with the furniture, the spilled grain and the visitors of each.
+import ./broods { Brood }
 import ./cast { Kind }
 import ./mind { learning_days }
 import ./room { Furniture }
@@ -16,16 +17,18 @@ pub data Day {
   visitors: List<Thing>,
 }
 
-pub fn day(number: DayNumber) -> read Day { days[number - 1] }
+pub fn day(brood: Brood, number: DayNumber) -> read Day { calendars[Int(brood)][number - 1] }
 
-const days: List<Day> = [
-  hatching_day,
-  knitting_day,
-  baking_day,
-  washing_day,
-  visiting_day,
-  leaving_day,
-]
+const calendars: List<List<Day>> = Brood.all.map(brood => {
+  [hatching_day] + working_days(brood) + [visiting_day, leaving_day]
+})
+
+table working_days(brood: Brood) -> List<Day> {
+  :teapots_own => [knitting_day, baking_day, washing_day]
+  :odd_couple  => [baking_day, washing_day, knitting_day]
+  :three_pairs => [washing_day, knitting_day, baking_day]
+  :strays      => [baking_day, knitting_day, washing_day]
+}
 
 // The farmer puts each prop back beside the nest overnight.
 pub table home_of(prop: Kind) -> Vector {

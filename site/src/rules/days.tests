@@ -1,7 +1,8 @@
+import ./broods { any_brood }
 import ./room { Room, hearth, nest }
 
 test "the grain, the props, the nest and the hearth are all on open floor" {
-  plan = day(each(1..=last_day))
+  plan = day(any_brood(), each(1..=last_day))
   room = Room { furniture: plan.furniture }
   for place in plan.spills + Kind.all.map(kind => home_of(kind)) + [nest.center, hearth.center] {
     expect room.nearest_free(place) == place
@@ -9,7 +10,7 @@ test "the grain, the props, the nest and the hearth are all on open floor" {
 }
 
 test "each visitor reaches all of its stops, and then leaves or begins again" {
-  plan = day(each(1..=last_day))
+  plan = day(any_brood(), each(1..=last_day))
   room = Room { furniture: plan.furniture }
   for start in plan.visitors {
     var visitor = copy start, expected = start.ahead + start.route + start.route
@@ -26,7 +27,7 @@ test "each visitor reaches all of its stops, and then leaves or begins again" {
 }
 
 test "the furniture stands on the floor, at a size that the proof of sight covers" {
-  for item in day(each(1..=last_day)).furniture {
+  for item in day(any_brood(), each(1..=last_day)).furniture {
     expect Room { furniture: [] }.nearest_free(item.footprint.center) == item.footprint.center
     expect 1.0 <= item.footprint.radius <= 100.0
   }

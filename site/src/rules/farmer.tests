@@ -47,7 +47,7 @@ pub fn do_chores(edit game: Game) {
 }
 
 // Plays up to the morning of `day`, with the teapot in the next of `disguises` from the second on.
-pub fn raised_until(day: Int, disguises: [Look], from: Dawn = Dawn.first()) -> Game {
+pub fn raised_until(day: Int, disguises: [Look], from: Dawn = Dawn.first(:teapots_own)) -> Game {
   var game = Game(from)
   while game.dawn.day < day {
     if disguises.get(game.dawn.day - 2) is some(look) { game.play(:dress(:teapot, look)) }

@@ -31,6 +31,9 @@ pub type Game {
   pub readonly phase: Phase = :morning,
   pub readonly elapsed_ms: Int = 0,
 }
+  // The hen that the chicks see, and are judged by, is this brood's.
+  claim @kitchen.brood == @dawn.brood
+  claim every thing in @kitchen.floor.things { thing.kind != :hen or thing.look == @dawn.brood.hen }
   // Wherever a game started from, the day's number says how much learning is left.
   claim every chick in 0..brood_size { @kitchen.minds[chick].days_left == 6 - @dawn.day }
   // Going back to dawn wouldn't add any.
@@ -42,7 +45,7 @@ pub type Game {
   // No chick that doubts the hen is ever in the yard.
   claim every id, chick in @kitchen.floor.chicks {
     if chick.is_outdoors() {
-      @kitchen.floor.room.is_door_open and loves_the_hen(@kitchen.minds[id])
+      @kitchen.floor.room.is_door_open and loves_the_hen(@kitchen.minds[id], @dawn.brood.hen)
     }
   }
   // For as long as the ending shows, it counts each chick that's outdoors once, and no other.
@@ -96,7 +99,12 @@ pub fn Game.play(edit self, move: Move) {
 
   // A chick goes outdoors only behind the hen, and at 75% or more.
   claim only_hers_went_out(
-    was.floor.chicks, @kitchen.floor.chicks, was.floor.room, was.minds, was.lines,
+    was.floor.chicks,
+    @kitchen.floor.chicks,
+    was.floor.room,
+    was.minds,
+    was.lines,
+    was.doorstep(),
   )
 
   claim if move == :sleep and old @phase == :evening {
@@ -119,6 +127,7 @@ pub fn Game.play(edit self, move: Move) {
 // Every prop has kept its outfit, and the weary chicks are those that went to bed hungry or cold.
 spec fn is_the_morning_after(evening: Game, morning: Game) -> Bool {
   morning.dawn.day == evening.dawn.day + 1
+    and morning.dawn.brood == evening.dawn.brood
     and (every kind: Kind {
       if kind.is_prop {
         morning.kitchen.look_of(:thing(kind)) == evening.kitchen.look_of(:thing(kind))
@@ -154,7 +163,10 @@ pub fn Game.can_tuck_in(self) -> Bool {
 
 // The chicks that would go out after the hen right now.
 pub fn Game.hens_chicks(self) -> List<ChickId> {
-  chick_ids.filter(chick => would_go_outdoors(chick, @kitchen.minds[chick], @kitchen.lines))
+  doorstep = @kitchen.doorstep()
+  chick_ids.filter(
+    chick => would_go_outdoors(chick, @kitchen.minds[chick], @kitchen.lines, doorstep)
+  )
 }
 
 fn Game.pass(edit self, ms: StepMs) {

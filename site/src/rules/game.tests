@@ -1,10 +1,11 @@
+import ./broods { Brood, any_brood }
 import ./dawn { all_attached_to, dawn_of }
 import ./farmer { gentle_disguises, lead_to, pass_time, raised_until }
 import ./looks { Color, Motion, Shape }
 import ./mind { Mind, percent_hen }
 import ./room { is_outdoors }
 
-fn ending(disguises: [Look], from: Dawn = Dawn.first()) -> Phase {
+fn ending(disguises: [Look], from: Dawn = Dawn.first(:teapots_own)) -> Phase {
   var game = raised_until(last_day, disguises, from: from)
   game.play(:wake)
   for place in [Vector(400.0, 360.0), Vector(740.0, 410.0)] { lead_to(edit game, place) }
@@ -19,7 +20,7 @@ test "one change a day brings the whole brood outdoors" {
 }
 
 test "a brood with three different mothers can still be brought together" {
-  var game = Game(Dawn.first())
+  var game = Game(Dawn.first(:teapots_own))
   game.play(:wake)
   pass_time(edit game, 2m)
   game.play(:sleep)
@@ -69,6 +70,17 @@ test "a chick crosses the doorstep at 75% hen, and not at 74%" {
   expect chick_ids.all(chick => game.kitchen.lines.head(chick) == some(:hen))
   pass_time(edit game, 15s)
   expect game.phase == :ended([1, 3, 4])
+}
+
+test "chicks go out for their own hen, and not for another brood's" {
+  (brood, other) = (any_brood(), any_brood())
+  var game = Game(dawn_of(6, minds: all_attached_to(other.hen), brood: brood))
+  game.kitchen.floor.things.retain(thing => thing.kind == :hen)
+  for edit chick in game.kitchen.floor.chicks { chick.body.position.x += 680.0 }
+  game.play(:wake)
+  game.play(:open_door)
+  pass_time(edit game, 15s)
+  expect game.phase == :ended(if other == brood { chick_ids } else { [] })
 }
 
 test "chicks that stop on the doorstep don't shut in a weary one that loves the hen" {
@@ -131,7 +143,7 @@ test "a brood that's looked after sleeps snug, and one that's left alone wakes w
   expect cared_for.snug_nights == 5 and not cared_for.weary.has(true)
   expect cared_for.minds.all(mind => not mind.is_learning())
 
-  var game = Game(Dawn.first())
+  var game = Game(Dawn.first(:teapots_own))
   game.play(:wake)
   game.play(:tuck_in)
   pass_time(edit game, 119s)
@@ -186,7 +198,7 @@ test "a morning has two changes among all the props, and one that's put back is 
 }
 
 test "moves that don't fit the first morning do nothing" {
-  var game = Game(Dawn.first())
+  var game = Game(Dawn.first(:teapots_own))
   game.play(
     each(
       :sleep,
@@ -197,7 +209,7 @@ test "moves that don't fit the first morning do nothing" {
       :dress(:teapot, gentle_disguises[0]),
     )
   )
-  expect game == Game(Dawn.first())
+  expect game == Game(Dawn.first(:teapots_own))
 }
 
 test "moves that don't fit the evening or the ending do nothing" {
@@ -221,8 +233,12 @@ test "moves that don't fit the evening or the ending do nothing" {
 type Coordinate = Int where -100 <= it <= 1200
 
 // Gives an order each half second, with a brood that has never met the hen.
-fn after_orders(day: days.DayNumber, orders: [(Kind, Coordinate, Coordinate)]) -> Game {
-  var game = Game(dawn_of(day))
+fn after_orders(
+  brood: Brood,
+  day: days.DayNumber,
+  orders: [(Kind, Coordinate, Coordinate)],
+) -> Game {
+  var game = Game(dawn_of(day, brood: brood))
   game.play(:wake)
   for index, (kind, x, y) in orders {
     game.play(:send(kind, Vector(F64(x), F64(y))))
@@ -240,15 +256,16 @@ fn after_orders(day: days.DayNumber, orders: [(Kind, Coordinate, Coordinate)]) -
 }
 
 test "wherever props are sent, all keep out of the furniture, and only the hen leaves, at the last dusk" (
+  brood: Brood,
   day: days.DayNumber,
   orders: List<(Kind, Coordinate, Coordinate)>,
 ) {
-  _ = after_orders(day, orders)
+  _ = after_orders(brood, day, orders)
 }
 
 test "the hen goes out at the last dusk, and a prop that's sent after her stays in" {
   order: (Kind, Coordinate, Coordinate) = (:teapot, 1200, 400)
-  game = after_orders(6, List.filled(249, order))
+  game = after_orders(:teapots_own, 6, List.filled(249, order))
   expect game.kitchen.thing(:hen) is some(hen) and is_outdoors(hen.body.position)
 }
 
@@ -261,10 +278,11 @@ type Turn =
 type Turns = List<Turn> where it.size <= 60
 
 test "whatever is played, the wardrobe keeps its limit, and everyone stays where sight is proved" (
+  brood: Brood,
   day: days.DayNumber,
   turns: Turns,
 ) {
-  var game = Game(dawn_of(day, minds: all_attached_to(Kind.hen.own_look)))
+  var game = Game(dawn_of(day, minds: all_attached_to(brood.hen), brood: brood))
   for edit chick in game.kitchen.floor.chicks { chick.body.position.x += 680.0 }
   for turn in turns {
     before = copy game

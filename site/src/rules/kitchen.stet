@@ -1,6 +1,7 @@
 // One day in the kitchen, a step at a time.
 import ./attention { Figure, Scene, is_best_leader, learned_by_sight }
 import ./body { Body }
+import ./broods { Brood }
 import ./cast { ChickId, Kind, PerChick, Who, brood_size, chick_ids, chick_look, props }
 import ./chick { Chick, Spill, place_in_nest }
 import ./dawn { Dawn }
@@ -9,7 +10,7 @@ import ./following { Following }
 import ./impression { full_strength }
 import ./looks { Look }
 import ./mind { Mind, StepMs }
-import ./procession { march, only_hers_went_out }
+import ./procession { Doorstep, march, only_hers_went_out }
 import ./room { Room }
 import ./thing { Thing }
 import ./vector { Vector }
@@ -75,6 +76,7 @@ spec fn shows_body(figure: Figure, body: Body) -> Bool {
 // Other files may move things about the floor, but only this one can touch the minds and the lines.
 pub type Kitchen {
   pub floor: Floor,
+  pub readonly brood: Brood,
   pub readonly minds: PerChick<Mind>,
   pub readonly lines: Following,
 }
@@ -87,12 +89,13 @@ pub fn Kitchen.new(dawn: Dawn) -> Kitchen {
 
   floor = floor_at(dawn)
   lines = floor.scene().choose_leaders(dawn.minds, Following())
-  Kitchen { floor, minds: dawn.minds, lines }
+  Kitchen { floor, brood: dawn.brood, minds: dawn.minds, lines }
 }
 
-// The minds, the outfits and the weary chicks are the ones that the dawn holds.
+// The brood, the minds, the outfits and the weary chicks are the ones that the dawn holds.
 pub spec fn is_as_at(kitchen: Kitchen, dawn: Dawn) -> Bool {
-  identical(kitchen.minds, dawn.minds)
+  kitchen.brood == dawn.brood
+    and identical(kitchen.minds, dawn.minds)
     and (every kind: Kind {
       not kind.is_prop or kitchen.look_of(:thing(kind)) == dawn.look_of(kind)
     })
@@ -100,16 +103,17 @@ pub spec fn is_as_at(kitchen: Kitchen, dawn: Dawn) -> Bool {
 }
 
 fn floor_at(dawn: Dawn) -> Floor {
-  plan = day(dawn.day)
+  plan = day(dawn.brood, dawn.day)
   at_home = props.map(kind => Thing {
     kind,
     look: dawn.look_of(kind),
     body: Body { position: home_of(kind) },
   })
 
+  visitors = plan.visitors.map(thing => Thing { ..thing, look: dawn.brood.look_of(thing.kind) })
   chicks = List.filled_by(brood_size, id => Chick {
     body: Body { position: place_in_nest(id) },
-    awake_ms: if dawn.day == 1 and id > 0 {
+    awake_ms: if dawn.day == 1 and id >= dawn.brood.first_mothers().size {
       -id * ms_between_hatchings
     } else {
       awake_before_dawn_ms
@@ -119,7 +123,7 @@ fn floor_at(dawn: Dawn) -> Floor {
 
   Floor {
     room: Room { furniture: plan.furniture },
-    things: at_home + plan.visitors,
+    things: at_home + visitors,
     chicks,
     spills: plan.spills.map(place => Spill { place }),
   }
@@ -152,9 +156,16 @@ pub fn Kitchen.step(edit self, ms: StepMs) {
 
   claim never_reopened(old @minds, @minds)
 
-  claim only_hers_went_out(old @floor.chicks, @floor.chicks, @floor.room, old @minds, old @lines)
+  claim only_hers_went_out(
+    old @floor.chicks,
+    @floor.chicks,
+    @floor.room,
+    old @minds,
+    old @lines,
+    @doorstep(),
+  )
 
-  @floor.step(@minds, @lines, ms)
+  @floor.step(@minds, @lines, @doorstep(), ms)
   scene = @floor.scene()
   @minds = List.filled_by(brood_size, chick => @after_lesson(chick, scene, ms))
   @lines = scene.choose_leaders(@minds, @lines)
@@ -181,10 +192,10 @@ pub spec fn never_reopened(before: PerChick<Mind>, after: PerChick<Mind>) -> Boo
   }
 }
 
-fn Floor.step(edit self, minds: PerChick<Mind>, lines: Following, ms: StepMs) {
+fn Floor.step(edit self, minds: PerChick<Mind>, lines: Following, doorstep: Doorstep, ms: StepMs) {
   for edit thing in @things { thing.step(@room, ms) }
   @things.retain(thing => thing.presence() > 0.0)
-  march(edit @chicks, @scene(), minds, lines, ms)
+  march(edit @chicks, @scene(), minds, lines, doorstep, ms)
   for edit chick in @chicks {
     chick.awake_ms += ms
     chick.eat(edit @spills, ms)
@@ -201,6 +212,8 @@ fn Kitchen.after_lesson(self, chick: ChickId, scene: Scene, ms: StepMs) -> Mind 
   scene.teach(chick, edit mind, @lines.leaders[chick], attention_ms)
   mind
 }
+
+pub fn Kitchen.doorstep(self) -> Doorstep { Doorstep { hen: @brood.hen } }
 
 pub fn Kitchen.chicks_outdoors(self) -> List<ChickId> {
   chick_ids.filter(chick => @floor.chicks[chick].is_outdoors())
@@ -220,7 +233,7 @@ pub fn Kitchen.send(edit self, prop: Kind, place: Vector) {
 
 pub fn Kitchen.look_of(self, who: Who) -> Look {
   match who {
-    :thing(kind) => @thing(kind)?.look else kind.own_look
+    :thing(kind) => @thing(kind)?.look else @brood.look_of(kind)
     :chick(_) => chick_look
   }
 }

@@ -1,3 +1,4 @@
+import ./broods { any_brood }
 import ./chick { full_belly }
 import ./dawn { all_attached_to, dawn_of }
 import ./room { Furniture, hearth }
@@ -17,7 +18,7 @@ fn teapot_brood(look: Look, is_weary: Bool = false) -> Kitchen {
 }
 
 test "left alone, the hatchlings fall for the cat and the tin mouse" {
-  var kitchen = Kitchen(Dawn.first())
+  var kitchen = Kitchen(Dawn.first(:teapots_own))
   run(edit kitchen, 4s)
   expect kitchen.floor.chicks.count(chick => chick.is_hatched()) == 1
   run(edit kitchen, 26s)
@@ -97,7 +98,7 @@ test "each chick learns from its own leader, at its own pace" {
 
 test "a chick walks up to the leader that it chose" {
   prop = each(Kind.teapot, Kind.jug, Kind.loaf, Kind.boot)
-  var minds = Dawn.first().minds
+  var minds = Dawn.first(:teapots_own).minds
   minds[0] = Mind.attached_to(prop.own_look)
   var kitchen = Kitchen(dawn_of(1, minds: minds))
   run(edit kitchen, 2s)
@@ -135,7 +136,7 @@ test "a chick trails a leader that it doubts at a distance" {
 }
 
 test "a chick keeps its leader when a double is nearer, until an outfit has it choose afresh" {
-  var kitchen = Kitchen(Dawn.first())
+  var kitchen = Kitchen(Dawn.first(:teapots_own))
   kitchen.dress(:boot, Kind.teapot.own_look)
   kitchen.send(:boot, home_of(:boot) - Vector(1.0, 0.0))
   run(edit kitchen, 1s)
@@ -164,20 +165,20 @@ test "the scene holds each thing as it's dressed, and each chick that has hatche
 }
 
 test "the cat can't be sent anywhere" {
-  var kitchen = Kitchen(Dawn.first())
+  var kitchen = Kitchen(Dawn.first(:teapots_own))
   kitchen.send(:cat, hearth.center)
-  expect kitchen == Kitchen(Dawn.first())
+  expect kitchen == Kitchen(Dawn.first(:teapots_own))
 }
 
 test "a prop can't be sent to a place that isn't a number" {
   nowhere = 0.0 / 0.0
-  var kitchen = Kitchen(Dawn.first())
+  var kitchen = Kitchen(Dawn.first(:teapots_own))
   kitchen.send(:jug, each(Vector(nowhere, 0.0), Vector(0.0, nowhere)))
-  expect kitchen == Kitchen(Dawn.first())
+  expect kitchen == Kitchen(Dawn.first(:teapots_own))
 }
 
 test "once the cat has gone, the loaf can fetch the chicks that loved it" {
-  var kitchen = Kitchen(Dawn.first())
+  var kitchen = Kitchen(Dawn.first(:teapots_own))
   run(edit kitchen, 40s)
   expect kitchen.thing(:cat) is none
   kitchen.send(:loaf, Vector(800.0, 450.0))
@@ -187,6 +188,7 @@ test "once the cat has gone, the loaf can fetch the chicks that loved it" {
 
 // A leader is known by its kind, so two of a kind could be mistaken for each other.
 test "no day has two things of one kind" {
-  kinds = Kitchen(dawn_of(each(1..=6))).floor.things.map(thing => thing.kind)
+  dawn = dawn_of(each(1..=6), brood: any_brood())
+  kinds = Kitchen(dawn).floor.things.map(thing => thing.kind)
   expect Set.of(kinds).size == kinds.size
 }

@@ -1,9 +1,10 @@
 // Where each chick walks, given whom it follows.
 import ./attention { Figure, Scene }
 import ./body { stride }
-import ./cast { ChickId, Kind, PerChick, Who, brood_size }
+import ./cast { ChickId, PerChick, Who, brood_size }
 import ./chick { Aim, Chick }
 import ./following { Following, is_in_line_behind }
+import ./looks { Look }
 import ./mind { Mind, is_match }
 import ./room { Room }
 import ./vector { Vector }
@@ -17,20 +18,24 @@ const elbow_room = 27.0
 // Even a weary chick walks faster than this, so it can push through any crowd.
 const jostling_speed = 70.0
 
+// What decides who may go outdoors, besides the chicks' minds and whom they follow.
+pub data Doorstep { hen: Look }
+
 pub fn march(
   edit chicks: PerChick<Chick>,
   scene: Scene,
   minds: PerChick<Mind>,
   lines: Following,
+  doorstep: Doorstep,
   ms: Int,
 ) {
-  claim only_hers_went_out(old chicks, chicks, scene.room, minds, lines)
+  claim only_hers_went_out(old chicks, chicks, scene.room, minds, lines, doorstep)
 
   for id in 0..brood_size {
     edit chick = chicks[id]
     if not chick.is_hatched() { continue }
-    may_leave = chick.is_outdoors() or would_go_outdoors(id, minds[id], lines)
-    next = match aim_of(id, scene, minds, lines) {
+    may_leave = chick.is_outdoors() or would_go_outdoors(id, minds[id], lines, doorstep)
+    next = match aim_of(id, scene, minds, lines, doorstep) {
       some(aim) => chick.next_step(aim, scene.room, may_leave, ms)
       none => chick.body.position
     }
@@ -41,13 +46,13 @@ pub fn march(
 }
 
 // The doorstep is frightening. A chick only crosses it behind the hen, and only if it loves her.
-pub fn would_go_outdoors(chick: ChickId, mind: Mind, lines: Following) -> Bool {
-  claim result == (is_in_line_behind(lines, chick, :hen) and loves_the_hen(mind))
+pub fn would_go_outdoors(chick: ChickId, mind: Mind, lines: Following, doorstep: Doorstep) -> Bool {
+  claim result == (is_in_line_behind(lines, chick, :hen) and loves_the_hen(mind, doorstep.hen))
 
-  lines.head(chick) == some(:hen) and mind.is_devoted_to(Kind.hen.own_look)
+  lines.head(chick) == some(:hen) and mind.is_devoted_to(doorstep.hen)
 }
 
-pub spec fn loves_the_hen(mind: Mind) -> Bool { is_match(mind, Kind.hen.own_look, 75) }
+pub spec fn loves_the_hen(mind: Mind, hen: Look) -> Bool { is_match(mind, hen, 75) }
 
 // Each chick that has gone outdoors had an open door, was behind the hen, and loved her.
 pub spec fn only_hers_went_out(
@@ -56,15 +61,24 @@ pub spec fn only_hers_went_out(
   room: Room,
   minds: PerChick<Mind>,
   lines: Following,
+  doorstep: Doorstep,
 ) -> Bool {
   every chick in 0..brood_size {
     if after[chick].is_outdoors() and not before[chick].is_outdoors() {
-      room.is_door_open and is_in_line_behind(lines, chick, :hen) and loves_the_hen(minds[chick])
+      room.is_door_open
+        and is_in_line_behind(lines, chick, :hen)
+        and loves_the_hen(minds[chick], doorstep.hen)
     }
   }
 }
 
-fn aim_of(chick: ChickId, scene: Scene, minds: PerChick<Mind>, lines: Following) -> Aim? {
+fn aim_of(
+  chick: ChickId,
+  scene: Scene,
+  minds: PerChick<Mind>,
+  lines: Following,
+  doorstep: Doorstep,
+) -> Aim? {
   // A chick heads for its own leader, or for a chick in its sight that has the same one.
   claim if result is some(aim) {
     (any leader in scene.figures {
@@ -86,7 +100,7 @@ fn aim_of(chick: ChickId, scene: Scene, minds: PerChick<Mind>, lines: Following)
   }
 
   // Chicks that share a parent walk in single file, and gather round when it stops.
-  match next_in_file(chick, leader, scene, minds, lines) {
+  match next_in_file(chick, leader, scene, minds, lines, doorstep) {
     some(place) if leader.is_moving => Aim { place, gap: gap_behind_chick }
     else => Aim { place: leader.position, gap: gap_behind_parent }
   }
@@ -99,6 +113,7 @@ fn next_in_file(
   scene: Scene,
   minds: PerChick<Mind>,
   lines: Following,
+  doorstep: Doorstep,
 ) -> Vector? {
   here = try scene.eyes[chick]
   own_distance = leader.position.distance_to(here)
@@ -109,7 +124,10 @@ fn next_in_file(
     if not scene.room.has_line_of_sight(here, place) { continue }
 
     // One that's going to stop at the doorstep mustn't hold up the rest.
-    if scene.room.is_door_open and not would_go_outdoors(other, minds[other], lines) { continue }
+    if scene.room.is_door_open and not would_go_outdoors(other, minds[other], lines, doorstep) {
+      continue
+    }
+
     if leader.position.distance_to(place) < own_distance { in_front.push(place) }
   }
 

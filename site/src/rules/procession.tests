@@ -1,4 +1,5 @@
 import ./body { Body }
+import ./cast { Kind }
 import ./dawn { all_attached_to, dawn_of }
 import ./kitchen { Kitchen }
 import ./mind { StepMs }
@@ -22,6 +23,6 @@ test "however it's crowded, a chick gains on a leader that's well ahead" (
   // The others have no leader, so they're only in the way.
   var lines = Following()
   lines.follow(0, :thing(:teapot))
-  march(edit kitchen.floor.chicks, kitchen.floor.scene(), minds, lines, ms)
+  march(edit kitchen.floor.chicks, kitchen.floor.scene(), minds, lines, kitchen.doorstep(), ms)
   expect kitchen.floor.chicks[0].body.position.distance_to(goal) <= 250.0 - stride(30.0, ms)
 }
