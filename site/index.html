@@ -4,7 +4,7 @@
   <meta charset="utf-8">
   <meta name="viewport" content="width=device-width, initial-scale=1">
   <title>Whatever They Saw First</title>
-  <meta name="description" content="Six chicks, one red teapot, and five days to convince them that their mother is a hen.">
+  <meta name="description" content="Six chicks, a kitchen full of wrong mothers, and five days to talk them round to a hen.">
   %SCRIPTS%
   %STYLES%
 </head>

@@ -3,7 +3,7 @@ import icons { Icon }
 import ./art/daydream { face, parent_paint, silhouette }
 import ./art/dyes { tuft_colors }
 import ./narration { leader_words, parent_words }
-import ./rules/cast { ChickId, Kind, chick_ids, chick_names }
+import ./rules/cast { ChickId, chick_ids, chick_names }
 import ./rules/chick { Chick }
 import ./rules/mind { devoted_percent }
 import ./session
@@ -17,7 +17,7 @@ pub view Brood() {
 view ChickCard(id: ChickId) {
   live chick = session.game.kitchen.floor.chicks[id]
   live memory = session.game.kitchen.minds[id]
-  live hen_percent = @memory.percent(Kind.hen.own_look)
+  live hen_percent = @memory.percent(session.brood.hen)
   live needs = if @chick.is_hatched() and not session.game.is_last_day() {
     needs_of(@chick)
   } else {

@@ -1,5 +1,6 @@
 import test_tabs { css, wait }
-import ./player { open_game }
+import ./player { open_game, resume_at }
+import ./rules/dawn { Dawn }
 
 with test_tabs
 
@@ -26,4 +27,26 @@ test "a card tells being fed from being warm" {
   wait(5s)
   expect ["Fed", "Hungry", "Warm", "Cold"].map(need => tab.count(css("[data-tip={need}]")))
     == [1, 1, 0, 2]
+}
+
+test "the cards of the three pairs go by their blue hen" {
+  tab = resume_at(Dawn.first(:three_pairs))
+  expect tab.texts(css(".leader")) == ["teapot", "teapot", "loaf", "loaf", "jug", "jug"].map(
+    prop => "Follows the {prop} (100% match)"
+  )
+  expect tab.texts(css(".likeness")) == [0, 0, 0, 0, 33, 33].map(percent => "{percent}% hen")
+}
+
+test "the strays make do with the next best thing" {
+  tab = resume_at(Dawn.first(:strays))
+  expect tab.texts(css(".leader"))[..4] == [
+    "Follows the loaf (66% match)",
+    "Follows the jug (66% match)",
+    "Follows Bean (66% match)",
+    "Still in the egg",
+  ]
+  expect tab.texts(css(".likeness"))[..3] == ["0% hen", "0% hen", "33% hen"]
+  expect tab.is_visible("The Strays") and tab.is_visible("Drag the loaf to begin.")
+  expect tab.texts(css("figcaption span"))
+    == ["The loaf brown, long, hops", "The hen white, feathered, hops"]
 }

@@ -12,6 +12,11 @@ h1 {
   font: italic 700 clamp(1.4rem, 3vw, 1.8rem) / 1.2 var(--font-heading);
 }
 
+.raising {
+  margin: 0;
+  font: italic 1.05rem var(--font-heading);
+}
+
 .learning,
 .tools {
   display: flex;

@@ -7,6 +7,7 @@ import ./sound
 pub view Masthead() {
   <header>
     <h1>"Whatever They Saw First"</h1>
+    <p class="raising">{session.brood.title}</p>
     <LearningPeriod/>
     <div class="tools">
       <Tool

@@ -1,5 +1,7 @@
 // The sentences that tell the player how things stand.
-import ./rules/cast { ChickId, Kind, Who, brood_size, chick_ids, chick_names, props }
+import ./rules/broods { Brood, farewell }
+import ./rules/cast { ChickId, Kind, Who, brood_size, chick_ids, chick_look, chick_names, props }
+import ./rules/days { day }
 import ./rules/game { Game }
 import ./rules/kitchen { Kitchen }
 import ./rules/mind { Picture, trusting_percent }
@@ -11,6 +13,20 @@ pub fn names_of(chicks: [ChickId]) -> Text {
     1 => names[0]
     size if size == brood_size => "All six"
     else => "{names[..names.size - 1].join(", ")} and {names[names.size - 1]}"
+  }
+}
+
+pub fn hen_words(brood: Brood) -> Text {
+  "The hen is {brood.hen.color.name} and {brood.hen.shape.name}, and she {brood.hen.motion.name}s."
+}
+
+// The wardrobe opens on the second morning, whatever work that day brings.
+pub fn morning_story(game: Game) -> Text {
+  story = day(game.dawn.brood, game.dawn.day).story
+  if game.dawn.day == 2 {
+    "{hen_words(game.dawn.brood)} Dress the props that they follow a little more like her. {story}"
+  } else {
+    story
   }
 }
 
@@ -76,7 +92,7 @@ pub fn advice(game: Game) -> Text {
   kitchen = game.kitchen
   if game.is_last_day() { return doorstep_advice(game) }
   if not kitchen.minds.all(mind => mind.is_attached()) {
-    return "Keep the teapot moving beside the nest. A hatchling watches the nearest thing that moves."
+    return "Keep the {kitchen.brood.first_prop.label} moving beside the nest. A hatchling watches the nearest thing that moves."
   }
 
   if chick_ids.filter_map(chick => stray_advice(kitchen, chick)).first() is some(rescue) {
@@ -99,7 +115,10 @@ fn stray_advice(kitchen: Kitchen, chick: ChickId) -> Text? {
   trouble = match kitchen.lines.head(chick) {
     some(kind) if not kind.is_prop and kind != :hen => "has gone after the {kind.label}"
     some(kind) if mind.trusts(kitchen.look_of(:thing(kind))) => return none
-    else => "is lost"
+    else => match kitchen.lines.leaders[chick] {
+      some(:chick(other)) if mind.trusts(chick_look) => "has gone after {chick_names[other]}"
+      else => "is lost"
+    }
   }
 
   likest = try props.max_by(prop => mind.likeness(kitchen.look_of(:thing(prop))))
@@ -117,7 +136,7 @@ fn stray_advice(kitchen: Kitchen, chick: ChickId) -> Text? {
 
 fn doorstep_advice(game: Game) -> Text {
   kitchen = game.kitchen
-  devoted = chick_ids.filter(chick => kitchen.minds[chick].is_devoted_to(Kind.hen.own_look))
+  devoted = chick_ids.filter(chick => kitchen.minds[chick].is_devoted_to(kitchen.brood.hen))
   if devoted.is_empty() {
     "None of them knows the hen well enough to go out with her."
   } else if devoted.filter_map(chick => stray_advice(kitchen, chick)).first() is some(rescue) {
@@ -155,7 +174,7 @@ pub fn fitting_report(kitchen: Kitchen, prop: Kind) -> Text {
     mind => mind.percent(look) < by_heart_percent or not mind.is_learning()
   ) {
     "All six will trust the {prop.label} like this."
-  } else if look == Kind.hen.own_look {
+  } else if look == kitchen.brood.hen {
     "No {prop.label} could look more like a hen."
   } else {
     "They know this look by heart. Change one thing, to make it more like the hen."
@@ -164,7 +183,7 @@ pub fn fitting_report(kitchen: Kitchen, prop: Kind) -> Text {
 
 // What the player should know before letting the night pass.
 pub fn outlook(kitchen: Kitchen) -> Text {
-  unready = chick_ids.filter(chick => not kitchen.minds[chick].is_devoted_to(Kind.hen.own_look))
+  unready = chick_ids.filter(chick => not kitchen.minds[chick].is_devoted_to(kitchen.brood.hen))
   if unready.is_empty() {
     return "Every one of them is dreaming of something very like a hen."
   }
@@ -177,10 +196,10 @@ pub fn outlook(kitchen: Kitchen) -> Text {
   }
 }
 
-pub fn epilogue(outdoors: [ChickId]) -> Text {
+pub fn epilogue(kitchen: Kitchen, outdoors: [ChickId]) -> Text {
   indoors = chick_ids.filter(chick => not outdoors.has(chick))
   if indoors.is_empty() {
-    "Out they go, all six in a line, as if they'd never had any other mother. The teapot is washed and put back on the dresser. It doesn't say anything, but it's very proud."
+    "Out they go, all six in a line, as if they'd never had any other mother. {farewell(kitchen.brood)}"
   } else if outdoors.is_empty() {
     "The hen has the yard to herself. Indoors, six young chickens are settling down to a life among the crockery."
   } else {

@@ -1,4 +1,5 @@
 import json
+import ./rules/broods { any_brood }
 import ./rules/dawn { Dawn, all_attached_to, dawn_of }
 import ./rules/days { DayNumber }
 import ./rules/farmer { gentle_disguises, pass_time, raised_until }
@@ -53,7 +54,7 @@ test "the last evening of learning names the chicks that aren't ready" {
 }
 
 test "the epilogue says who went and who stayed" {
-  expect epilogue([1, 2, 3, 5])
+  expect epilogue(Kitchen(dawn_of(6)), [1, 2, 3, 5])
     .starts_with("Bean, Dot, Fig and Tuck followed the hen into the sun. Pip and Moss stayed")
 }
 
@@ -65,6 +66,7 @@ test "the fitting report asks for a change only while the chicks can still learn
 
 // A save that was written by hand can hold pictures that no play would give.
 test "a day can be played and told, whatever pictures its save holds" (
+  brood: Brood,
   day: DayNumber,
   minds: [Mind; brood_size],
 ) {
@@ -72,8 +74,8 @@ test "a day can be played and told, whatever pictures its save holds" (
     json.encode(mind).replace(`"days_left":` + "{mind.days_left}", `"days_left":` + "{6 - day}")
   })
 
-  save =
-    json.encode(dawn_of(day)).replace(json.encode(dawn_of(day).minds), "[{odd_minds.join(",")}]")
+  plain = dawn_of(day, brood: brood)
+  save = json.encode(plain).replace(json.encode(plain.minds), "[{odd_minds.join(",")}]")
   var game = Game(json.decode<Dawn>(save))
   expect chick_ids.all(chick => game.kitchen.minds[chick].picture == minds[chick].picture)
   game.play(:wake)
@@ -85,4 +87,40 @@ test "a day can be played and told, whatever pictures its save holds" (
       expect not parent_words(game.kitchen.minds[chick].picture).is_empty()
     }
   }
+}
+
+test "the second morning describes this brood's hen, and no other morning does" {
+  (brood, words) = each(
+    (Brood.teapots_own, "The hen is brown and feathered, and she struts."),
+    (Brood.odd_couple, "The hen is red and feathered, and she wobbles."),
+    (Brood.three_pairs, "The hen is blue and feathered, and she struts."),
+    (Brood.strays, "The hen is white and feathered, and she hops."),
+  )
+  for today in 1..=6 {
+    story = morning_story(Game(dawn_of(today, brood: brood)))
+    expect story.starts_with(words) == (today == 2) and story.contains("The hen is") == (today == 2)
+  }
+}
+
+test "a brood's opening story and its happy ending name each of its first mothers" {
+  brood = any_brood()
+  game = Game(Dawn.first(brood))
+  for kind in Kind.all.filter(kind => kind != :hen) {
+    is_a_mother = brood.first_mothers().has(kind)
+    expect morning_story(game).contains(kind.label) == is_a_mother
+    expect epilogue(game.kitchen, chick_ids).contains(kind.label) == is_a_mother
+  }
+}
+
+test "the fitting report and the outlook go by this brood's hen" {
+  (brood, other) = (any_brood(), any_brood())
+  kitchen = Kitchen(dawn_of(5, minds: all_attached_to(other.hen), teapot: other.hen, brood: brood))
+  expect fitting_report(kitchen, :teapot).starts_with("No teapot could") == (other == brood)
+  expect outlook(kitchen).starts_with("Every one") == (other == brood)
+}
+
+test "the advice for the strays begins with the loaf, and knows whom Dot has gone after" {
+  game = Game(Dawn.first(:strays))
+  expect advice(game).starts_with("Keep the loaf moving")
+  expect stray_advice(game.kitchen, 2) == some("Dot has gone after Bean. Fetch it with the teapot.")
 }

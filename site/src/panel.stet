@@ -1,5 +1,5 @@
 // The panel beside the kitchen, which tells the story and says what to do.
-import ./narration { advice, bedtime_report, chores, epilogue, outlook }
+import ./narration { advice, bedtime_report, chores, epilogue, morning_story, outlook }
 import ./portrait { Portrait }
 import ./rules/cast { ChickId, brood_size, props }
 import ./rules/days { day, last_day }
@@ -8,13 +8,12 @@ import ./session
 import ./wardrobe { Wardrobe }
 
 live today = session.game.dawn.day
-live plan = day(session.game.dawn.brood, @today)
 
 pub view Panel() {
   <section class="panel" aria-label="Today">
     <hgroup>
       <p>"Day {@today} of {last_day}"</p>
-      <h2>{@plan.title}</h2>
+      <h2>{day(session.brood, @today).title}</h2>
     </hgroup>
     match session.game.phase {
       :morning => <Morning/>
@@ -27,14 +26,15 @@ pub view Panel() {
 }
 
 view Morning() {
-  <p class="story">{@plan.story}</p>
+  <p class="story">{morning_story(session.game)}</p>
   if session.game.is_wardrobe_open() {
     <PropPicker/>
     <Wardrobe/>
   } else {
     <Portrait/>
     <p class="advice">
-      "You have five days to talk them round to a real hen. " <b>"Drag the teapot to begin."</b>
+      "You have five days to talk them round to a real hen. "
+      <b>"Drag the {session.brood.first_prop.label} to begin."</b>
     </p>
   }
   <footer>
@@ -96,7 +96,7 @@ view Evening() {
 }
 
 view Ending(outdoors: [ChickId]) {
-  <p class="story" role="status">{epilogue(outdoors)}</p>
+  <p class="story" role="status">{epilogue(session.game.kitchen, outdoors)}</p>
   <Portrait/>
   <ul class="chores">
     <Tally label="Outdoors with the hen" done={outdoors.size} total={brood_size}/>

@@ -1,7 +1,8 @@
 // Steps that the page tests share. Places are in the kitchen's own units.
 import json
 import test_tabs { BrowserTab, css, open_tab, wait }
-import ./rules/dawn { all_attached_to, dawn_of }
+import ./rules/broods { Brood }
+import ./rules/dawn { Dawn, all_attached_to, dawn_of }
 import ./rules/days { DayNumber }
 import ./rules/looks { Look }
 
@@ -15,8 +16,11 @@ pub fn open_game() -> BrowserTab {
 }
 
 // Opens a saved game, in which the teapot is dressed as `mother` and all six chicks love it.
-pub fn resume_game(day: DayNumber, mother: Look) -> BrowserTab {
-  dawn = dawn_of(day, minds: all_attached_to(mother), teapot: mother)
+pub fn resume_game(day: DayNumber, mother: Look, brood: Brood = :teapots_own) -> BrowserTab {
+  resume_at(dawn_of(day, minds: all_attached_to(mother), teapot: mother, brood: brood))
+}
+
+pub fn resume_at(dawn: Dawn) -> BrowserTab {
   tab = open_game()
   tab.store(:local, "dawn", json.encode(dawn))
   tab.reload()

@@ -17,7 +17,7 @@ pub view Portrait() {
     <canvas aria-hidden="true" on.mount={await paint(element)}></canvas>
     <figcaption>
       <Caption kind={session.in_hand} look={session.worn}/>
-      <Caption kind={:hen} look={Kind.hen.own_look}/>
+      <Caption kind={:hen} look={session.brood.hen}/>
     </figcaption>
   </figure>
 }
@@ -36,7 +36,7 @@ fn paint(canvas: HTMLCanvasElement) {
 }
 
 fn draw_pair(pen: Pen, gait: Gait) {
-  (prop, look) = (session.in_hand, session.worn)
+  (prop, look, hen) = (session.in_hand, session.worn, session.brood.hen)
   pen.at(
     68.0,
     98.0,
@@ -44,5 +44,5 @@ fn draw_pair(pen: Pen, gait: Gait) {
     () => gait.carry(pen, look.motion, () => draw_prop(pen, prop, look, gait)),
   )
   pen.line("M124 68q14 -10 28 0m-3 -8l3 8l-9 1", color: "#b8a586", width: 2.5)
-  pen.at(212.0, 98.0, size: 0.9, () => gait.carry(pen, :strut, () => draw_hen(pen, gait)))
+  pen.at(212.0, 98.0, size: 0.9, () => gait.carry(pen, hen.motion, () => draw_hen(pen, hen, gait)))
 }

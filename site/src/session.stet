@@ -17,8 +17,10 @@ pub var game = resumed()
 
 fn resumed() -> Game { Game(@saved.value) }
 
+pub live brood = @game.dawn.brood
+
 // The prop that the pointer, the arrow keys and the wardrobe act on.
-pub var in_hand = Kind.teapot
+pub var in_hand = @brood.first_prop
 pub live worn = @game.kitchen.look_of(:thing(@in_hand))
 
 // The chick whose thoughts and sight are being shown.

@@ -1,12 +1,11 @@
 // The morning's dressing-up box, for the prop that's in hand.
 import ./art/dyes { paint }
 import ./narration { fitting_report }
-import ./rules/cast { Kind }
 import ./rules/game { changes_each_morning }
 import ./rules/looks { Color, Look, Motion, Shape }
 import ./session
 
-const hen = Kind.hen.own_look
+live hen = session.brood.hen
 
 pub view Wardrobe() {
   live changes_left = changes_each_morning - session.game.changes_made()
@@ -17,7 +16,7 @@ pub view Wardrobe() {
         <Choice
           label={color.name}
           look={Look { ..session.worn, color }}
-          is_hens={color == hen.color}
+          is_hens={color == @hen.color}
           data-tip={color.name}
         >
           <i style.background-color={paint(color)}></i>
@@ -29,7 +28,7 @@ pub view Wardrobe() {
         <Choice
           label={shape.name}
           look={Look { ..session.worn, shape }}
-          is_hens={shape == hen.shape}
+          is_hens={shape == @hen.shape}
         >
           {shape.name}
         </Choice>
@@ -40,7 +39,7 @@ pub view Wardrobe() {
         <Choice
           label={motion.name}
           look={Look { ..session.worn, motion }}
-          is_hens={motion == hen.motion}
+          is_hens={motion == @hen.motion}
         >
           {motion.name}
         </Choice>

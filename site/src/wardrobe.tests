@@ -1,5 +1,7 @@
 import test_tabs { css, wait }
 import ./player { click_floor, color_at, resume_game }
+import ./rules/broods { Brood }
+import ./rules/cast { Kind }
 
 with test_tabs
 
@@ -51,4 +53,18 @@ test "a walk in a new disguise is remembered the next morning" {
   expect (100.0 * tab.bounding_box(filled).width / tab.bounding_box(bar).width).round() == 33.0
   expect tab.attribute("brown", "aria-pressed") == some("true")
   expect tab.is_visible("2 changes left today") and tab.count(css("[data-tip=Weary]")) == 6
+}
+
+test "the wardrobe marks this brood's hen, who is drawn in her color" {
+  set_time_limit(120s)
+  (brood, color, motion, dye) = each(
+    (Brood.teapots_own, "brown", "strut", "#a9652f"),
+    (Brood.odd_couple, "red", "wobble", "#d8402f"),
+    (Brood.three_pairs, "blue", "strut", "#4f86c6"),
+    (Brood.strays, "white", "hop", "#fbf8f1"),
+  )
+  tab = resume_game(5, Kind.teapot.own_look, brood: brood)
+  expect tab.count(css(".hens")) == 3
+  expect [color, "feathered", motion].all(mark => tab.count(css(".hens[aria-label={mark}]")) == 1)
+  expect color_at(tab, 806, 243) == dye
 }

@@ -1,4 +1,5 @@
 // The visitors. Each faces right, with the origin under its middle.
+import ../rules/looks { Color, Look }
 import ./dyes { paint, shade }
 import ./gait { Gait }
 import ./pen { Pen, cream, disc, ink, oval }
@@ -6,18 +7,27 @@ import ./props { draw_comb, draw_tail_feathers, draw_wing }
 
 pub const beak = "#f59a2b"
 
-pub fn draw_hen(pen: Pen, gait: Gait) {
-  gait.draw_legs(pen, 16.0, beak)
-  pen.at(-16.0, -34.0, () => draw_tail_feathers(pen, :brown))
+// A white hen's ruff is black, which helps to tell her from the goose.
+table ruff(color: Color) -> Str {
+  :brown => "#dba160"
+  :white => ink
+  else   => cream
+}
+
+pub fn draw_hen(pen: Pen, look: Look, gait: Gait) {
+  // She keeps her feet together to hop or wobble.
+  steps = if look.motion == :strut { gait } else { Gait { ..gait, energy: 0.0 } }
+  steps.draw_legs(pen, 16.0, beak)
+  pen.at(-16.0, -34.0, () => draw_tail_feathers(pen, look.color))
   pen.at(22.0, -78.0, () => draw_comb(pen))
   pen.shape(oval(34.0, -57.0, 4.0, 7.0), "#e8443a")
   pen.shape("M33 -72l13 6l-13 4z", beak)
   pen.shape(
     "M-32 -48q22 8 38 -4q2 -28 17 -28q14 1 11 24q8 42 -32 43q-32 -1 -34 -35z",
-    paint(:brown),
+    paint(look.color),
   )
-  pen.line("M10 -52q3 9 7 2q4 9 7 1q4 7 7 -1", color: "#dba160", width: 2.5)
-  pen.at(-2.0, -31.0, () => draw_wing(pen, :brown))
+  pen.line("M10 -52q3 9 7 2q4 9 7 1q4 7 7 -1", color: ruff(look.color), width: 2.5)
+  pen.at(-2.0, -31.0, () => draw_wing(pen, look.color))
   pen.fill(disc(26.0, -69.0, 2.5), ink)
 }
 

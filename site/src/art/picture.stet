@@ -121,7 +121,7 @@ fn stand(pen: Pen, body: Body, shadow: F64, size: F64, draw: fn()) {
 
 fn draw_thing(pen: Pen, thing: Thing, gait: Gait) {
   gait.carry(pen, thing.look.motion, () => match thing.kind {
-    :hen => animals.draw_hen(pen, gait)
+    :hen => animals.draw_hen(pen, thing.look, gait)
     :goose => animals.draw_goose(pen, gait)
     :cat => animals.draw_cat(pen, gait)
     :mouse => animals.draw_tin_mouse(pen, gait)

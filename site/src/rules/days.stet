@@ -1,5 +1,5 @@
 // The six days of the story, with the furniture, the spilled grain and the visitors of each.
-import ./broods { Brood }
+import ./broods { Brood, opening }
 import ./cast { Kind }
 import ./mind { learning_days }
 import ./room { Furniture }
@@ -20,7 +20,7 @@ pub data Day {
 pub fn day(brood: Brood, number: DayNumber) -> read Day { calendars[Int(brood)][number - 1] }
 
 const calendars: List<List<Day>> = Brood.all.map(brood => {
-  [hatching_day] + working_days(brood) + [visiting_day, leaving_day]
+  [hatching_day(brood)] + working_days(brood) + [visiting_day, leaving_day]
 })
 
 table working_days(brood: Brood) -> List<Day> {
@@ -46,33 +46,35 @@ pub const parade: List<Stop> = [
   Stop(1400.0, 530.0), Stop(1340.0, 460.0), Stop(1400.0, 400.0),
 ]
 
-const hatching_day = Day {
-  title: "Hatching day",
-  story: "Pip hatched at dawn, just as the red teapot went by. So that's Mother. Five more eggs are rocking, and each chick will love the first thing that it sees move.",
-  furniture: [Furniture(:churn, 470.0, 470.0), Furniture(:barrel, 740.0, 330.0)],
-  spills: [Vector(370.0, 545.0), Vector(620.0, 430.0), Vector(840.0, 520.0)],
-  visitors: [
-    Thing.caller(:cat, 1, [
-      Stop(650.0, 245.0, pause: 3s),
-      Stop(330.0, 330.0),
-      Stop(60.0, 345.0),
-      Stop(330.0, 240.0),
-      Stop(500.0, 280.0, pause: 3s),
-    ]),
-    Thing.caller(:mouse, 1, [
-      Stop(880.0, 570.0, pause: 13.5s),
-      Stop(300.0, 570.0),
-      Stop(200.0, 490.0),
-      Stop(55.0, 500.0),
-      Stop(120.0, 585.0),
-      Stop(600.0, 585.0),
-    ]),
-  ],
+fn hatching_day(brood: Brood) -> Day {
+  Day {
+    title: "Hatching day",
+    story: opening(brood),
+    furniture: [Furniture(:churn, 470.0, 470.0), Furniture(:barrel, 740.0, 330.0)],
+    spills: [Vector(370.0, 545.0), Vector(620.0, 430.0), Vector(840.0, 520.0)],
+    visitors: [
+      Thing.caller(:cat, 1, [
+        Stop(650.0, 245.0, pause: 3s),
+        Stop(330.0, 330.0),
+        Stop(60.0, 345.0),
+        Stop(330.0, 240.0),
+        Stop(500.0, 280.0, pause: 3s),
+      ]),
+      Thing.caller(:mouse, 1, [
+        Stop(880.0, 570.0, pause: 13.5s),
+        Stop(300.0, 570.0),
+        Stop(200.0, 490.0),
+        Stop(55.0, 500.0),
+        Stop(120.0, 585.0),
+        Stop(600.0, 585.0),
+      ]),
+    ],
+  }
 }
 
 const knitting_day = Day {
   title: "Knitting day",
-  story: "The hen is brown and feathered, and she struts. Make their mother a little more like her. Mind the runaway ball of wool, which is awfully red and round.",
+  story: "Mind the runaway ball of wool, which is awfully red and round.",
   furniture: [
     Furniture(:basket, 430.0, 470.0), Furniture(:basket, 690.0, 330.0),
     Furniture(:churn, 740.0, 510.0),
