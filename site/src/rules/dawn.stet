@@ -10,18 +10,43 @@ pub data Outfit { prop: Kind, look: Look }
 
 // A save that breaks one of these claims isn't read.
 pub type Dawn {
-  pub readonly brood: Brood = :teapots_own,
+  pub readonly brood: Brood,
   pub readonly day: DayNumber,
   pub readonly minds: PerChick<Mind>,
   pub readonly weary: PerChick<Bool>,
+  // How many nights each chick has gone to bed fed and warm.
+  pub readonly good_nights: PerChick<Int>,
   pub readonly outfits: List<Outfit> = [],
   // How many nights the whole brood has gone to bed fed and warm.
   pub readonly snug_nights: Int = 0,
 } where 0 <= snug_nights < day
   claim @minds.all(mind => mind.days_left == last_day - @day)
   claim @outfits.all(outfit => outfit.prop.is_prop)
+  claim @good_nights.all(nights => 0 <= nights < @day)
 
-pub Dawn is Json
+pub Dawn is Json {
+  is_saved = true
+  version = 2
+
+  fn upgrade(take old: DawnV1) -> Dawn {
+    DawnV1 { day, minds, weary, outfits, snug_nights } = take old
+    good_nights = List.filled(brood_size, day - 1)
+    Dawn { brood: :teapots_own, day, minds, weary, good_nights, outfits, snug_nights }
+  }
+}
+
+// A save from when there was one brood, and no count of good nights.
+type DawnV1 {
+  day: DayNumber,
+  minds: PerChick<Mind>,
+  weary: PerChick<Bool>,
+  outfits: List<Outfit> = [],
+  snug_nights: Int = 0,
+} where 0 <= snug_nights < day
+  claim @minds.all(mind => mind.days_left == last_day - @day)
+  claim @outfits.all(outfit => outfit.prop.is_prop)
+
+pub DawnV1 is Json
 
 // The chicks that have hatched have already met their first mothers.
 pub fn Dawn.first(brood: Brood) -> Dawn {
@@ -30,7 +55,13 @@ pub fn Dawn.first(brood: Brood) -> Dawn {
     if mothers.get(chick) is some(mother) { Mind.attached_to(mother.own_look) } else { Mind() }
   })
 
-  Dawn { brood, day: 1, minds, weary: List.filled(brood_size, false) }
+  Dawn {
+    brood,
+    day: 1,
+    minds,
+    weary: List.filled(brood_size, false),
+    good_nights: List.filled(brood_size, 0),
+  }
 }
 
 // The morning after this one, given how things stood at bedtime.
@@ -52,7 +83,9 @@ pub fn Dawn.next(
 
   for edit mind in minds { mind.sleep() }
   snug_nights = @snug_nights + (if weary.has(true) { 0 } else { 1 })
-  Dawn { brood: @brood, day: @day + 1, minds, weary, outfits, snug_nights }
+  good_nights =
+    List.filled_by(brood_size, chick => @good_nights[chick] + (if weary[chick] { 0 } else { 1 }))
+  Dawn { brood: @brood, day: @day + 1, minds, weary, good_nights, outfits, snug_nights }
 }
 
 pub fn Dawn.look_of(self, kind: Kind) -> Look {

@@ -124,7 +124,8 @@ pub fn Game.play(edit self, move: Move) {
   }
 }
 
-// Every prop has kept its outfit, and the weary chicks are those that went to bed hungry or cold.
+// Every prop has kept its outfit. The weary chicks are those that went to bed hungry or cold, and
+// each of the others has one more good night.
 spec fn is_the_morning_after(evening: Game, morning: Game) -> Bool {
   morning.dawn.day == evening.dawn.day + 1
     and morning.dawn.brood == evening.dawn.brood
@@ -135,6 +136,8 @@ spec fn is_the_morning_after(evening: Game, morning: Game) -> Bool {
     })
     and every id, chick in evening.kitchen.floor.chicks {
       morning.kitchen.floor.chicks[id].is_weary == (not chick.is_fed() or not chick.is_warm())
+        and morning.dawn.good_nights[id]
+          == evening.dawn.good_nights[id] + (if chick.is_fed() and chick.is_warm() { 1 } else { 0 })
     }
 }
 

@@ -170,6 +170,27 @@ test "one chick that's hungry or cold wakes weary, and spoils a snug night" {
   }
 }
 
+// Ends the day with Pip fed, and the others hungry and cold.
+fn put_pip_to_bed(edit game: Game, is_warm: Bool) {
+  game.play(:wake)
+  game.kitchen.floor.chicks[0].belly = 3000
+  game.kitchen.floor.chicks[0].warmth = if is_warm { 18_000 } else { 17_999 }
+  game.play(:tuck_in)
+}
+
+test "a good night counts once, when morning comes, however often its day was tried" {
+  (is_warm, nights) = each((true, 2), (false, 1))
+  var game = Game(dawn_of(3, good_nights: [1, 0, 2, 0, 0, 0]))
+  put_pip_to_bed(edit game, true)
+  expect game.dawn.good_nights[0] == 1
+  game = Game(game.dawn)
+  put_pip_to_bed(edit game, is_warm)
+  game.play(:sleep)
+  game.play(:sleep)
+  expect game.dawn.day == 4 and game.dawn.good_nights == [nights, 0, 2, 0, 0, 0]
+  expect game.kitchen.floor.chicks[0].is_weary == not is_warm
+}
+
 test "each prop keeps its outfit, night after night" {
   prop = each(Kind.teapot, Kind.jug, Kind.loaf, Kind.boot)
   outfit = Look { ..prop.own_look, color: :white, shape: :feathered }
