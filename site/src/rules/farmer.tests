@@ -46,6 +46,19 @@ pub fn do_chores(edit game: Game) {
   }
 }
 
+// The chicks learn each disguise beside the nest, and are never fed. This plays up to an evening.
+pub fn starved_until(day: Int) -> Game {
+  var game = Game(Dawn.first(:teapots_own))
+  loop {
+    if gentle_disguises.get(game.dawn.day - 2) is some(look) { game.play(:dress(:teapot, look)) }
+    game.play(:wake)
+    circle_round(edit game, nest.center, 75)
+    game.play(:tuck_in)
+    if game.dawn.day == day { return game }
+    game.play(:sleep)
+  }
+}
+
 // Plays up to the morning of `day`, with the teapot in the next of `disguises` from the second on.
 pub fn raised_until(day: Int, disguises: [Look], from: Dawn = Dawn.first(:teapots_own)) -> Game {
   var game = Game(from)

@@ -32,8 +32,10 @@ pub type Game {
   pub readonly elapsed_ms: Int = 0,
 }
   // The hen that the chicks see, and are judged by, is this brood's.
-  claim @kitchen.brood == @dawn.brood
+  claim @kitchen.brood == @dawn.brood and @kitchen.doorstep.hen == @dawn.brood.hen
   claim every thing in @kitchen.floor.things { thing.kind != :hen or thing.look == @dawn.brood.hen }
+  // No good night is counted during a day.
+  claim @kitchen.doorstep.good_nights == @dawn.good_nights
   // Wherever a game started from, the day's number says how much learning is left.
   claim every chick in 0..brood_size { @kitchen.minds[chick].days_left == 6 - @dawn.day }
   // Going back to dawn wouldn't add any.
@@ -42,10 +44,12 @@ pub type Game {
   claim if @phase == :evening { @dawn.day < last_day }
   claim @kitchen.floor.room.is_door_open == (@phase is :leaving | :ended(_))
   claim if @kitchen.floor.room.is_door_open { @dawn.day == last_day }
-  // No chick that doubts the hen is ever in the yard.
+  // No chick that doubts the hen, or has had fewer than three good nights, is ever in the yard.
   claim every id, chick in @kitchen.floor.chicks {
     if chick.is_outdoors() {
-      @kitchen.floor.room.is_door_open and loves_the_hen(@kitchen.minds[id], @dawn.brood.hen)
+      @kitchen.floor.room.is_door_open
+        and loves_the_hen(@kitchen.minds[id], @dawn.brood.hen)
+        and @dawn.good_nights[id] >= 3
     }
   }
   // For as long as the ending shows, it counts each chick that's outdoors once, and no other.
@@ -97,14 +101,9 @@ pub fn Game.play(edit self, move: Move) {
 
   claim if move is :dress(_, _) { identical(@kitchen, was) or all_follow_their_best(@kitchen) }
 
-  // A chick goes outdoors only behind the hen, and at 75% or more.
+  // A chick goes outdoors only behind the hen, at 75% or more, and after three good nights.
   claim only_hers_went_out(
-    was.floor.chicks,
-    @kitchen.floor.chicks,
-    was.floor.room,
-    was.minds,
-    was.lines,
-    was.doorstep(),
+    was.floor.chicks, @kitchen.floor.chicks, was.floor.room, was.minds, was.lines, was.doorstep,
   )
 
   claim if move == :sleep and old @phase == :evening {
@@ -166,9 +165,8 @@ pub fn Game.can_tuck_in(self) -> Bool {
 
 // The chicks that would go out after the hen right now.
 pub fn Game.hens_chicks(self) -> List<ChickId> {
-  doorstep = @kitchen.doorstep()
   chick_ids.filter(
-    chick => would_go_outdoors(chick, @kitchen.minds[chick], @kitchen.lines, doorstep)
+    chick => would_go_outdoors(chick, @kitchen.minds[chick], @kitchen.lines, @kitchen.doorstep)
   )
 }
 

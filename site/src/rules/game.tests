@@ -1,6 +1,6 @@
 import ./broods { Brood, any_brood }
 import ./dawn { all_attached_to, dawn_of }
-import ./farmer { gentle_disguises, lead_to, pass_time, raised_until }
+import ./farmer { gentle_disguises, lead_to, pass_time, raised_until, starved_until }
 import ./looks { Color, Motion, Shape }
 import ./mind { Mind, percent_hen }
 import ./room { is_outdoors }
@@ -97,6 +97,65 @@ test "chicks that stop on the doorstep don't shut in a weary one that loves the 
 
   while game.phase == :leaving { game.play(:pass(16)) }
   expect game.phase == :ended([0])
+}
+
+test "chicks that learn it all but are never fed follow the hen to the door, and stay in" {
+  var game = starved_until(5)
+  game.play(:sleep)
+  game.play(:wake)
+  for place in [Vector(400.0, 360.0), Vector(560.0, 400.0), Vector(740.0, 410.0)] {
+    lead_to(edit game, place)
+    pass_time(edit game, 4s)
+  }
+
+  expect game.kitchen.minds.all(mind => mind.percent(game.dawn.brood.hen) == 100)
+  expect chick_ids.all(chick => game.kitchen.lines.head(chick) == some(:hen))
+  expect game.hens_chicks() == []
+  game.play(:open_door)
+  pass_time(edit game, 20s)
+  expect game.phase == :ended([])
+}
+
+test "of three chicks behind the blue hen, only the one that's both strong and fond goes out" {
+  (blue, brown) = (Look(:blue, :feathered, :strut), Look(:brown, :feathered, :strut))
+  var minds = all_attached_to(Kind.teapot.own_look)
+  for chick, mother in [blue, blue, brown] { minds[chick] = Mind.attached_to(mother) }
+  var game = Game(dawn_of(6, minds: minds, brood: :three_pairs, good_nights: [3, 2, 5, 5, 5, 5]))
+
+  // The weak one is at the front.
+  for chick, x in [780.0, 840.0, 810.0] {
+    game.kitchen.floor.chicks[chick].body.position = Vector(x, 340.0)
+  }
+
+  for move in [Move.wake, :pass(50), :open_door] { game.play(move) }
+  expect chick_ids.filter(chick => game.kitchen.lines.head(chick) == some(:hen)) == [0, 1, 2]
+  expect game.kitchen.minds[2].percent(blue) == 66 and game.hens_chicks() == [0]
+  pass_time(edit game, 15s)
+  expect game.phase == :ended([0])
+}
+
+test "in any brood, chicks that are too weak stay in, and don't hold up the strong" {
+  (brood, chosen) = (any_brood(), each(0..64))
+  strong = chick_ids.filter(chick => (chosen >> chick) % 2 == 1)
+  var good_nights = [2; brood_size]
+  for chick in strong { good_nights[chick] = 3 }
+  minds = all_attached_to(brood.hen)
+  var game = Game(dawn_of(6, minds: minds, is_weary: true, brood: brood, good_nights: good_nights))
+  for edit chick in game.kitchen.floor.chicks { chick.body.position.x += 680.0 }
+  game.play(:wake)
+  pass_time(edit game, 2s)
+  game.play(:open_door)
+  pass_time(edit game, 15s)
+  expect game.phase == :ended(strong)
+}
+
+test "good nights change neither how fast a chick walks nor how the others see it" {
+  var weak = Game(dawn_of(4, good_nights: [0; brood_size])), strong = Game(dawn_of(4))
+  weak.play(:wake)
+  strong.play(:wake)
+  lead_to(edit weak, Vector(600.0, 300.0))
+  lead_to(edit strong, Vector(600.0, 300.0))
+  expect weak.kitchen.floor.scene() == strong.kitchen.floor.scene()
 }
 
 test "a chick that loves the hen stays in if it isn't behind her" {

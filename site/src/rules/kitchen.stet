@@ -76,6 +76,7 @@ spec fn shows_body(figure: Figure, body: Body) -> Bool {
 // Other files may move things about the floor, but only this one can touch the minds and the lines.
 pub type Kitchen {
   pub floor: Floor,
+  pub readonly doorstep: Doorstep,
   pub readonly brood: Brood,
   pub readonly minds: PerChick<Mind>,
   pub readonly lines: Following,
@@ -89,12 +90,14 @@ pub fn Kitchen.new(dawn: Dawn) -> Kitchen {
 
   floor = floor_at(dawn)
   lines = floor.scene().choose_leaders(dawn.minds, Following())
-  Kitchen { floor, brood: dawn.brood, minds: dawn.minds, lines }
+  doorstep = Doorstep { hen: dawn.brood.hen, good_nights: dawn.good_nights }
+  Kitchen { floor, doorstep, brood: dawn.brood, minds: dawn.minds, lines }
 }
 
-// The brood, the minds, the outfits and the weary chicks are the ones that the dawn holds.
+// The brood, the minds, the outfits, the good nights and the weary chicks are the dawn's.
 pub spec fn is_as_at(kitchen: Kitchen, dawn: Dawn) -> Bool {
   kitchen.brood == dawn.brood
+    and kitchen.doorstep.good_nights == dawn.good_nights
     and identical(kitchen.minds, dawn.minds)
     and (every kind: Kind {
       not kind.is_prop or kitchen.look_of(:thing(kind)) == dawn.look_of(kind)
@@ -162,10 +165,10 @@ pub fn Kitchen.step(edit self, ms: StepMs) {
     @floor.room,
     old @minds,
     old @lines,
-    @doorstep(),
+    @doorstep,
   )
 
-  @floor.step(@minds, @lines, @doorstep(), ms)
+  @floor.step(@minds, @lines, @doorstep, ms)
   scene = @floor.scene()
   @minds = List.filled_by(brood_size, chick => @after_lesson(chick, scene, ms))
   @lines = scene.choose_leaders(@minds, @lines)
@@ -212,8 +215,6 @@ fn Kitchen.after_lesson(self, chick: ChickId, scene: Scene, ms: StepMs) -> Mind 
   scene.teach(chick, edit mind, @lines.leaders[chick], attention_ms)
   mind
 }
-
-pub fn Kitchen.doorstep(self) -> Doorstep { Doorstep { hen: @brood.hen } }
 
 pub fn Kitchen.chicks_outdoors(self) -> List<ChickId> {
   chick_ids.filter(chick => @floor.chicks[chick].is_outdoors())

@@ -19,7 +19,15 @@ const elbow_room = 27.0
 const jostling_speed = 70.0
 
 // What decides who may go outdoors, besides the chicks' minds and whom they follow.
-pub data Doorstep { hen: Look }
+pub data Doorstep { hen: Look, good_nights: PerChick<Int> }
+
+pub const nights_to_grow_strong = 3
+
+pub fn Doorstep.is_strong_enough(self, chick: ChickId) -> Bool {
+  claim result == (@good_nights[chick] >= 3)
+
+  @good_nights[chick] >= nights_to_grow_strong
+}
 
 pub fn march(
   edit chicks: PerChick<Chick>,
@@ -45,16 +53,23 @@ pub fn march(
   }
 }
 
-// The doorstep is frightening. A chick only crosses it behind the hen, and only if it loves her.
+// The doorstep is high and frightening. A chick only crosses it behind the hen, and only if it
+// loves her and is strong enough.
 pub fn would_go_outdoors(chick: ChickId, mind: Mind, lines: Following, doorstep: Doorstep) -> Bool {
-  claim result == (is_in_line_behind(lines, chick, :hen) and loves_the_hen(mind, doorstep.hen))
+  claim result
+    == (is_in_line_behind(lines, chick, :hen)
+      and loves_the_hen(mind, doorstep.hen)
+      and doorstep.good_nights[chick] >= 3)
 
-  lines.head(chick) == some(:hen) and mind.is_devoted_to(doorstep.hen)
+  lines.head(chick) == some(:hen)
+    and mind.is_devoted_to(doorstep.hen)
+    and doorstep.is_strong_enough(chick)
 }
 
 pub spec fn loves_the_hen(mind: Mind, hen: Look) -> Bool { is_match(mind, hen, 75) }
 
-// Each chick that has gone outdoors had an open door, was behind the hen, and loved her.
+// Each chick that has gone outdoors had an open door, was behind the hen, loved her, and had had
+// three good nights.
 pub spec fn only_hers_went_out(
   before: PerChick<Chick>,
   after: PerChick<Chick>,
@@ -68,6 +83,7 @@ pub spec fn only_hers_went_out(
       room.is_door_open
         and is_in_line_behind(lines, chick, :hen)
         and loves_the_hen(minds[chick], doorstep.hen)
+        and doorstep.good_nights[chick] >= 3
     }
   }
 }

@@ -23,6 +23,6 @@ test "however it's crowded, a chick gains on a leader that's well ahead" (
   // The others have no leader, so they're only in the way.
   var lines = Following()
   lines.follow(0, :thing(:teapot))
-  march(edit kitchen.floor.chicks, kitchen.floor.scene(), minds, lines, kitchen.doorstep(), ms)
+  march(edit kitchen.floor.chicks, kitchen.floor.scene(), minds, lines, kitchen.doorstep, ms)
   expect kitchen.floor.chicks[0].body.position.distance_to(goal) <= 250.0 - stride(30.0, ms)
 }
