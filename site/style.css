@@ -38,6 +38,10 @@ h2 {
   background: #fdeec2;
 }
 
+.caution {
+  background: #fbd9cf;
+}
+
 @media (max-width: 900px) {
   .game {
     grid-template: "top" "stage" "panel" "brood" / minmax(0, 1fr);

@@ -3,6 +3,7 @@ import widgets/dialog
 import widgets/shortcuts
 import ./keys
 import ./rules/mind { devoted_percent, learning_days, trusting_percent }
+import ./rules/procession { nights_to_grow_strong }
 import ./session
 
 pub view Help() {
@@ -22,10 +23,12 @@ pub view Help() {
         "Change one thing about a prop each morning, and take the chicks for a walk. Hearts mean that they're learning. Below a {trusting_percent}% match, they hang back and learn nothing."
       </dd>
       <dt>"It needs grain, and the rug by the stove"</dt>
-      <dd>"A chick that goes to bed hungry or cold walks and learns more slowly the next day."</dd>
+      <dd>
+        "A chick that goes to bed fed and warm has had a good night, and grows. One that's hungry or cold walks and learns more slowly the next day."
+      </dd>
       <dt>"It stops learning after {learning_days} days"</dt>
       <dd>
-        "Then the door opens. It only goes out behind the hen, and only if its picture is at least {devoted_percent}% hen."
+        "Then the door opens. It only goes out behind the hen, and only if it has had {nights_to_grow_strong} good nights and its picture is at least {devoted_percent}% hen."
       </dd>
     </dl>
     <details>

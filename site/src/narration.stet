@@ -5,6 +5,7 @@ import ./rules/days { day }
 import ./rules/game { Game }
 import ./rules/kitchen { Kitchen }
 import ./rules/mind { Picture, trusting_percent }
+import ./rules/procession { nights_to_grow_strong }
 
 pub fn names_of(chicks: [ChickId]) -> Text {
   names = chicks.map(chick => chick_names[chick])
@@ -23,11 +24,50 @@ pub fn hen_words(brood: Brood) -> Text {
 // The wardrobe opens on the second morning, whatever work that day brings.
 pub fn morning_story(game: Game) -> Text {
   story = day(game.dawn.brood, game.dawn.day).story
-  if game.dawn.day == 2 {
+  if game.is_last_day() {
+    doorstep_story(game.kitchen, story)
+  } else if game.dawn.day == 2 {
     "{hen_words(game.dawn.brood)} Dress the props that they follow a little more like her. {story}"
   } else {
     story
   }
+}
+
+fn doorstep_story(kitchen: Kitchen, story: Str) -> Text {
+  match able_to_go(kitchen).size {
+    0 => "Their minds are made up for good, and none of them can go out. {hindrances(kitchen)}"
+    able if able == brood_size => story
+    else => "{story} Not all of them can go out. {hindrances(kitchen)}"
+  }
+}
+
+// What keeps a chick in, wherever it's led.
+table hindrance(is_strong: Bool, is_fond: Bool) -> Str? {
+  true  | true  => none
+  false | true  => "too weak"
+  true  | false => "not fond enough of the hen"
+  false | false => "too weak, and not fond enough of the hen"
+}
+
+fn hindrance_of(kitchen: Kitchen, chick: ChickId) -> Str? {
+  doorstep = kitchen.doorstep
+  hindrance(doorstep.is_strong_enough(chick), kitchen.minds[chick].is_devoted_to(doorstep.hen))
+}
+
+fn able_to_go(kitchen: Kitchen) -> List<ChickId> {
+  chick_ids.filter(chick => hindrance_of(kitchen, chick) is none)
+}
+
+// A sentence for each hindrance, which names the chicks that have it.
+fn hindrances(kitchen: Kitchen) -> Text {
+  var hindered = Map<Text, List<ChickId>>()
+  for chick in chick_ids {
+    hindered.get_or_insert(hindrance_of(kitchen, chick) else continue, []).push(chick)
+  }
+
+  hindered
+    .map((why, chicks) => "{names_of(chicks)} {if chicks.size == 1 { "is" } else { "are" }} {why}.")
+    .join(" ")
 }
 
 // How like its remembered parent a chick finds its leader.
@@ -136,17 +176,17 @@ fn stray_advice(kitchen: Kitchen, chick: ChickId) -> Text? {
 
 fn doorstep_advice(game: Game) -> Text {
   kitchen = game.kitchen
-  devoted = chick_ids.filter(chick => kitchen.minds[chick].is_devoted_to(kitchen.brood.hen))
-  if devoted.is_empty() {
-    "None of them knows the hen well enough to go out with her."
-  } else if devoted.filter_map(chick => stray_advice(kitchen, chick)).first() is some(rescue) {
+  able = able_to_go(kitchen)
+  if able.is_empty() {
+    "None of them can go out. {hindrances(kitchen)}"
+  } else if able.filter_map(chick => stray_advice(kitchen, chick)).first() is some(rescue) {
     rescue
-  } else if game.hens_chicks() != devoted {
+  } else if game.hens_chicks() != able {
     "Lead them close to the hen. Then keep still, or slip out of their sight."
-  } else if devoted.size == brood_size {
+  } else if able.size == brood_size {
     "All six are hers. Open the door!"
   } else {
-    "No other chick knows the hen well enough to go out with her. Open the door."
+    "No other chick can go out with her. Open the door."
   }
 }
 
@@ -158,7 +198,7 @@ pub fn bedtime_report(kitchen: Kitchen) -> Text {
   var report = ""
   if not hungry.is_empty() { report += "{names_of(hungry)} went to bed hungry. " }
   if not cold.is_empty() { report += "{names_of(cold)} went to bed cold. " }
-  report + "A weary chick walks and learns more slowly the next day."
+  report + "That isn't a good night, and a weary chick walks and learns more slowly the next day."
 }
 
 // What the brood will make of a prop as it's dressed now.
@@ -196,13 +236,26 @@ pub fn outlook(kitchen: Kitchen) -> Text {
   }
 }
 
+pub fn weakness_warning(game: Game) -> Text? {
+  weak = game.past_growing_strong()
+  if weak.is_empty() { return none }
+  "{names_of(weak)} can no longer reach the {nights_to_grow_strong} good nights that it takes to go outdoors."
+}
+
+// Why each chick that's still indoors stayed there.
+fn reasons_for_staying(kitchen: Kitchen, outdoors: [ChickId]) -> Text {
+  left_behind = able_to_go(kitchen).filter(chick => not outdoors.has(chick))
+  if left_behind.is_empty() { return hindrances(kitchen) }
+  "{hindrances(kitchen)} {names_of(left_behind)} could have gone, but didn't keep up with the hen.".trim()
+}
+
 pub fn epilogue(kitchen: Kitchen, outdoors: [ChickId]) -> Text {
   indoors = chick_ids.filter(chick => not outdoors.has(chick))
   if indoors.is_empty() {
     "Out they go, all six in a line, as if they'd never had any other mother. {farewell(kitchen.brood)}"
   } else if outdoors.is_empty() {
-    "The hen has the yard to herself. Indoors, six young chickens are settling down to a life among the crockery."
+    "The hen has the yard to herself. Indoors, six young chickens are settling down to a life among the crockery. {reasons_for_staying(kitchen, outdoors)}"
   } else {
-    "{names_of(outdoors)} followed the hen into the sun. {names_of(indoors)} stayed behind, and will be kept as company for the crockery."
+    "{names_of(outdoors)} followed the hen into the sun. {names_of(indoors)} stayed behind, and will be kept as company for the crockery. {reasons_for_staying(kitchen, outdoors)}"
   }
 }

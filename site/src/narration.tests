@@ -2,7 +2,7 @@ import json
 import ./rules/broods { any_brood }
 import ./rules/dawn { Dawn, all_attached_to, dawn_of }
 import ./rules/days { DayNumber }
-import ./rules/farmer { gentle_disguises, pass_time, raised_until }
+import ./rules/farmer { gentle_disguises, pass_time, raised_until, starved_until }
 import ./rules/mind { Mind }
 
 test "names are listed as in a sentence" {
@@ -123,4 +123,43 @@ test "the advice for the strays begins with the loaf, and knows whom Dot has gon
   game = Game(Dawn.first(:strays))
   expect advice(game).starts_with("Keep the loaf moving")
   expect stray_advice(game.kitchen, 2) == some("Dot has gone after Bean. Fetch it with the teapot.")
+}
+
+test "a brood that's never fed is warned on the third evening, and told on the last morning" {
+  expect weakness_warning(starved_until(2)) is none
+  expect weakness_warning(starved_until(3))
+    == some("All six can no longer reach the 3 good nights that it takes to go outdoors.")
+
+  var game = starved_until(5)
+  game.play(:sleep)
+  expect morning_story(game)
+    == "Their minds are made up for good, and none of them can go out. All six are too weak."
+  game.play(:wake)
+  expect advice(game) == "None of them can go out. All six are too weak."
+}
+
+// Pip and Bean can go out. Dot is too weak, Fig and Moss aren't fond enough, and Tuck is neither.
+pub fn mixed_brood() -> Dawn {
+  (blue, brown) = (Brood.three_pairs.hen, Brood.teapots_own.hen)
+  minds = [blue, blue, blue, brown, brown, brown].map(mother => Mind.attached_to(mother))
+  dawn_of(6, minds: minds, teapot: blue, brood: :three_pairs, good_nights: [3, 5, 2, 3, 5, 0])
+}
+
+const mixed_reasons = "Dot is too weak. Fig and Moss are not fond enough of the hen. "
+  + "Tuck is too weak, and not fond enough of the hen."
+
+test "the last morning names those that can't go out, and why" {
+  expect morning_story(Game(mixed_brood()))
+    .ends_with("when they're hers. Not all of them can go out. {mixed_reasons}")
+  expect morning_story(Game(dawn_of(6, minds: all_attached_to(Brood.teapots_own.hen))))
+    .ends_with("when they're hers.")
+}
+
+test "the ending says why each chick stayed in" {
+  kitchen = Kitchen(mixed_brood())
+  expect epilogue(kitchen, [0, 1]).ends_with("crockery. {mixed_reasons}")
+  expect epilogue(kitchen, [1])
+    .ends_with("crockery. {mixed_reasons} Pip could have gone, but didn't keep up with the hen.")
+  expect epilogue(Kitchen(dawn_of(6, minds: all_attached_to(Brood.teapots_own.hen))), [])
+    .ends_with("crockery. All six could have gone, but didn't keep up with the hen.")
 }

@@ -1,9 +1,12 @@
 // The panel beside the kitchen, which tells the story and says what to do.
-import ./narration { advice, bedtime_report, chores, epilogue, morning_story, outlook }
+import ./narration {
+  advice, bedtime_report, chores, epilogue, morning_story, outlook, weakness_warning,
+}
 import ./portrait { Portrait }
 import ./rules/cast { ChickId, brood_size, props }
 import ./rules/days { day, last_day }
 import ./rules/game { day_ms }
+import ./rules/procession { nights_to_grow_strong }
 import ./session
 import ./wardrobe { Wardrobe }
 
@@ -33,7 +36,7 @@ view Morning() {
   } else {
     <Portrait/>
     <p class="advice">
-      "You have five days to talk them round to a real hen. "
+      "You have five days to talk them round to a real hen, and each needs {nights_to_grow_strong} nights fed and warm. "
       <b>"Drag the {session.brood.first_prop.label} to begin."</b>
     </p>
   }
@@ -89,6 +92,7 @@ view Evening() {
   <p class="story">{bedtime_report(session.game.kitchen)}</p>
   <Portrait/>
   <p class="advice">{outlook(session.game.kitchen)}</p>
+  if weakness_warning(session.game) is some(warning) { <p class="advice caution">{warning}</p> }
   <footer>
     <button on.click={session.replay_day()}>"Try this day again"</button>
     <button class="primary" on.click={session.sleep_until_morning()}>"On to morning"</button>

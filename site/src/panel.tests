@@ -1,6 +1,8 @@
 import test_tabs { BrowserTab, css, wait }
-import ./player { click_floor, color_at, open_game, resume_game }
+import ./narration { mixed_brood }
+import ./player { click_floor, color_at, open_game, resume_at, resume_game }
 import ./rules/cast { Kind }
+import ./rules/dawn { dawn_of }
 import ./rules/looks { Look }
 
 with test_tabs
@@ -87,4 +89,29 @@ test "a double click begins the last day, and doesn't open the door as well" {
   tab = resume_game(6, Kind.hen.own_look)
   tab.double_click("Begin the day")
   expect tab.is_visible("Open the door")
+}
+
+test "the evening names the chicks that can no longer grow strong, while the day can be tried again" {
+  tab = resume_at(dawn_of(4, good_nights: [1, 2, 3, 0, 2, 2]))
+  tab.click("Begin the day")
+  tab.click("Tuck them in")
+  tab.click("End the day")
+  expect tab.texts(css(".caution"))
+    == ["Pip and Fig can no longer reach the 3 good nights that it takes to go outdoors."]
+  expect tab.is_visible("Try this day again")
+}
+
+test "only the strong count as ready, and the morning and the ending say why the rest stay in" {
+  set_time_limit(120s)
+  tab = resume_at(mixed_brood())
+  expect tab.has_text(css(".story"), "Not all of them can go out. Dot is too weak.")
+  lead_to_the_hen(tab)
+  wait(4s)
+  expect tab.texts(css(".leader"))[2] == "Follows the hen (100% match)"
+  expect tab.texts(css(".chores b")) == ["2 of 6"]
+  expect tab.is_visible("No other chick can go out with her. Open the door.")
+  tab.click("Open the door")
+  wait(13s)
+  expect tab.texts(css(".chores b"))[0] == "2 of 6"
+  expect tab.has_text(css(".story"), "Dot is too weak. Fig and Moss are not fond enough")
 }

@@ -6,7 +6,7 @@ import ./days { last_day, parade, way_out }
 import ./kitchen { Kitchen, all_follow_their_best, is_as_at, never_reopened }
 import ./looks { Look }
 import ./mind { StepMs }
-import ./procession { loves_the_hen, only_hers_went_out, would_go_outdoors }
+import ./procession { loves_the_hen, nights_to_grow_strong, only_hers_went_out, would_go_outdoors }
 import ./vector { Vector }
 
 pub const day_ms = 120_000
@@ -168,6 +168,15 @@ pub fn Game.hens_chicks(self) -> List<ChickId> {
   chick_ids.filter(
     chick => would_go_outdoors(chick, @kitchen.minds[chick], @kitchen.lines, @kitchen.doorstep)
   )
+}
+
+// At bedtime, the chicks that can't reach three good nights, even if all those to come are good.
+pub fn Game.past_growing_strong(self) -> List<ChickId> {
+  nights_to_come = last_day - 1 - @dawn.day
+  chick_ids.filter(chick => {
+    tonight = if @kitchen.floor.chicks[chick].is_content() { 1 } else { 0 }
+    @dawn.good_nights[chick] + tonight + nights_to_come < nights_to_grow_strong
+  })
 }
 
 fn Game.pass(edit self, ms: StepMs) {

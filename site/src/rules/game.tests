@@ -250,6 +250,23 @@ test "a good night counts once, when morning comes, however often its day was tr
   expect game.kitchen.floor.chicks[0].is_weary == not is_warm
 }
 
+test "an evening gives up on a chick just if three good nights are out of its reach" {
+  (day, nights, is_warm) = (each(1..=5), each(0..5), each(false, true))
+  if nights >= day { return }
+  dawn = dawn_of(day, brood: :three_pairs, good_nights: [nights, 0, 0, 0, 0, 0])
+  var game = Game(dawn)
+  put_pip_to_bed(edit game, is_warm)
+  is_given_up = game.past_growing_strong().has(0)
+
+  game.play(:sleep)
+  while not game.is_last_day() {
+    put_pip_to_bed(edit game, true)
+    game.play(:sleep)
+  }
+
+  expect is_given_up == (game.dawn.good_nights[0] < 3)
+}
+
 test "each prop keeps its outfit, night after night" {
   prop = each(Kind.teapot, Kind.jug, Kind.loaf, Kind.boot)
   outfit = Look { ..prop.own_look, color: :white, shape: :feathered }
