@@ -21,7 +21,7 @@ body {
   display: grid;
   grid-template: "top top" auto "stage panel" auto "brood brood" auto / minmax(0, 1fr) 320px;
   gap: 12px;
-  max-width: max(1080px, (100dvh - 224px) * 1040 / 620 + 364px);
+  max-width: max(1080px, (100dvh - 244px) * 1040 / 620 + 364px);
   margin: 0 auto;
   padding: 10px 16px;
   color: var(--ink);

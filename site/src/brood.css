@@ -39,6 +39,7 @@ li {
 
 .name,
 .parent,
+.strength,
 .likeness {
   display: flex;
   align-items: center;
@@ -96,6 +97,14 @@ li {
   min-height: 2.5em;
   text-wrap: balance;
   color: var(--soft-ink);
+}
+
+.strength {
+  gap: 3px;
+}
+
+.strong {
+  color: #2c7038;
 }
 
 .likeness > :first-child {

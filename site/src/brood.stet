@@ -2,7 +2,7 @@
 import icons { Icon }
 import ./art/daydream { face, parent_paint, silhouette }
 import ./art/dyes { tuft_colors }
-import ./narration { leader_words, parent_words }
+import ./narration { leader_words, parent_words, strength_words }
 import ./rules/cast { ChickId, chick_ids, chick_names }
 import ./rules/chick { Chick }
 import ./rules/mind { devoted_percent }
@@ -18,6 +18,7 @@ view ChickCard(id: ChickId) {
   live chick = session.game.kitchen.floor.chicks[id]
   live memory = session.game.kitchen.minds[id]
   live hen_percent = @memory.percent(session.brood.hen)
+  live doorstep = session.game.kitchen.doorstep
   live needs = if @chick.is_hatched() and not session.game.is_last_day() {
     needs_of(@chick)
   } else {
@@ -55,6 +56,10 @@ view ChickCard(id: ChickId) {
       <span>{parent_words(@memory.picture)}</span>
     </span>
     <span class="leader">{leader_words(session.game.kitchen, id)}</span>
+    <span class="strength" class.strong={@doorstep.is_strong_enough(id)}>
+      <Icon name={if @doorstep.is_strong_enough(id) { icons.check } else { icons.moon }}/>
+      {strength_words(@doorstep.good_nights[id])}
+    </span>
     <span class="likeness" class.devoted={@hen_percent >= devoted_percent}>
       <span>"{@hen_percent}% hen"</span>
       <span class="bar">

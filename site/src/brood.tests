@@ -1,6 +1,6 @@
 import test_tabs { css, wait }
 import ./player { open_game, resume_at }
-import ./rules/dawn { Dawn }
+import ./rules/dawn { Dawn, dawn_of }
 
 with test_tabs
 
@@ -49,4 +49,13 @@ test "the strays make do with the next best thing" {
   expect tab.is_visible("The Strays") and tab.is_visible("Drag the loaf to begin.")
   expect tab.texts(css("figcaption span"))
     == ["The loaf brown, long, hops", "The hen white, feathered, hops"]
+}
+
+test "a card shows the chick's good nights against the three" {
+  tab = resume_at(dawn_of(6, good_nights: [0, 1, 2, 3, 4, 5]))
+  expect tab.texts(css(".strength")) == [
+    "0 of 3 good nights", "1 of 3 good nights", "2 of 3 good nights", "3 of 3 good nights",
+    "4 good nights, 3 needed", "5 good nights, 3 needed",
+  ]
+  expect tab.count(css(".strong")) == 3 and tab.count(css("li:nth-child(n+4) .strong")) == 3
 }

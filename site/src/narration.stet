@@ -82,6 +82,14 @@ pub fn parent_words(picture: Picture) -> Text {
   "Mother is {color.name}, {shape.name}, and {motion.name}s"
 }
 
+pub fn strength_words(good_nights: Int) -> Text {
+  if good_nights <= nights_to_grow_strong {
+    "{good_nights} of {nights_to_grow_strong} good nights"
+  } else {
+    "{good_nights} good nights, {nights_to_grow_strong} needed"
+  }
+}
+
 pub fn leader_words(kitchen: Kitchen, chick: ChickId) -> Text {
   if not kitchen.floor.chicks[chick].is_hatched() { return "Still in the egg" }
   if not kitchen.minds[chick].is_attached() { return "Watching for what moves" }

@@ -1,7 +1,8 @@
 import json
 import test_tabs { BrowserTab, css, wait }
-import ./player { is_teapot_at, click_floor, open_game, resume_game }
-import ./rules/dawn { dawn_of }
+import ./player { is_teapot_at, click_floor, open_game, resume_at, resume_game }
+import ./rules/dawn { all_attached_to, dawn_of, old_save }
+import ./rules/mind { Mind }
 
 with test_tabs
 
@@ -118,4 +119,63 @@ test "new eggs in one tab are new eggs in all" {
   one.click("Hatch new eggs")
   wait(500ms)
   expect other.is_visible("Day 1 of 6")
+}
+
+fn feed_pip(tab: BrowserTab, then_warm: Bool) {
+  tab.click("Begin the day")
+  click_floor(tab, 470, 560)
+  wait(6s)
+  if then_warm {
+    click_floor(tab, 480, 400)
+    wait(1.5s)
+    click_floor(tab, 500, 260)
+    wait(3.5s)
+  }
+
+  give_up_on_the_day(tab)
+}
+
+test "a day that's tried again counts for one good night at most, even after a reload" {
+  set_time_limit(120s)
+  (is_warm, nights) = each((true, 2), (false, 1))
+  var minds = all_attached_to(Kind.boot.own_look)
+  minds[0] = Mind.attached_to(Kind.teapot.own_look)
+  tab = resume_at(dawn_of(3, minds: minds, good_nights: [1, 0, 0, 0, 0, 0]))
+  feed_pip(tab, true)
+  expect tab.attribute(css(".brood li:first-child button"), "data-tip") == some("Fed, Warm")
+  tab.click("Try this day again")
+  feed_pip(tab, is_warm)
+  expect tab.count(css("[data-tip=Fed]")) == 1
+  tab.click("On to morning")
+  for _ in 0..2 {
+    expect tab.is_visible("Day 4 of 6")
+    expect tab.texts(css(".strength"))[0] == "{nights} of 3 good nights"
+    expect tab.count(css(".brood li:first-child [data-tip=Weary]")) == if is_warm { 0 } else { 1 }
+    tab.reload()
+  }
+}
+
+test "a save from before the four broods opens as the first, with its nights counted as good" {
+  tab = open_game()
+  tab.store(:local, "dawn", old_save())
+  tab.reload()
+  expect tab.is_visible("The Teapot's Own") and tab.is_visible("Day 4 of 6")
+  expect tab.texts(css(".strength")) == List.filled(6, "3 of 3 good nights")
+  expect tab.texts(css(".leader")) == List.filled(6, "Follows the teapot (91% match)")
+  expect tab.count(css("[data-tip=Weary]")) == 2
+
+  // The next night is saved in the new form, and isn't taken for a good one.
+  tab.click("Begin the day")
+  give_up_on_the_day(tab)
+  tab.click("On to morning")
+  tab.reload()
+  expect tab.is_visible("Day 5 of 6")
+  expect tab.texts(css(".strength")) == List.filled(6, "3 of 3 good nights")
+}
+
+test "a save with more good nights than nights gives a new game" {
+  tab = open_game()
+  tab.store(:local, "dawn", json.encode(dawn_of(3)).replace("[2,2,2,2,2,2]", "[2,2,2,2,2,3]"))
+  tab.reload()
+  expect tab.is_visible("Day 1 of 6")
 }

@@ -1,5 +1,6 @@
 import test_tabs { BrowserTab, css, open_blank_tab, open_tab, wait }
-import ./player { click_floor, color_at, is_teapot_at, open_game, point_at }
+import ./player { click_floor, color_at, is_teapot_at, open_game, point_at, resume_at }
+import ./rules/dawn { dawn_of }
 
 with test_tabs
 
@@ -111,3 +112,19 @@ test "the outer half of a spill disappears when one chick has eaten" {
 }
 
 fn is_seed(color: Str) -> Bool { color == "#f6c445" }
+
+// How far Pip's yellow reaches above its feet, at the back of its head.
+fn pips_height(good_nights: Int) -> Int {
+  tab = resume_at(dawn_of(6, good_nights: [good_nights, 0, 0, 0, 0, 0]))
+  for height in reverse 20..45 {
+    if color_at(tab, 174, 420 - height) == "#ffd84d" { return height }
+  }
+
+  panic("Pip isn't in the nest")
+}
+
+test "a chick is drawn taller after each of its first three good nights" {
+  set_time_limit(120s)
+  heights = List.filled_by(5, nights => pips_height(nights))
+  expect heights[0] < heights[1] < heights[2] < heights[3] and heights[3] == heights[4]
+}

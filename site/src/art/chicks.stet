@@ -14,7 +14,7 @@ const upper_shell = "M-13 -15l5 4l4 -5l5 5l4 -5l8 2q-3 -20 -13 -20t-13 19z"
 const cracking_ms = 2500
 const shedding_ms = 1200
 
-pub fn draw_chick(pen: Pen, id: ChickId, chick: Chick, time: F64, is_asleep: Bool) {
+pub fn draw_chick(pen: Pen, id: ChickId, chick: Chick, growth: Int, time: F64, is_asleep: Bool) {
   own_time = time * 1.5 + F64(id) * 1.3
   if not chick.is_hatched() { return draw_egg(pen, -chick.awake_ms, own_time) }
 
@@ -31,7 +31,7 @@ pub fn draw_chick(pen: Pen, id: ChickId, chick: Chick, time: F64, is_asleep: Boo
 
   gait.carry(pen, :hop, () => {
     pen.line("M-4 -6v6h3M3 -6v6h3", color: "#c9731a")
-    pen.at(0.0, -8.0, turn: bow, () => draw_fluff(pen, id, gait, is_asleep))
+    pen.at(0.0, -8.0, turn: bow, () => draw_fluff(pen, id, growth, gait, is_asleep))
   })
 
   if chick.awake_ms < shedding_ms {
@@ -39,7 +39,14 @@ pub fn draw_chick(pen: Pen, id: ChickId, chick: Chick, time: F64, is_asleep: Boo
   }
 }
 
-fn draw_fluff(pen: Pen, id: ChickId, gait: Gait, is_asleep: Bool) {
+fn draw_fluff(pen: Pen, id: ChickId, growth: Int, gait: Gait, is_asleep: Bool) {
+  // Each stage of growth adds a feather to the tail.
+  for feather in 0..growth {
+    pen.at(-9.0, -6.0, turn: -1.4 + 0.45 * F64(feather), () => {
+      pen.shape("M0 0q-6 -9 0 -17q6 8 0 17z", shade(:yellow))
+    })
+  }
+
   pen.line("M4 -23l-4 -6M5 -23v-8M6 -23l4 -5", color: tuft_colors[id], width: 3.0)
   pen.shape("M13 -18l8 3l-8 4z", beak)
   pen.shape("M-16 -11q6 3 11 -2q-1 -12 10 -12q11 1 9 14q2 15 -13 15q-15 0 -17 -15z", paint(:yellow))

@@ -3,6 +3,7 @@ import math { pi }
 import ../rules/cast { ChickId, Kind, chick_ids }
 import ../rules/game { Game, day_ms }
 import ../rules/body { Body }
+import ../rules/procession { nights_to_grow_strong }
 import ../rules/room { Furniture, hearth }
 import ../rules/thing { Thing }
 import ../rules/attention { Scene }
@@ -96,7 +97,6 @@ fn draw_standing(pen: Pen, game: Game, time: F64) {
   everything = floor.room.furniture.map(item => (item.footprint.center.y, Standing.furniture(item)))
     + floor.things.map(thing => (thing.body.position.y, Standing.thing(thing)))
     + chick_ids.map(id => (floor.chicks[id].body.position.y, Standing.chick(id)))
-  chick_size = 1.0 + 0.04 * F64(game.dawn.day)
 
   for (_, standing) in everything.sorted_by(((y, _)) => y) {
     match standing {
@@ -107,9 +107,12 @@ fn draw_standing(pen: Pen, game: Game, time: F64) {
           stand(pen, thing.body, 28.0, 1.0, () => draw_thing(pen, thing, gait))
         })
       }
-      :chick(id) => stand(pen, floor.chicks[id].body, 13.0, chick_size, () => {
-        draw_chick(pen, id, floor.chicks[id], time, game.phase == :evening)
-      })
+      :chick(id) => {
+        growth = min(game.dawn.good_nights[id], nights_to_grow_strong)
+        stand(pen, floor.chicks[id].body, 13.0, 1.04 + 0.1 * F64(growth), () => {
+          draw_chick(pen, id, floor.chicks[id], growth, time, game.phase == :evening)
+        })
+      }
     }
   }
 }
