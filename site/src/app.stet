@@ -5,6 +5,7 @@ import ./brood { Brood }
 import ./help { Help }
 import ./keys
 import ./masthead { Masthead }
+import ./offer { Offer }
 import ./panel { Panel }
 import ./rules/game { Game }
 import ./session
@@ -24,6 +25,7 @@ view Page() {
     <Panel/>
     <Brood/>
     if session.shows_help { <Help/> }
+    if session.shows_offer { <Offer/> }
     <tooltips.Tooltips/>
     <dialog.ConfirmDialog/>
   </main>

@@ -26,7 +26,7 @@ pub view Masthead() {
         label="How to play"
         on.click={session.show_help(true)}
       />
-      <Tool icon={icons.rotate_ccw} label="Start over" on.click={session.start_over()}/>
+      <Tool icon={icons.rotate_ccw} label="Start over" on.click={session.show_offer(true)}/>
     </div>
   </header>
 }

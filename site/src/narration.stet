@@ -21,6 +21,12 @@ pub fn hen_words(brood: Brood) -> Text {
   "The hen is {brood.hen.color.name} and {brood.hen.shape.name}, and she {brood.hen.motion.name}s."
 }
 
+pub fn first_mothers_words(brood: Brood) -> Text {
+  var smitten = Map<Kind, List<ChickId>>()
+  for chick, mother in brood.first_mothers() { smitten.get_or_insert(mother, []).push(chick) }
+  smitten.map((mother, chicks) => "{names_of(chicks)} saw the {mother.label}.").join(" ")
+}
+
 // The wardrobe opens on the second morning, whatever work that day brings.
 pub fn morning_story(game: Game) -> Text {
   story = day(game.dawn.brood, game.dawn.day).story

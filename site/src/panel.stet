@@ -112,7 +112,7 @@ view Ending(outdoors: [ChickId]) {
   </ul>
   <footer>
     <button on.click={session.replay_day()}>"Try this day again"</button>
-    <button class="primary" on.click={session.start_over()}>"Hatch another brood"</button>
+    <button class="primary" on.click={session.show_offer(true)}>"Hatch another brood"</button>
   </footer>
 }
 

@@ -1,6 +1,6 @@
 import test_tabs { BrowserTab, css, wait }
 import ./narration { mixed_brood }
-import ./player { click_floor, color_at, open_game, resume_at, resume_game }
+import ./player { choose, click_floor, color_at, open_game, resume_at, resume_game }
 import ./rules/cast { Kind }
 import ./rules/dawn { dawn_of }
 import ./rules/looks { Look }
@@ -61,6 +61,8 @@ test "a brood that loves a hen-shaped teapot goes over to the hen, and out into 
   expect tab.texts(css(".chores b")) == ["6 of 6", "3 of 5"]
   expect color_at(tab, 320, 250) == "#8a5a35"  // The apple tree has come into view.
   tab.click("Hatch another brood")
+  expect tab.is_visible("Choose a brood") and not tab.is_visible(css(".offer .caution"))
+  choose(tab, 1)
   expect tab.is_visible("Day 1 of 6")
 }
 

@@ -29,6 +29,11 @@ pub fn resume_at(dawn: Dawn) -> BrowserTab {
   tab
 }
 
+// Picks a brood from the offer, by its number.
+pub fn choose(tab: BrowserTab, number: Int) {
+  tab.click(css(".offer li:nth-child({number}) button"))
+}
+
 fn scale(tab: BrowserTab) -> F64 { tab.bounding_box(css("#kitchen")).width / 1040.0 }
 
 pub fn point_at(tab: BrowserTab, x: Int, y: Int) {

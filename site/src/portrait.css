@@ -17,6 +17,10 @@ canvas {
   aspect-ratio: 280 / 104;
 }
 
+.alone {
+  aspect-ratio: 112 / 104;
+}
+
 figcaption {
   display: grid;
   grid-template-columns: 1fr 1fr;

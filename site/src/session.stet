@@ -2,6 +2,7 @@
 import storage
 import widgets/dialog
 import ./rules/body { stride }
+import ./rules/broods { Brood }
 import ./rules/cast { ChickId, Kind }
 import ./rules/dawn { Dawn }
 import ./rules/game { Game, Move }
@@ -28,8 +29,9 @@ pub var watched: ChickId? = none
 
 pub var is_paused = false
 pub var shows_help = false
+pub var shows_offer = false
 
-live is_interrupted = @is_paused or @shows_help or tuck_in.running or start_over.running
+live is_interrupted = @is_paused or @shows_help or @shows_offer or tuck_in.running
 pub live is_playing = @game.is_running() and not @is_interrupted
 
 var held_arrows = Set<Text>()
@@ -55,6 +57,8 @@ pub fn toggle_pause() { @is_paused = @game.is_running() and not @is_paused }
 
 pub fn show_help(is_shown: Bool) { @shows_help = is_shown }
 
+pub fn show_offer(is_shown: Bool) { @shows_offer = is_shown }
+
 pub fn replay_day() { begin_at(@game.dawn) }
 
 fn catch_up() { begin_at(@saved.value) }
@@ -64,21 +68,12 @@ fn begin_at(take dawn: Dawn) {
   @is_paused = false
 }
 
-pub action start_over() {
-  skip if running
-
-  is_sure = @game.phase is :ended(_)
-    or await dialog.confirm(
-      "Start over with new eggs?",
-      detail: "This brood will be forgotten.",
-      accept: "Hatch new eggs",
-      is_destructive: true,
-    )
-  if not is_sure { return }
-  begin_at(Dawn.first(:teapots_own))
+pub fn start_over(chosen: Brood) {
+  begin_at(Dawn.first(chosen))
   @saved.set(@game.dawn)
-  @in_hand = :teapot
+  @in_hand = chosen.first_prop
   @watched = none
+  @shows_offer = false
 }
 
 pub action tuck_in(is_all_done: Bool) {

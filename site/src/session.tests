@@ -1,6 +1,6 @@
 import json
 import test_tabs { BrowserTab, css, wait }
-import ./player { is_teapot_at, click_floor, open_game, resume_at, resume_game }
+import ./player { choose, is_teapot_at, click_floor, open_game, resume_at, resume_game }
 import ./rules/dawn { all_attached_to, dawn_of, old_save }
 import ./rules/mind { Mind }
 
@@ -39,7 +39,7 @@ test "starting over asks first, and then forgets the saved brood" {
   tab.click("Cancel")
   expect tab.is_visible("3 days of learning left")
   tab.click("Start over")
-  tab.click("Hatch new eggs")
+  choose(tab, 1)
   tab.reload()
   expect tab.is_visible("5 days of learning left")
 }
@@ -116,9 +116,9 @@ test "the days go on when they can't be saved, and the page says so" {
 test "new eggs in one tab are new eggs in all" {
   (one, other) = (resume_game(3, Kind.teapot.own_look), open_game())
   one.click("Start over")
-  one.click("Hatch new eggs")
+  choose(one, 2)
   wait(500ms)
-  expect other.is_visible("Day 1 of 6")
+  expect other.is_visible("Day 1 of 6") and other.is_visible("The Odd Couple")
 }
 
 fn feed_pip(tab: BrowserTab, then_warm: Bool) {
