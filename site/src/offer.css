@@ -54,3 +54,7 @@ b {
 .mothers {
   color: var(--soft-ink);
 }
+
+.best {
+  font-weight: 700;
+}

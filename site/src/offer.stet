@@ -3,6 +3,7 @@ import widgets/dialog
 import ./narration { first_mothers_words, hen_words }
 import ./portrait { HenPortrait }
 import ./rules/broods { Brood }
+import ./rules/cast { brood_size }
 import ./session
 
 pub view Offer() {
@@ -30,6 +31,13 @@ view BroodCard(brood: Brood) {
       <b>"{Int(brood) + 1}. {brood.title}"</b>
       <span class="hen">{hen_words(brood)}</span>
       <span class="mothers">{first_mothers_words(brood)}</span>
+      <span class="best">
+        "Best: "
+        match session.results.best(brood) {
+          some(outdoors) => "{outdoors} of {brood_size}"
+          none => "not finished yet"
+        }
+      </span>
     </span>
   </button>
 }

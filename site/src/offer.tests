@@ -1,6 +1,11 @@
-import test_tabs { css, open_blank_tab, wait }
-import ./player { choose, click_floor, open_game, resume_game }
+import json
+import test_tabs { BrowserTab, css, open_blank_tab, wait }
+import ./player { choose, click_floor, lead_to_the_hen, open_game, resume_at, resume_game }
+import ./rules/broods { Brood }
 import ./rules/cast { Kind }
+import ./rules/dawn { Dawn, all_attached_to, dawn_of }
+import ./rules/looks { Look }
+import ./rules/results { Results }
 
 with test_tabs
 
@@ -79,4 +84,84 @@ test "the offer fits a phone, where a finger chooses" {
   expect not tab.overflows_horizontally(css(".offer"))
   tab.tap(css(".offer li:nth-child(4) button"))
   expect tab.is_visible("The Strays") and not tab.overflows_horizontally(css("html"))
+}
+
+fn bests(tab: BrowserTab) -> List<Text> {
+  tab.click("Start over")
+  shown = tab.texts(css(".offer .best")).map(words => words.replace("Best: ", ""))
+  tab.click("Cancel")
+  shown
+}
+
+const unfinished: Text = "not finished yet"
+
+// Moss and Tuck are too weak to go out. Dot and Fig love the hen, but would rather that she hopped.
+fn odd_couples_last_dawn() -> Dawn {
+  hen = Brood.odd_couple.hen
+  var minds = all_attached_to(hen)
+  for chick in 2..4 {
+    for _ in 0..140 { minds[chick].watch(Look { ..hen, motion: :hop }, 50) }
+  }
+
+  dawn_of(6, minds: minds, teapot: hen, brood: :odd_couple, good_nights: [3, 3, 3, 3, 2, 2])
+}
+
+fn play_to_the_ending(tab: BrowserTab) {
+  lead_to_the_hen(tab)
+  wait(4s)
+  tab.click("Open the door")
+  wait(13s)
+}
+
+test "a best result outlasts a worse one, a reload and new eggs, and disturbs no other tab" {
+  set_time_limit(240s)
+  (tab, other) = (resume_at(odd_couples_last_dawn()), open_game())
+  expect bests(tab) == List.filled(4, unfinished)
+  other.click("Begin the day")
+  play_to_the_ending(tab)
+  expect tab.texts(css(".chores b"))[0] == "4 of 6"
+  expect other.is_visible("95 s to dusk")
+  expect bests(other) == [unfinished, "4 of 6", unfinished, unfinished]
+  other.close()
+
+  // This time, Dot and Fig stay with a loaf that's just what they wanted.
+  for step in ["Try this day again", "loaf", "red", "feathered", "teapot"] { tab.click(step) }
+  play_to_the_ending(tab)
+  expect tab.texts(css(".chores b"))[0] == "2 of 6"
+  tab.reload()
+  expect bests(tab) == [unfinished, "4 of 6", unfinished, unfinished]
+  tab.click("Start over")
+  choose(tab, 1)
+  tab.reload()
+  expect bests(tab) == [unfinished, "4 of 6", unfinished, unfinished]
+}
+
+test "an ending with nobody outdoors is a result, and replaces none that another tab just saved" {
+  set_time_limit(120s)
+  (their_brood, expected) = each(
+    (Brood.strays, ["0 of 6", unfinished, unfinished, "5 of 6"]),
+    (Brood.teapots_own, ["5 of 6", unfinished, unfinished, unfinished]),
+  )
+  tab = resume_game(6, Kind.teapot.own_look)
+  tab.click("Begin the day")
+  wait(1s)
+  var theirs = Results()
+  theirs.record(their_brood, 5)
+  tab.store(:local, "results", json.encode(theirs), is_heard: false)
+  tab.click("Open the door")
+  wait(13s)
+  tab.reload()
+  expect bests(tab) == expected.map(words => copy words)
+}
+
+test "an ending that can't be saved still shows, and the page says so" {
+  set_time_limit(120s)
+  tab = resume_game(6, Kind.teapot.own_look)
+  tab.set_storage_full(true)
+  tab.click("Begin the day")
+  wait(1s)
+  tab.click("Open the door")
+  wait(13s)
+  expect tab.texts(css(".chores b"))[0] == "0 of 6" and tab.screen().contains("couldn't be saved")
+  expect bests(tab)[0] == "0 of 6"
 }

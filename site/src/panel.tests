@@ -1,6 +1,6 @@
-import test_tabs { BrowserTab, css, wait }
+import test_tabs { css, wait }
 import ./narration { mixed_brood }
-import ./player { choose, click_floor, color_at, open_game, resume_at, resume_game }
+import ./player { choose, click_floor, color_at, lead_to_the_hen, open_game, resume_at, resume_game }
 import ./rules/cast { Kind }
 import ./rules/dawn { dawn_of }
 import ./rules/looks { Look }
@@ -34,16 +34,6 @@ test "ending a day early asks first, and the clock waits for the answer" {
   expect tab.has_text(css(".story"), "went to bed hungry")
   tab.click("On to morning")
   expect tab.texts(css("hgroup > *")) == ["Day 2 of 6", "Knitting day"]
-}
-
-fn lead_to_the_hen(tab: BrowserTab) {
-  tab.click("Begin the day")
-  for (x, y) in [(400, 370), (560, 390), (730, 410)] {
-    click_floor(tab, x, y)
-    wait(2s)
-  }
-
-  wait(2s)
 }
 
 test "a brood that loves a hen-shaped teapot goes over to the hen, and out into the yard" {

@@ -46,6 +46,16 @@ pub fn click_floor(tab: BrowserTab, x: Int, y: Int) {
   tab.pointer_up()
 }
 
+pub fn lead_to_the_hen(tab: BrowserTab) {
+  tab.click("Begin the day")
+  for (x, y) in [(400, 370), (560, 390), (730, 410)] {
+    click_floor(tab, x, y)
+    wait(2s)
+  }
+
+  wait(2s)
+}
+
 pub fn color_at(tab: BrowserTab, x: Int, y: Int) -> Text {
   color = tab.color_at(css("#kitchen"), F64(x) * scale(tab), F64(y) * scale(tab))
   "#{color.r.hex(2)}{color.g.hex(2)}{color.b.hex(2)}"

@@ -7,12 +7,17 @@ import ./rules/cast { ChickId, Kind }
 import ./rules/dawn { Dawn }
 import ./rules/game { Game, Move }
 import ./rules/mind { longest_step_ms }
+import ./rules/results { Headcount, Results }
 import ./rules/thing { prop_speed }
 import ./rules/vector { Vector }
 
 // Each dawn is saved, so a reload goes back to the start of the day. Every tab moves on to a dawn
 // that's saved, or one that was left behind would later save an earlier day, and reopen learning.
 live saved = storage.slot("dawn", Dawn.first(:teapots_own), on.outside_change: catch_up())
+
+// These are saved apart from the dawn, so that recording one restarts no tab's day.
+live saved_results = storage.slot("results", Results())
+pub live results = @saved_results.value
 
 pub var game = resumed()
 
@@ -40,9 +45,17 @@ var is_hurrying = false
 pub fn play(move: Move) {
   phase = @game.phase
   @game.play(move)
+  if @game.phase == phase { return }
 
   // The panel's buttons work during a pause, and moving the story on ends it.
-  if @game.phase != phase { @is_paused = false }
+  @is_paused = false
+
+  // A straggler changes the ending, so that's recorded again.
+  if @game.phase is :ended(outdoors) { record(@brood, outdoors.size) }
+}
+
+fn record(raised: Brood, outdoors: Headcount) {
+  @saved_results.change(all => all.record(raised, outdoors))
 }
 
 pub fn sleep_until_morning() {
