@@ -39,7 +39,6 @@ li {
 
 .name,
 .parent,
-.strength,
 .likeness {
   display: flex;
   align-items: center;
@@ -97,10 +96,6 @@ li {
   min-height: 2.5em;
   text-wrap: balance;
   color: var(--soft-ink);
-}
-
-.strength {
-  gap: 3px;
 }
 
 .strong {

@@ -57,7 +57,6 @@ view ChickCard(id: ChickId) {
     </span>
     <span class="leader">{leader_words(session.game.kitchen, id)}</span>
     <span class="strength" class.strong={@doorstep.is_strong_enough(id)}>
-      <Icon name={if @doorstep.is_strong_enough(id) { icons.check } else { icons.moon }}/>
       {strength_words(@doorstep.good_nights[id])}
     </span>
     <span class="likeness" class.devoted={@hen_percent >= devoted_percent}>

@@ -48,7 +48,10 @@ h1 {
 }
 
 @media (max-width: 640px) {
-  h1 {
-    width: 100%;
+  /* The brood's name takes the rest of the title's line. */
+  .raising {
+    flex: 1 0 calc(100% - 16rem);
+    text-align: end;
+    white-space: nowrap;
   }
 }
