@@ -44,15 +44,18 @@ A cat, a tin mouse, a ball of wool and a goose will each adopt any chick that yo
 - "Try this day again", or a reload, goes back to that day's dawn and no further. That takes back everything since, so it isn't a reopening of learning.
 - If the browser's storage is full, the page says that it couldn't save, and the game goes on. A reload then goes back to the last dawn that was saved, even from day 6, and to the best results that were saved.
 - The page gives up a game without asking when another tab saves a dawn, and when the save can't be read. It gives no warning for new eggs after the ending.
-- A save from before there were four broods opens as brood 1, with every past night counted as good. A save with more good nights than nights is refused, and gives a new game.
+- A save from before there were four broods opens as brood 1, with every past night counted as good. A save with more good nights than nights is refused, and gives a new game. So is a new save, by a page from before the four broods.
+- The browser has no lock on its storage, so if two tabs save within a few milliseconds of each other, one dawn or best result can be lost.
 
 ## The rules, and what's proved
+
+The proofs cover every brood, and it's proved that the hen in the kitchen always looks as that brood's hen does.
 
 1. **A chick learns only from things in its line of sight.** It's proved that whatever a chick's picture gains in a step comes from one moving thing that it sees, and that no other move changes the picture. Once its first picture is finished, that thing is its leader. A look that's under a 50% match then teaches it nothing, and while it can still learn, time behind a better one that's moving does improve the match.
 2. **It follows the visible thing closest to its remembered parent.** It's proved that at dawn, after a change of outfit and after each step, its leader is in sight, and nothing else that it could follow is a closer match. It has no leader only if its first picture isn't finished, or there's nothing that it could follow. It can follow anything in sight but itself and the chicks in the line behind it. When the door opens, it looks through at the next step. It's also proved that the place that it aims for is where its leader stands, or a chick in its sight that has the same leader.
 3. **Its early learning period never reopens.** It's proved that no move adds a day of learning, or changes a mind whose learning is over, and that going back to dawn doesn't either. In every game, even one from a save, each chick has five days left on day 1, one fewer each day, and none on day 6. A save that says otherwise is refused as it's read, and gives a new game.
 4. **Each chick follows at most one leader, and following never forms a loop.** The type has room for one leader, and it's proved that going from leader to leader never comes back to the same chick.
-5. **Success is following the hen outdoors.** It's proved that a chick goes outdoors only while the door is open on day 6, in a line behind the hen, and with a picture that's at least 75% hen. For as long as the ending shows, it counts each chick that's outdoors, and no other.
+5. **Success is following the hen outdoors.** It's proved that a chick goes outdoors only while the door is open on day 6, in a line behind the hen, with a picture that's at least 75% this brood's hen, and with at least three good nights. For as long as the ending shows, it counts each chick that's outdoors, and no other.
 
 What the first two rest on is proved too:
 
@@ -60,7 +63,9 @@ What the first two rest on is proved too:
 - **Who stands where.** The chicks choose among all the things and hatched chicks on the floor, where they stand and as they're dressed, and nothing else.
 - **The match.** Color, shape and motion count equally, and the percentage is rounded down. For a picture of just one look, each way in which a thing differs costs a third.
 
-So is the night: every prop keeps its outfit, and the chicks that wake weary are just those that went to bed hungry or cold.
+So is the night: the brood stays the same, every prop keeps its outfit, and the chicks that wake weary are just those that went to bed hungry or cold. Each of the others gains one good night. No other move changes that count, and no chick ever has more good nights than there have been nights.
+
+It's also proved that recording an ending leaves its brood's best at the greater of the two, and the other broods' as they were. That the page records each ending, and saves it, is only tested, and not with a straggler.
 
 ### Where the proofs stop
 
@@ -74,7 +79,8 @@ These are only tested too:
 - that a hatchling does form a first picture, and how fast a chick learns in a day
 - that a chick does walk to the place that it aims for, even through a crowd, and does go out when it may
 - hatching, ties between leaders, what counts as moving, fed or warm, and the limit of two changes
-- that the game can be won and lost, which a scripted player shows
+- that each brood can be won with all six, and that the game can be lost, which scripted players show
+- each brood's hen, first mothers and order of days, how an old save opens, and which chicks an evening gives up on
 - the controls, saving, and what the page says and draws. The canvas is checked at a few points, and the sound only for when it plays. Nobody has listened to it.
 
 ## Where the brief was silent
@@ -93,8 +99,8 @@ These are only tested too:
 
 ## The code
 
-- site/src/rules has the game, with no vars or views. Start at game.stet. The first four rules are kept in mind.stet, attention.stet and following.stet, and kitchen.stet puts them together. The doorstep is in procession.stet. sight.stet and geometry.stet hold only proofs.
+- site/src/rules has the game, with no vars or views. Start at game.stet. The first four rules are kept in mind.stet, attention.stet and following.stet, and kitchen.stet puts them together. The doorstep is in procession.stet, the broods in broods.stet, and their best results in results.stet. sight.stet and geometry.stet hold only proofs.
 - site/src/art draws on the canvas.
 - The rest of site/src is the page, whose state is in session.stet.
 
-The page uses Stet's look, icons, dialog, tooltips and shortcuts. It leaves out tabs for choosing a prop, since they take the arrow keys that steer, and toasts, since they'd cover the brood's cards. The brood is six buttons with pictures and not a table, so there's no data_table.
+The page uses Stet's look, icons, dialog, tooltips and shortcuts. It leaves out tabs for choosing a prop, since they take the arrow keys that steer, and toasts, since they'd cover the brood's cards. The brood is six buttons with pictures and the offer is four, with nothing to sort or filter, so there's no data_table.
