@@ -1,6 +1,6 @@
 # Whatever They Saw First
 
-Six eggs are hatching in a farm kitchen, and Pip already believes that a red teapot is its mother. You have five days to raise the brood, and to talk it round to a real hen. On the sixth, the door opens. Then there are three more broods, each with a hen of its own.
+Six eggs are hatching in a farm kitchen, and Pip already believes that a red teapot is its mother. You have five days to raise the brood, and to talk it round to a real hen. On the sixth, the door opens. There are four broods to choose from, each with a hen of its own.
 
 It's a game on a 2D canvas, written in Stet. Stet's pages are experimental, and this one has only been tried in Chromium.
 
@@ -44,7 +44,7 @@ A cat, a tin mouse, a ball of wool and a goose will each adopt any chick that yo
 - "Try this day again", or a reload, goes back to that day's dawn and no further. That takes back everything since, so it isn't a reopening of learning.
 - If the browser's storage is full, the page says that it couldn't save, and the game goes on. A reload then goes back to the last dawn that was saved, even from day 6, and to the best results that were saved.
 - The page gives up a game without asking when another tab saves a dawn, and when the save can't be read. It gives no warning for new eggs after the ending.
-- A save from before there were four broods opens as brood 1, with every past night counted as good. A save with more good nights than nights is refused, and gives a new game. So is a new save, by a page from before the four broods.
+- A save from before there were four broods opens as brood 1, with every past night counted as good. A save with more good nights than nights is refused, and gives a new game. A page from before the four broods can't read a newer save.
 - The browser has no lock on its storage, so if two tabs save within a few milliseconds of each other, one dawn or best result can be lost.
 
 ## The rules, and what's proved
