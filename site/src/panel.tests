@@ -1,6 +1,8 @@
 import test_tabs { css, wait }
 import ./narration { mixed_brood }
-import ./player { choose, click_floor, color_at, lead_to_the_hen, open_game, resume_at, resume_game }
+import ./player {
+  choose, click_floor, color_at, lead_to_the_hen, open_game, resume_at, resume_game,
+}
 import ./rules/cast { Kind }
 import ./rules/dawn { dawn_of }
 import ./rules/looks { Look }
