@@ -1,6 +1,6 @@
 # Whatever They Saw First
 
-Six eggs are hatching in a farm kitchen, and Pip already believes that a red teapot is its mother. You have five days to raise the brood, and to talk it round to a real hen. On the sixth, the door opens. There are four broods to choose from, each with a hen of its own.
+Six eggs are hatching in a farm kitchen, and Pip already believes that a red teapot is its mother. You have five days to raise the brood, and to talk it round to a real hen. On the sixth, the door opens, though you may be able to put that off by a day. There are four broods to choose from, each with a hen of its own.
 
 It's a game on a 2D canvas, written in Stet. Stet's pages are experimental, and this one has only been tried in Chromium.
 
@@ -11,7 +11,7 @@ It's a game on a 2D canvas, written in Stet. Stet's pages are experimental, and 
 ## How to play
 
 - **Lead.** Drag the teapot, the jug, the loaf or the boot. You can also tap the floor, or use the arrow keys and 1 to 4, with Shift to hurry. A prop can outrun the chicks, and a chick in the shade can't see it.
-- **Look after them.** Take them to the grain, and to the rug by the stove. A chick that goes to bed hungry or cold walks and learns more slowly the next day. One that's both fed and warm has had a good night, and it needs three of the five to go outdoors.
+- **Look after them.** Take them to the grain, and to the rug by the stove. A chick that goes to bed hungry or cold walks and learns more slowly the next day. One that's both fed and warm has had a good night, and it needs three to go outdoors.
 - **Dress up.** From the second morning on, you may make two changes of color, shape or motion among all your props. Chicks get used to one change by walking behind it, but learn nothing from a leader that's less than a 50% match.
 - **Let go.** Bring them to the hen, and keep still or hide. A chick only goes outdoors if its picture of its mother is at least 75% hen.
 
@@ -35,16 +35,25 @@ A cat, a tin mouse, a ball of wool and a goose will each adopt any chick that yo
 
 - A good night counts when morning comes, so a day that's tried again counts only the last time.
 - A chick's card shows its good nights. It looks more grown with each of the first three, and not with the days. That changes neither its speed nor how other chicks see it.
-- Each evening names any chick that can no longer reach three, counting that night.
+- Each evening names any chick that can no longer reach three, counting that night. The spare night counts as one to come, until it's been taken.
 - On day 6, only chicks that are strong enough count as ready. That morning names those that can't go out and why, and the ending says why each chick stayed in.
+
+## The spare day
+
+- On the morning of day 6, if any chick has exactly two good nights, the panel names those chicks and offers "Stay in one more day", whatever they think of the hen. Beginning the day passes it up, and trying the day again brings it back.
+- A game has at most one spare day, and no night counts twice.
+- It's headed "A spare day", and has day 5's furniture, grain and visitors. The wardrobe opens with two changes, and any made just before choosing are put back. Chicks that woke weary are still weary.
+- **Nobody learns on it.** The early learning period ended with the fifth night, and never reopens. So its only chores are food and warmth, and it can't help a chick that isn't fond enough of the hen.
+- It ends in an evening, with the door shut, and its night counts like any other. Then day 6 comes, with no offer.
+- The ending's tally of nights is out of six after a spare day, and otherwise out of five. Best results count the same either way.
 
 ## Saving, and its limits
 
-- Each dawn is saved in the browser, in one save that all tabs share. When one tab saves a dawn, the others move to it too.
+- Each dawn is saved in the browser, the spare day's too, in one save that all tabs share. When one tab saves a dawn, the others move to it too.
 - "Try this day again", or a reload, goes back to that day's dawn and no further. That takes back everything since, so it isn't a reopening of learning.
 - If the browser's storage is full, the page says that it couldn't save, and the game goes on. A reload then goes back to the last dawn that was saved, even from day 6, and to the best results that were saved.
 - The page gives up a game without asking when another tab saves a dawn, and when the save can't be read. It gives no warning for new eggs after the ending.
-- A save from before there were four broods opens as brood 1, with every past night counted as good. A save with more good nights than nights is refused, and gives a new game. A page from before the four broods can't read a newer save.
+- A save from before there were four broods opens as brood 1, with every past night counted as good. A save from before the spare day opens with that day unused. A save with more good nights than nights is refused, and gives a new game. A page from before the four broods can't read a newer save.
 - The browser has no lock on its storage, so if two tabs save within a few milliseconds of each other, one dawn or best result can be lost.
 
 ## The rules, and what's proved
