@@ -2,11 +2,20 @@
 import json { Json }
 import ./broods { Brood }
 import ./cast { Kind, PerChick, brood_size }
-import ./days { DayNumber, last_day }
+import ./days { Day, DayNumber, day_indoors, last_day }
 import ./looks { Look }
 import ./mind { Mind }
 
 pub data Outfit { prop: Kind, look: Look }
+
+// The spare day is put in before the last. It shares that day's number, since the number says how
+// much learning is left, and there's none on either.
+pub type SpareDay = unused | today | used
+
+// How many nights a game has had by a dawn.
+fn nights_before(day: DayNumber, spare_day: SpareDay) -> Int {
+  if spare_day == :used { day } else { day - 1 }
+}
 
 // A save that breaks one of these claims isn't read.
 pub type Dawn {
@@ -19,10 +28,12 @@ pub type Dawn {
   pub readonly outfits: List<Outfit> = [],
   // How many nights the whole brood has gone to bed fed and warm.
   pub readonly snug_nights: Int = 0,
-} where 0 <= snug_nights < day
+  pub readonly spare_day: SpareDay = :unused,
+} where 0 <= snug_nights <= nights_before(day, spare_day)
   claim @minds.all(mind => mind.days_left == last_day - @day)
   claim @outfits.all(outfit => outfit.prop.is_prop)
-  claim @good_nights.all(nights => 0 <= nights < @day)
+  claim @good_nights.all(nights => 0 <= nights <= nights_before(@day, @spare_day))
+  claim @spare_day == :unused or @day == last_day
 
 pub Dawn is Json {
   is_saved = true
@@ -71,12 +82,13 @@ pub fn Dawn.next(
   take weary: PerChick<Bool>,
   take outfits: List<Outfit>,
 ) -> Dawn {
-  proved require @day < last_day
+  proved require not @is_last_day()
   proved require minds.all(mind => mind.days_left == last_day - @day)
   proved require outfits.all(outfit => outfit.prop.is_prop)
 
   claim result.brood == @brood
-  claim result.day == @day + 1 and result.weary == old weary and result.outfits == old outfits
+  claim result.nights() == @nights() + 1
+  claim result.weary == old weary and result.outfits == old outfits
   claim every chick in 0..brood_size {
     identical(result.minds[chick].picture, (old minds)[chick].picture)
   }
@@ -85,7 +97,25 @@ pub fn Dawn.next(
   snug_nights = @snug_nights + (if weary.has(true) { 0 } else { 1 })
   good_nights =
     List.filled_by(brood_size, chick => @good_nights[chick] + (if weary[chick] { 0 } else { 1 }))
-  Dawn { brood: @brood, day: @day + 1, minds, weary, good_nights, outfits, snug_nights }
+  (day, spare_day) = if @is_spare_day() { (@day, SpareDay.used) } else { (@day + 1, @spare_day) }
+  Dawn { brood: @brood, day, minds, weary, good_nights, outfits, snug_nights, spare_day }
+}
+
+// The last day's dawn over again, as that of the spare day.
+pub fn Dawn.as_spare_day(self) -> Dawn {
+  proved require @day == last_day and @spare_day == :unused
+
+  Dawn { ..copy self, spare_day: :today }
+}
+
+pub fn Dawn.is_spare_day(self) -> Bool { @spare_day == :today }
+
+pub fn Dawn.is_last_day(self) -> Bool { @day == last_day and not @is_spare_day() }
+
+pub fn Dawn.nights(self) -> Int { nights_before(@day, @spare_day) }
+
+pub fn Dawn.plan(self) -> read Day {
+  if @is_spare_day() { day_indoors } else { days.day(@brood, @day) }
 }
 
 pub fn Dawn.look_of(self, kind: Kind) -> Look {

@@ -9,6 +9,7 @@ pub fn dawn_of(
   teapot: Look = Kind.teapot.own_look,
   brood: Brood = :teapots_own,
   good_nights: [Int; brood_size]? = none,
+  spare_day: SpareDay = :unused,
 ) -> Dawn {
   for edit mind in minds {
     for _ in 1..day { mind.sleep() }
@@ -25,11 +26,30 @@ pub fn dawn_of(
     ),
     outfits: [Outfit { prop: :teapot, look: teapot }],
     snug_nights: day / 2,
+    spare_day,
   }
 }
 
 pub fn all_attached_to(mother: Look) -> PerChick<Mind> {
   List.filled(brood_size, Mind.attached_to(mother))
+}
+
+// Day 6, for six chicks that love the hen and a teapot that's dressed as her. Unless `good_nights`
+// says otherwise, Pip and Bean are one good night short.
+pub fn sixth_dawn(
+  good_nights: [Int; brood_size] = [2, 2, 3, 3, 4, 5],
+  spare_day: SpareDay = :unused,
+  is_weary: Bool = false,
+) -> Dawn {
+  hen = Brood.teapots_own.hen
+  dawn_of(
+    6,
+    minds: all_attached_to(hen),
+    is_weary: is_weary,
+    teapot: hen,
+    good_nights: good_nights,
+    spare_day: spare_day,
+  )
 }
 
 test "a saved dawn reads back as it was" (
@@ -120,4 +140,42 @@ test "an old save opens as the first brood, with every past night counted as goo
 test "an old save that breaks the old rules is still refused" {
   (right, wrong) = each((`"day":4`, `"day":6`), (`"teapot"`, `"hen"`))
   expect json.try_decode<Dawn>(old_save().replace(right, wrong)) is none
+}
+
+test "a save says whether the spare day has been taken" (spare_day: SpareDay) {
+  dawn = sixth_dawn(spare_day: spare_day)
+  expect json.try_decode<Dawn>(json.encode(dawn)) == some(dawn)
+}
+
+test "a save has six good nights, or six snug ones, only once the spare day is over" {
+  (spare_day, most) = each((SpareDay.unused, 5), (SpareDay.today, 5), (SpareDay.used, 6))
+  nights = each(5..=7)
+  (right, wrong) = each(("4,5]", "4,{nights}]"), ("snug_nights\":3", "snug_nights\":{nights}"))
+  text = json.encode(sixth_dawn(spare_day: spare_day))
+  expect text.contains(right)
+  expect (json.try_decode<Dawn>(text.replace(right, wrong)) is not none) == (nights <= most)
+}
+
+test "a save can't have taken the spare day before day 6" {
+  (day, spare_day) = (each(1..=6), each("today", "used"))
+  text = json.encode(dawn_of(day)).replace("unused", spare_day)
+  expect (json.try_decode<Dawn>(text) is not none) == (day == 6)
+}
+
+// The release before the spare day wrote this, at dawn on day 6.
+pub fn save_without_a_spare_day() -> Text {
+  mind = `{"picture":{"color":{"strengths":[0,0,0,0,0,10000]},`
+    + `"shape":{"strengths":[0,0,0,10000,0,0]},"motion":{"strengths":[0,0,0,10000,0,0]}},`
+    + `"days_left":0,"stared_ms":2000}`
+  `{"stet_version":2,"brood":"teapots_own","day":6,"minds":[`
+    + List.filled(6, mind).join(",")
+    + `],"weary":[false,false,false,false,false,false],"good_nights":[2,2,3,3,4,5],"outfits":[`
+    + `{"prop":"teapot","look":{"color":"brown","shape":"feathered","motion":"strut"}}],`
+    + `"snug_nights":3}`
+}
+
+test "a save from before the spare day opens with that day unused" {
+  expect json.decode<Dawn>(save_without_a_spare_day()) == sixth_dawn()
+  expect json.decode<Dawn>(old_save()).spare_day == :unused
+  expect json.try_decode<Dawn>(save_without_a_spare_day().replace("4,5]", "4,6]")) is none
 }

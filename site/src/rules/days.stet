@@ -1,4 +1,4 @@
-// The six days of the story, with the furniture, the spilled grain and the visitors of each.
+// The six days of the story and the spare one, with the furniture, grain and visitors of each.
 import ./broods { Brood, opening }
 import ./cast { Kind }
 import ./mind { learning_days }
@@ -152,6 +152,12 @@ const visiting_day = Day {
     ]),
     Thing.caller(:mouse, 2, [Stop(900.0, 585.0, pause: 5s), Stop(340.0, 585.0, pause: 5s)]),
   ],
+}
+
+pub const day_indoors = Day {
+  ..visiting_day,
+  title: "The hen looks in again",
+  story: "The yard can wait until tomorrow. Their minds are made up, so there's nothing left to teach. Just see them all to bed fed and warm. The hen still knows where the grain is.",
 }
 
 const leaving_day = Day {

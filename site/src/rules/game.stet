@@ -17,6 +17,7 @@ pub type Phase = morning | daytime | evening | leaving | ended(List<ChickId>)
 
 pub type Move =
   | dress(Kind, Look)
+  | stay_in
   | wake
   | send(Kind, Vector)
   | pass(StepMs)
@@ -41,9 +42,9 @@ pub type Game {
   // Going back to dawn wouldn't add any.
   claim never_reopened(@kitchen.minds, @dawn.minds)
   // The last day has an open door in place of an evening.
-  claim if @phase == :evening { @dawn.day < last_day }
+  claim if @phase == :evening { @dawn.day < last_day or @dawn.spare_day == :today }
   claim @kitchen.floor.room.is_door_open == (@phase is :leaving | :ended(_))
-  claim if @kitchen.floor.room.is_door_open { @dawn.day == last_day }
+  claim if @kitchen.floor.room.is_door_open { @dawn.day == last_day and @dawn.spare_day != :today }
   // No chick that doubts the hen, or has had fewer than three good nights, is ever in the yard.
   claim every id, chick in @kitchen.floor.chicks {
     if chick.is_outdoors() {
@@ -108,12 +109,15 @@ pub fn Game.play(edit self, move: Move) {
 
   claim if move == :sleep and old @phase == :evening {
     is_the_morning_after(old self, self)
+  } else if move == :stay_in and old @can_stay_in() {
+    is_the_spare_morning(old @dawn, self)
   } else {
     identical(@dawn, old @dawn)
   }
 
   match move {
     :dress(prop, look) => if @can_dress(prop, look) { @kitchen.dress(prop, look) }
+    :stay_in => if @can_stay_in() { self = Game(@dawn.as_spare_day()) }
     :wake => if @phase == :morning { @phase = :daytime }
     :send(prop, place) => if @is_running() { @kitchen.send(prop, place) }
     :pass(ms) => if @is_running() { @pass(ms) }
@@ -126,7 +130,11 @@ pub fn Game.play(edit self, move: Move) {
 // Every prop has kept its outfit. The weary chicks are those that went to bed hungry or cold, and
 // each of the others has one more good night.
 spec fn is_the_morning_after(evening: Game, morning: Game) -> Bool {
-  morning.dawn.day == evening.dawn.day + 1
+  (if evening.dawn.spare_day == :today {
+    morning.dawn.day == 6 and morning.dawn.spare_day == :used
+  } else {
+    morning.dawn.day == evening.dawn.day + 1 and morning.dawn.spare_day == :unused
+  })
     and morning.dawn.brood == evening.dawn.brood
     and (every kind: Kind {
       if kind.is_prop {
@@ -140,7 +148,32 @@ spec fn is_the_morning_after(evening: Game, morning: Game) -> Bool {
     }
 }
 
-pub fn Game.is_last_day(self) -> Bool { @dawn.day == last_day }
+// No night has passed since the dawn of day 6, and the props and the chicks are as they were then.
+spec fn is_the_spare_morning(dawn: Dawn, morning: Game) -> Bool {
+  morning.phase == :morning
+    and morning.dawn.spare_day == :today
+    and morning.dawn.snug_nights == dawn.snug_nights
+    and is_as_at(morning.kitchen, dawn)
+}
+
+pub fn Game.is_last_day(self) -> Bool { @dawn.is_last_day() }
+
+pub fn Game.one_night_short(self) -> List<ChickId> {
+  chick_ids.filter(chick => @dawn.good_nights[chick] == nights_to_grow_strong - 1)
+}
+
+pub fn Game.can_stay_in(self) -> Bool {
+  claim result
+    == (@phase == :morning
+      and @dawn.day == 6
+      and @dawn.spare_day == :unused
+      and any chick in 0..brood_size { @dawn.good_nights[chick] == 2 })
+
+  @phase == :morning
+    and @is_last_day()
+    and @dawn.spare_day == :unused
+    and not @one_night_short().is_empty()
+}
 
 pub fn Game.is_running(self) -> Bool { @phase is not :morning | :evening }
 

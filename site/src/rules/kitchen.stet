@@ -5,7 +5,7 @@ import ./broods { Brood }
 import ./cast { ChickId, Kind, PerChick, Who, brood_size, chick_ids, chick_look, props }
 import ./chick { Chick, Spill, place_in_nest }
 import ./dawn { Dawn }
-import ./days { day, home_of }
+import ./days { home_of }
 import ./following { Following }
 import ./impression { full_strength }
 import ./looks { Look }
@@ -106,7 +106,7 @@ pub spec fn is_as_at(kitchen: Kitchen, dawn: Dawn) -> Bool {
 }
 
 fn floor_at(dawn: Dawn) -> Floor {
-  plan = day(dawn.brood, dawn.day)
+  plan = dawn.plan()
   at_home = props.map(kind => Thing {
     kind,
     look: dawn.look_of(kind),
