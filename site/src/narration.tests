@@ -125,9 +125,9 @@ test "the advice for the strays begins with the loaf, and knows whom Dot has gon
   expect stray_advice(game.kitchen, 2) == some("Dot has gone after Bean. Fetch it with the teapot.")
 }
 
-test "a brood that's never fed is warned on the third evening, and told on the last morning" {
-  expect weakness_warning(starved_until(2)) is none
-  expect weakness_warning(starved_until(3))
+test "a brood that's never fed is warned on the fourth evening, and told on the last morning" {
+  expect weakness_warning(starved_until(3)) is none
+  expect weakness_warning(starved_until(4))
     == some("All six can no longer reach the 3 good nights that it takes to go outdoors.")
 
   var game = starved_until(5)

@@ -86,7 +86,7 @@ test "a double click begins the last day, and doesn't open the door as well" {
 }
 
 test "the evening names the chicks that can no longer grow strong, while the day can be tried again" {
-  tab = resume_at(dawn_of(4, good_nights: [1, 2, 3, 0, 2, 2]))
+  tab = resume_at(dawn_of(4, good_nights: [0, 1, 3, 0, 2, 2]))
   tab.click("Begin the day")
   tab.click("Tuck them in")
   tab.click("End the day")

@@ -12,6 +12,9 @@ import ./vector { Vector }
 pub const day_ms = 120_000
 pub const changes_each_morning = 2
 
+// A night follows each day but the last, and one follows the spare day.
+const most_nights = last_day
+
 // The ending holds the chicks that followed the hen outdoors.
 pub type Phase = morning | daytime | evening | leaving | ended(List<ChickId>)
 
@@ -204,8 +207,9 @@ pub fn Game.hens_chicks(self) -> List<ChickId> {
 }
 
 // At bedtime, the chicks that can't reach three good nights, even if all those to come are good.
+// The spare night is one of those until it's taken, since a chick that needs it gets the offer.
 pub fn Game.past_growing_strong(self) -> List<ChickId> {
-  nights_to_come = last_day - 1 - @dawn.day
+  nights_to_come = most_nights - @dawn.nights() - 1
   chick_ids.filter(chick => {
     tonight = if @kitchen.floor.chicks[chick].is_content() { 1 } else { 0 }
     @dawn.good_nights[chick] + tonight + nights_to_come < nights_to_grow_strong

@@ -251,20 +251,37 @@ test "a good night counts once, when morning comes, however often its day was tr
 }
 
 test "an evening gives up on a chick just if three good nights are out of its reach" {
-  (day, nights, is_warm) = (each(1..=5), each(0..5), each(false, true))
+  (day, nights, is_warm) = (each(1..=6), each(0..6), each(false, true))
   if nights >= day { return }
-  dawn = dawn_of(day, brood: :three_pairs, good_nights: [nights, 0, 0, 0, 0, 0])
+  dawn = dawn_of(
+    day,
+    brood: :three_pairs,
+    good_nights: [nights, 0, 0, 0, 0, 0],
+    spare_day: if day == 6 { :today } else { :unused },
+  )
   var game = Game(dawn)
   put_pip_to_bed(edit game, is_warm)
   is_given_up = game.past_growing_strong().has(0)
 
   game.play(:sleep)
-  while not game.is_last_day() {
+  while not game.is_last_day() or game.can_stay_in() {
+    game.play(:stay_in)
     put_pip_to_bed(edit game, true)
     game.play(:sleep)
   }
 
   expect is_given_up == (game.dawn.good_nights[0] < 3)
+}
+
+test "the fifth evening gives up on a chick with one good night, counting that one, but not two" {
+  var game = Game(dawn_of(5, good_nights: [0, 1, 1, 2, 3, 4]))
+  for chick in 0..2 {
+    game.kitchen.floor.chicks[chick].belly = 3000
+    game.kitchen.floor.chicks[chick].warmth = 18_000
+  }
+
+  for move in [Move.wake, :tuck_in] { game.play(move) }
+  expect game.past_growing_strong() == [0, 2]
 }
 
 fn may_stay_in(good_nights: [Int; brood_size]) -> Bool {
