@@ -19,6 +19,9 @@ view ChickCard(id: ChickId) {
   live memory = session.game.kitchen.minds[id]
   live hen_percent = @memory.percent(session.brood.hen)
   live doorstep = session.game.kitchen.doorstep
+
+  // Staying in mustn't look like another chance to find a mother.
+  live is_too_late = session.game.dawn.spare_day != :unused
   live needs = if @chick.is_hatched() and not session.game.is_last_day() {
     needs_of(@chick)
   } else {
@@ -53,9 +56,9 @@ view ChickCard(id: ChickId) {
         <path d={silhouette(@memory.picture.main_shape())} fill={parent_paint(@memory.picture)}/>
         <path d={face(@memory.picture.main_shape())} fill="none"/>
       </svg>
-      <span>{parent_words(@memory.picture)}</span>
+      <span>{parent_words(@memory.picture, is_too_late: @is_too_late)}</span>
     </span>
-    <span class="leader">{leader_words(session.game.kitchen, id)}</span>
+    <span class="leader">{leader_words(session.game.kitchen, id, is_too_late: @is_too_late)}</span>
     <span class="strength" class.strong={@doorstep.is_strong_enough(id)}>
       {strength_words(@doorstep.good_nights[id])}
     </span>

@@ -1,7 +1,6 @@
 // The sentences that tell the player how things stand.
 import ./rules/broods { Brood, farewell }
 import ./rules/cast { ChickId, Kind, Who, brood_size, chick_ids, chick_look, chick_names, props }
-import ./rules/days { day }
 import ./rules/game { Game }
 import ./rules/kitchen { Kitchen }
 import ./rules/mind { Picture, trusting_percent }
@@ -29,7 +28,7 @@ pub fn first_mothers_words(brood: Brood) -> Text {
 
 // The wardrobe opens on the second morning, whatever work that day brings.
 pub fn morning_story(game: Game) -> Text {
-  story = day(game.dawn.brood, game.dawn.day).story
+  story = game.dawn.plan().story
   if game.is_last_day() {
     doorstep_story(game.kitchen, story)
   } else if game.dawn.day == 2 {
@@ -81,8 +80,9 @@ pub fn leader_percent(kitchen: Kitchen, chick: ChickId) -> Int? {
   kitchen.minds[chick].percent(kitchen.look_of(try kitchen.lines.leaders[chick]))
 }
 
-pub fn parent_words(picture: Picture) -> Text {
-  color = picture.main_color() else return "No mother yet"
+// `is_too_late` drops the hope that an unfinished picture will be finished.
+pub fn parent_words(picture: Picture, is_too_late: Bool = false) -> Text {
+  color = picture.main_color() else return if is_too_late { "No mother" } else { "No mother yet" }
   shape = picture.main_shape() else return "Mother is {color.name}…"
   motion = picture.main_motion() else return "Mother is {color.name}, {shape.name}…"
   "Mother is {color.name}, {shape.name}, and {motion.name}s"
@@ -96,9 +96,9 @@ pub fn strength_words(good_nights: Int) -> Text {
   }
 }
 
-pub fn leader_words(kitchen: Kitchen, chick: ChickId) -> Text {
+pub fn leader_words(kitchen: Kitchen, chick: ChickId, is_too_late: Bool = false) -> Text {
   if not kitchen.floor.chicks[chick].is_hatched() { return "Still in the egg" }
-  if not kitchen.minds[chick].is_attached() { return "Watching for what moves" }
+  if not kitchen.minds[chick].is_attached() and not is_too_late { return "Watching for what moves" }
   (some(leader), some(percent)) = (kitchen.lines.leaders[chick], leader_percent(kitchen, chick))
     else return "Has nobody to follow"
   name = match leader {
@@ -125,6 +125,12 @@ pub fn chores(game: Game) -> List<Chore> {
   }
 
   kitchen = game.kitchen
+  needs: List<Chore> = [
+    Chore { label: "Fed", done: kitchen.floor.chicks.count(chick => chick.is_fed()) },
+    Chore { label: "Warm", done: kitchen.floor.chicks.count(chick => chick.is_warm()) },
+  ]
+  if game.dawn.is_spare_day() { return needs }
+
   lesson = if game.dawn.day == 1 {
     Chore { label: "Have found a mother", done: kitchen.minds.count(mind => mind.is_attached()) }
   } else {
@@ -134,17 +140,17 @@ pub fn chores(game: Game) -> List<Chore> {
     }
   }
 
-  [
-    lesson,
-    Chore { label: "Fed", done: kitchen.floor.chicks.count(chick => chick.is_fed()) },
-    Chore { label: "Warm", done: kitchen.floor.chicks.count(chick => chick.is_warm()) },
-  ]
+  [lesson] + needs
 }
+
+const grain_advice = "Lead them to each spill of grain, and wait while they peck."
+const rug_advice = "Lead them onto the rug by the stove to warm up."
 
 // The most useful thing to do next.
 pub fn advice(game: Game) -> Text {
   kitchen = game.kitchen
   if game.is_last_day() { return doorstep_advice(game) }
+  if game.dawn.is_spare_day() { return spare_day_advice(kitchen) }
   if not kitchen.minds.all(mind => mind.is_attached()) {
     return "Keep the {kitchen.brood.first_prop.label} moving beside the nest. A hatchling watches the nearest thing that moves."
   }
@@ -154,13 +160,30 @@ pub fn advice(game: Game) -> Text {
   }
 
   if not kitchen.floor.chicks.all(chick => chick.is_fed()) {
-    "Lead them to each spill of grain, and wait while they peck."
+    grain_advice
   } else if not chick_ids.all(chick => knows_by_heart(kitchen, chick)) {
     "Walk them about a little longer. They only learn while their leader is moving."
   } else if not kitchen.floor.chicks.all(chick => chick.is_warm()) {
-    "Lead them onto the rug by the stove to warm up."
+    rug_advice
   } else {
     "Full, warm and sure of their mother. Time for bed."
+  }
+}
+
+// Nobody learns on the spare day, so a chick with no mother by now will never follow anything.
+fn spare_day_advice(kitchen: Kitchen) -> Text {
+  followers = chick_ids.filter(chick => kitchen.minds[chick].is_attached())
+  motherless = chick_ids.filter(chick => not followers.has(chick))
+  if followers.filter_map(chick => stray_advice(kitchen, chick)).first() is some(rescue) {
+    rescue
+  } else if not followers.all(chick => kitchen.floor.chicks[chick].is_fed()) {
+    grain_advice
+  } else if not followers.all(chick => kitchen.floor.chicks[chick].is_warm()) {
+    rug_advice
+  } else if motherless.is_empty() {
+    "Full and warm. Time for bed."
+  } else {
+    "{names_of(motherless)} never found a mother, and can't be led. Time for bed."
   }
 }
 
@@ -212,7 +235,8 @@ pub fn bedtime_report(kitchen: Kitchen) -> Text {
   var report = ""
   if not hungry.is_empty() { report += "{names_of(hungry)} went to bed hungry. " }
   if not cold.is_empty() { report += "{names_of(cold)} went to bed cold. " }
-  report + "That isn't a good night, and a weary chick walks and learns more slowly the next day."
+  slowed = if kitchen.minds[0].is_learning() { "walks and learns" } else { "walks" }
+  report + "That isn't a good night, and a weary chick {slowed} more slowly the next day."
 }
 
 // What the brood will make of a prop as it's dressed now.
@@ -243,7 +267,8 @@ pub fn outlook(kitchen: Kitchen) -> Text {
   }
 
   match kitchen.minds[0].days_left {
-    0 | 1 =>
+    0 => "Their learning is over. {names_of(unready)} won't go outdoors with the hen."
+    1 =>
       "Their learning ends tonight, for good. {names_of(unready)} won't go outdoors with the hen."
     2 => "There's one more day to teach them what a hen is."
     days => "There are {days - 1} more days to teach them what a hen is."

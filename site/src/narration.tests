@@ -1,8 +1,8 @@
 import json
 import ./rules/broods { any_brood }
-import ./rules/dawn { Dawn, all_attached_to, dawn_of }
+import ./rules/dawn { Dawn, all_attached_to, dawn_of, sixth_dawn }
 import ./rules/days { DayNumber }
-import ./rules/farmer { gentle_disguises, pass_time, raised_until, starved_until }
+import ./rules/farmer { do_chores, gentle_disguises, pass_time, raised_until, starved_until }
 import ./rules/mind { Mind }
 
 test "names are listed as in a sentence" {
@@ -162,4 +162,45 @@ test "the ending says why each chick stayed in" {
     .ends_with("crockery. {mixed_reasons} Pip could have gone, but didn't keep up with the hen.")
   expect epilogue(Kitchen(dawn_of(6, minds: all_attached_to(Brood.teapots_own.hen))), [])
     .ends_with("crockery. All six could have gone, but didn't keep up with the hen.")
+}
+
+// The teapot is dressed as the hen, and the chicks trust it, but don't know it by heart.
+fn spare_day_for(minds: List<Mind>) -> Game {
+  Game(dawn_of(6, minds: minds, teapot: gentle_disguises[2], spare_day: :today))
+}
+
+test "the spare day has a story of its own, and asks only for food and warmth" {
+  var game = spare_day_for(all_attached_to(gentle_disguises[1]))
+  expect morning_story(game).starts_with("The yard can wait until tomorrow.")
+  expect fitting_report(game.kitchen, :teapot) == "All six will trust the teapot like this."
+  expect chores(game).map(chore => chore.label) == ["Fed", "Warm"]
+  expect advice(game) == grain_advice
+  do_chores(edit game)
+  expect chores(game).map(chore => chore.done) == [6, 6]
+  expect advice(game) == "Full and warm. Time for bed."
+}
+
+test "the spare day's advice sends the fed to the rug, and the player after a stray" {
+  var kitchen = Kitchen(sixth_dawn(spare_day: :today))
+  for edit one in kitchen.floor.chicks { one.belly = 3000 }
+  expect spare_day_advice(kitchen) == rug_advice
+  expect advice(spare_day_for(all_attached_to(Kind.wool.own_look)))
+    == "Pip has gone after Bean. Nothing of yours looks enough like its mother today."
+}
+
+test "the spare day holds out no hope for a chick that never found a mother" {
+  var minds = all_attached_to(gentle_disguises[2])
+  minds[5] = Mind()
+  var kitchen = spare_day_for(minds).kitchen
+  expect spare_day_advice(kitchen) == grain_advice
+  for edit one in kitchen.floor.chicks[..5] { (one.belly, one.warmth) = (3000, 18_000) }
+  expect spare_day_advice(kitchen) == "Tuck never found a mother, and can't be led. Time for bed."
+}
+
+test "the spare evening doesn't talk of learning to come, as the fifth does" {
+  minds = all_attached_to(gentle_disguises[1])
+  (fifth, spare) = (Kitchen(dawn_of(5, minds: minds)), spare_day_for(minds).kitchen)
+  expect bedtime_report(fifth).ends_with("a weary chick walks and learns more slowly the next day.")
+  expect bedtime_report(spare).ends_with("a weary chick walks more slowly the next day.")
+  expect outlook(spare) == "Their learning is over. All six won't go outdoors with the hen."
 }

@@ -4,19 +4,21 @@ import ./narration {
 }
 import ./portrait { Portrait }
 import ./rules/cast { ChickId, brood_size, props }
-import ./rules/days { day, last_day }
+import ./rules/days { last_day }
 import ./rules/game { day_ms }
 import ./rules/procession { nights_to_grow_strong }
 import ./session
 import ./wardrobe { Wardrobe }
 
-live today = session.game.dawn.day
+live today = session.game.dawn
 
 pub view Panel() {
   <section class="panel" aria-label="Today">
     <hgroup>
-      <p>"Day {@today} of {last_day}"</p>
-      <h2>{day(session.brood, @today).title}</h2>
+      <p>
+        if @today.is_spare_day() { "A spare day" } else { "Day {@today.day} of {last_day}" }
+      </p>
+      <h2>{@today.plan().title}</h2>
     </hgroup>
     match session.game.phase {
       :morning => <Morning/>

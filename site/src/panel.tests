@@ -109,3 +109,19 @@ test "only the strong count as ready, and the morning and the ending say why the
   expect tab.texts(css(".chores b"))[0] == "2 of 6"
   expect tab.has_text(css(".story"), "Dot is too weak. Fig and Moss are not fond enough")
 }
+
+test "the spare day is headed as one, and nothing on it says that the chicks can learn" {
+  tab = resume_at(dawn_of(6, spare_day: :today))
+  expect tab.texts(css("hgroup > *")) == ["A spare day", "The hen looks in again"]
+  expect tab.is_visible("Their learning is over")
+  expect tab.texts(css(".parent"))[1] == "No mother"
+  expect tab.texts(css(".leader"))[1] == "Has nobody to follow"
+  tab.click("Begin the day")
+  expect tab.texts(css(".chores span")) == ["Fed", "Warm"]
+  tab.click("Tuck them in")
+  expect tab.is_visible("Some of the chicks are still hungry or cold.")
+  tab.click("End the day")
+  expect tab.texts(css("hgroup p")) == ["A spare day"]
+  expect tab.texts(css(".panel .advice"))
+    == ["Their learning is over. All six won't go outdoors with the hen."]
+}

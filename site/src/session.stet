@@ -92,7 +92,12 @@ pub fn start_over(chosen: Brood) {
 pub action tuck_in(is_all_done: Bool) {
   skip if running
 
-  detail = "Some of the chicks are still hungry, cold or unsure of their leader."
+  detail = if @game.dawn.is_spare_day() {
+    "Some of the chicks are still hungry or cold."
+  } else {
+    "Some of the chicks are still hungry, cold or unsure of their leader."
+  }
+
   if is_all_done
       or await dialog.confirm("End the day already?", detail: detail, accept: "End the day") {
     play(:tuck_in)
