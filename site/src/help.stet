@@ -2,6 +2,7 @@
 import widgets/dialog
 import widgets/shortcuts
 import ./keys
+import ./rules/days { last_day }
 import ./rules/mind { devoted_percent, learning_days, trusting_percent }
 import ./rules/procession { nights_to_grow_strong }
 import ./session
@@ -28,7 +29,11 @@ pub view Help() {
       </dd>
       <dt>"It stops learning after {learning_days} days"</dt>
       <dd>
-        "Then the door opens. It only goes out behind the hen, and only if it has had {nights_to_grow_strong} good nights and its picture is at least {devoted_percent}% hen."
+        "The door opens on day {last_day}. A chick only goes out behind the hen, and only if it has had {nights_to_grow_strong} good nights and its picture is at least {devoted_percent}% hen."
+      </dd>
+      <dt>"It can stay in for a spare day"</dt>
+      <dd>
+        "If a chick is one good night short on the morning of day {last_day}, you can put off the door by a day, once in a game. That gives them all another night, but no more learning."
       </dd>
     </dl>
     <details>

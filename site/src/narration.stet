@@ -16,6 +16,10 @@ pub fn names_of(chicks: [ChickId]) -> Text {
   }
 }
 
+fn subject(chicks: [ChickId]) -> Text {
+  "{names_of(chicks)} {if chicks.size == 1 { "is" } else { "are" }}"
+}
+
 pub fn hen_words(brood: Brood) -> Text {
   "The hen is {brood.hen.color.name} and {brood.hen.shape.name}, and she {brood.hen.motion.name}s."
 }
@@ -46,6 +50,10 @@ fn doorstep_story(kitchen: Kitchen, story: Str) -> Text {
   }
 }
 
+pub fn spare_day_offer(game: Game) -> Text {
+  "{subject(game.one_night_short())} one good night short."
+}
+
 // What keeps a chick in, wherever it's led.
 table hindrance(is_strong: Bool, is_fond: Bool) -> Str? {
   true  | true  => none
@@ -70,9 +78,7 @@ fn hindrances(kitchen: Kitchen) -> Text {
     hindered.get_or_insert(hindrance_of(kitchen, chick) else continue, []).push(chick)
   }
 
-  hindered
-    .map((why, chicks) => "{names_of(chicks)} {if chicks.size == 1 { "is" } else { "are" }} {why}.")
-    .join(" ")
+  hindered.map((why, chicks) => "{subject(chicks)} {why}.").join(" ")
 }
 
 // How like its remembered parent a chick finds its leader.

@@ -1,6 +1,7 @@
 // The panel beside the kitchen, which tells the story and says what to do.
 import ./narration {
-  advice, bedtime_report, chores, epilogue, morning_story, outlook, weakness_warning,
+  advice, bedtime_report, chores, epilogue, morning_story, outlook, spare_day_offer,
+  weakness_warning,
 }
 import ./portrait { Portrait }
 import ./rules/cast { ChickId, brood_size, props }
@@ -43,6 +44,10 @@ view Morning() {
     </p>
   }
   <footer>
+    if session.game.can_stay_in() {
+      <p class="advice caution">{spare_day_offer(session.game)}</p>
+      <button on.click={session.stay_in()}>"Stay in one more day"</button>
+    }
     <button class="primary" on.click={session.play(:wake)}>"Begin the day"</button>
   </footer>
 }
@@ -109,7 +114,7 @@ view Ending(outdoors: [ChickId]) {
     <Tally
       label="Nights all fed and warm"
       done={session.game.dawn.snug_nights}
-      total={last_day - 1}
+      total={session.game.dawn.nights()}
     />
   </ul>
   <footer>

@@ -66,6 +66,15 @@ pub fn sleep_until_morning() {
   @saved.set(@game.dawn)
 }
 
+pub fn stay_in() {
+  // As at night, a dawn that another tab has saved stands, or a spare day could be taken twice.
+  offered = copy @game.dawn
+  @saved.read_again()
+  if @game.dawn != offered or not @game.can_stay_in() { return }
+  play(:stay_in)
+  @saved.set(@game.dawn)
+}
+
 pub fn toggle_pause() { @is_paused = @game.is_running() and not @is_paused }
 
 pub fn show_help(is_shown: Bool) { @shows_help = is_shown }

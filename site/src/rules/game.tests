@@ -348,6 +348,16 @@ test "a walk that teaches on day 5 teaches nothing on the spare day, whose night
   expect spare.dawn.good_nights == [3; brood_size] and spare.dawn.snug_nights == 4
 }
 
+// All six go to bed fed on the spare day, and all but Bean are warm.
+pub fn beans_cold_spare_evening() -> Game {
+  var game = Game(sixth_dawn())
+  for move in [Move.stay_in, :wake] { game.play(move) }
+  for edit chick in game.kitchen.floor.chicks { (chick.belly, chick.warmth) = (3000, 18_000) }
+  game.kitchen.floor.chicks[1].warmth -= 1
+  game.play(:tuck_in)
+  game
+}
+
 type Choice = stay_in | bedtime(is_warm: Bool) | sleep | try_again
 type Choices = List<Choice> where it.size <= 30
 
