@@ -112,7 +112,15 @@ pub fn Dawn.is_spare_day(self) -> Bool { @spare_day == :today }
 
 pub fn Dawn.is_last_day(self) -> Bool { @day == last_day and not @is_spare_day() }
 
-pub fn Dawn.nights(self) -> Int { nights_before(@day, @spare_day) }
+pub fn Dawn.nights(self) -> Int {
+  claim result == match @spare_day {
+    :unused => @day - 1
+    :today => 5
+    :used => 6
+  }
+
+  nights_before(@day, @spare_day)
+}
 
 pub fn Dawn.plan(self) -> read Day {
   if @is_spare_day() { day_indoors } else { days.day(@brood, @day) }

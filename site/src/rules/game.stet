@@ -44,6 +44,8 @@ pub type Game {
   claim every chick in 0..brood_size { @kitchen.minds[chick].days_left == 6 - @dawn.day }
   // Going back to dawn wouldn't add any.
   claim never_reopened(@kitchen.minds, @dawn.minds)
+  // Nor does the spare day.
+  claim if @dawn.spare_day != :unused { @kitchen.minds.all(mind => not mind.is_learning()) }
   // The last day has an open door in place of an evening.
   claim if @phase == :evening { @dawn.day < last_day or @dawn.spare_day == :today }
   claim @kitchen.floor.room.is_door_open == (@phase is :leaving | :ended(_))
@@ -110,6 +112,19 @@ pub fn Game.play(edit self, move: Move) {
     was.floor.chicks, @kitchen.floor.chicks, was.floor.room, was.minds, was.lines, was.doorstep,
   )
 
+  // A game has at most one spare day. Once it's taken it's never unused again, and once it's over
+  // there's no other dawn.
+  claim if old @dawn.spare_day != :unused { @dawn.spare_day != :unused }
+  claim if old @dawn.spare_day == :used { identical(@dawn, old @dawn) }
+
+  // No night counts twice, and none is taken back.
+  claim 0 <= @dawn.nights() - old @dawn.nights() <= (if old @phase == :evening { 1 } else { 0 })
+  claim every chick in 0..brood_size {
+    0
+      <= @dawn.good_nights[chick] - old @dawn.good_nights[chick]
+      <= @dawn.nights() - old @dawn.nights()
+  }
+
   claim if move == :sleep and old @phase == :evening {
     is_the_morning_after(old self, self)
   } else if move == :stay_in and old @can_stay_in() {
@@ -120,7 +135,7 @@ pub fn Game.play(edit self, move: Move) {
 
   match move {
     :dress(prop, look) => if @can_dress(prop, look) { @kitchen.dress(prop, look) }
-    :stay_in => if @can_stay_in() { self = Game(@dawn.as_spare_day()) }
+    :stay_in => if @can_stay_in() { self = @spare_morning() }
     :wake => if @phase == :morning { @phase = :daytime }
     :send(prop, place) => if @is_running() { @kitchen.send(prop, place) }
     :pass(ms) => if @is_running() { @pass(ms) }
@@ -251,4 +266,13 @@ fn Game.next_morning(self) -> Game {
   weary = @kitchen.floor.chicks.map(chick => not chick.is_content())
   outfits = props.map(prop => Outfit { prop, look: @kitchen.look_of(:thing(prop)) })
   Game(@dawn.next(copy @kitchen.minds, weary, outfits))
+}
+
+fn Game.spare_morning(self) -> Game {
+  proved require @can_stay_in()
+
+  claim is_the_spare_morning(@dawn, result)
+  claim never_reopened(@kitchen.minds, result.kitchen.minds)
+
+  Game(@dawn.as_spare_day())
 }
