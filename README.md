@@ -44,7 +44,8 @@ A cat, a tin mouse, a ball of wool and a goose will each adopt any chick that yo
 - A game has at most one spare day, and no night counts twice.
 - It's headed "A spare day", and has day 5's furniture, grain and visitors. The wardrobe opens with two changes, and any made just before choosing are put back. Chicks that woke weary are still weary.
 - **Nobody learns on it.** The early learning period ended with the fifth night, and never reopens. So its only chores are food and warmth, and it can't help a chick that isn't fond enough of the hen.
-- It ends in an evening, with the door shut, and its night counts like any other. Then day 6 comes, with no offer.
+- From then on, the card of a chick that never finished its first picture no longer says that it's watching for a mother.
+- The day ends in an evening, with the door shut, and its night counts like any other. Then day 6 comes, with no offer.
 - The ending's tally of nights is out of six after a spare day, and otherwise out of five. Best results count the same either way.
 
 ## Saving, and its limits
@@ -53,7 +54,7 @@ A cat, a tin mouse, a ball of wool and a goose will each adopt any chick that yo
 - "Try this day again", or a reload, goes back to that day's dawn and no further. That takes back everything since, so it isn't a reopening of learning.
 - If the browser's storage is full, the page says that it couldn't save, and the game goes on. A reload then goes back to the last dawn that was saved, even from day 6, and to the best results that were saved.
 - The page gives up a game without asking when another tab saves a dawn, and when the save can't be read. It gives no warning for new eggs after the ending.
-- A save from before there were four broods opens as brood 1, with every past night counted as good. A save from before the spare day opens with that day unused. A save with more good nights than nights is refused, and gives a new game. A page from before the four broods can't read a newer save.
+- A save from before there were four broods opens as brood 1, with every past night counted as good. A save from before the spare day opens with that day unused. A save with more good nights than nights is refused, and gives a new game. A page from before the four broods can't read a newer save. One from before the spare day takes that day for day 6, and refuses a save with six good nights.
 - The browser has no lock on its storage, so if two tabs save within a few milliseconds of each other, one dawn or best result can be lost.
 
 ## The rules, and what's proved
@@ -62,9 +63,9 @@ The proofs cover every brood, and it's proved that the hen in the kitchen always
 
 1. **A chick learns only from things in its line of sight.** It's proved that whatever a chick's picture gains in a step comes from one moving thing that it sees, and that no other move changes the picture. Once its first picture is finished, that thing is its leader. A look that's under a 50% match then teaches it nothing, and while it can still learn, time behind a better one that's moving does improve the match.
 2. **It follows the visible thing closest to its remembered parent.** It's proved that at dawn, after a change of outfit and after each step, its leader is in sight, and nothing else that it could follow is a closer match. It has no leader only if its first picture isn't finished, or there's nothing that it could follow. It can follow anything in sight but itself and the chicks in the line behind it. When the door opens, it looks through at the next step. It's also proved that the place that it aims for is where its leader stands, or a chick in its sight that has the same leader.
-3. **Its early learning period never reopens.** It's proved that no move adds a day of learning, or changes a mind whose learning is over, and that going back to dawn doesn't either. In every game, even one from a save, each chick has five days left on day 1, one fewer each day, and none on day 6. A save that says otherwise is refused as it's read, and gives a new game.
+3. **Its early learning period never reopens.** It's proved that no move adds a day of learning, or changes a mind whose learning is over, and that going back to dawn doesn't either. In every game, even one from a save, each chick has five days left on day 1, one fewer each day, and none on day 6 or the spare day. A save that says otherwise is refused as it's read, and gives a new game.
 4. **Each chick follows at most one leader, and following never forms a loop.** The type has room for one leader, and it's proved that going from leader to leader never comes back to the same chick.
-5. **Success is following the hen outdoors.** It's proved that a chick goes outdoors only while the door is open on day 6, in a line behind the hen, with a picture that's at least 75% this brood's hen, and with at least three good nights. For as long as the ending shows, it counts each chick that's outdoors, and no other.
+5. **Success is following the hen outdoors.** It's proved that a chick goes outdoors only while the door is open, which is only on day 6 and never on the spare day, in a line behind the hen, with a picture that's at least 75% this brood's hen, and with at least three good nights. For as long as the ending shows, it counts each chick that's outdoors, and no other.
 
 What the first two rest on is proved too:
 
@@ -73,6 +74,8 @@ What the first two rest on is proved too:
 - **The match.** Color, shape and motion count equally, and the percentage is rounded down. For a picture of just one look, each way in which a thing differs costs a third.
 
 So is the night: the brood stays the same, every prop keeps its outfit, and the chicks that wake weary are just those that went to bed hungry or cold. Each of the others gains one good night. No other move changes that count, and no chick ever has more good nights than there have been nights.
+
+So is the spare day. It can be taken just on the morning of day 6, by a game that hasn't had one, and only if a chick has exactly two good nights. Its morning has the outfits, the minds, the weary chicks and the good nights of day 6's dawn, and its night leads to day 6. No move gives it back, and no move counts more than one night. That the page shows the offer, and that a reload or a second tab can't take it again, is only tested.
 
 It's also proved that recording an ending leaves its brood's best at the greater of the two, and the other broods' as they were. That the page records each ending, and saves it, is only tested, and not with a straggler.
 
@@ -89,7 +92,8 @@ These are only tested too:
 - that a chick does walk to the place that it aims for, even through a crowd, and does go out when it may
 - hatching, ties between leaders, what counts as moving, fed or warm, and the limit of two changes
 - that each brood can be won with all six, and that the game can be lost, which scripted players show
-- each brood's hen, first mothers and order of days, how an old save opens, and which chicks an evening gives up on
+- each brood's hen, first mothers and order of days, and the spare day's kitchen
+- how an old save opens, which chicks an evening gives up on or the spare day's offer names, and the ending's tally of nights
 - the controls, saving, and what the page says and draws. The canvas is checked at a few points, and the sound only for when it plays. Nobody has listened to it.
 
 ## Where the brief was silent
@@ -108,8 +112,8 @@ These are only tested too:
 
 ## The code
 
-- site/src/rules has the game, with no vars or views. Start at game.stet. The first four rules are kept in mind.stet, attention.stet and following.stet, and kitchen.stet puts them together. The doorstep is in procession.stet, the broods in broods.stet, and their best results in results.stet. sight.stet and geometry.stet hold only proofs.
+- site/src/rules has the game, with no vars or views. Start at game.stet. The first four rules are kept in mind.stet, attention.stet and following.stet, and kitchen.stet puts them together. The doorstep is in procession.stet, the spare day's place in the week in dawn.stet, the broods in broods.stet, and their best results in results.stet. sight.stet and geometry.stet hold only proofs.
 - site/src/art draws on the canvas.
 - The rest of site/src is the page, whose state is in session.stet.
 
-The page uses Stet's look, icons, dialog, tooltips and shortcuts. It leaves out tabs for choosing a prop, since they take the arrow keys that steer, and toasts, since they'd cover the brood's cards. The brood is six buttons with pictures and the offer is four, with nothing to sort or filter, so there's no data_table.
+The page uses Stet's look, icons, dialog, tooltips and shortcuts. It leaves out tabs for choosing a prop, since they take the arrow keys that steer, and toasts, since they'd cover the brood's cards. The brood is six buttons with pictures and the offer of broods is four, with nothing to sort or filter, so there's no data_table.
