@@ -233,6 +233,7 @@ pub fn Game.past_growing_strong(self) -> List<ChickId> {
 
 fn Game.pass(edit self, ms: StepMs) {
   claim (old @phase == :daytime and @phase == :leaving) or all_follow_their_best(@kitchen)
+  claim never_reopened(old @kitchen.minds, @kitchen.minds)
 
   @kitchen.step(ms)
   @elapsed_ms += ms
@@ -262,6 +263,7 @@ fn Game.next_morning(self) -> Game {
   proved require @phase == :evening
 
   claim is_the_morning_after(self, result)
+  claim never_reopened(@kitchen.minds, result.kitchen.minds)
 
   weary = @kitchen.floor.chicks.map(chick => not chick.is_content())
   outfits = props.map(prop => Outfit { prop, look: @kitchen.look_of(:thing(prop)) })
