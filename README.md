@@ -59,38 +59,36 @@ A cat, a tin mouse, a ball of wool and a goose will each adopt any chick that yo
 
 ## The rules, and what's proved
 
-The proofs cover every brood, and it's proved that the hen in the kitchen always looks as that brood's hen does.
+These five rules are proved for every brood, within the limits under "Where the proofs stop". A *step* is one tick of the game's clock. A *move* is a step, a night, or something that the player does in the game, such as dressing a prop. Going back to dawn isn't a move.
 
-1. **A chick learns only from things in its line of sight.** It's proved that whatever a chick's picture gains in a step comes from one moving thing that it sees, and that no other move changes the picture. Once its first picture is finished, that thing is its leader. A look that's under a 50% match then teaches it nothing, and while it can still learn, time behind a better one that's moving does improve the match.
-2. **It follows the visible thing closest to its remembered parent.** It's proved that at dawn, after a change of outfit and after each step, its leader is in sight, and nothing else that it could follow is a closer match. It has no leader only if its first picture isn't finished, or there's nothing that it could follow. It can follow anything in sight but itself and the chicks in the line behind it. When the door opens, it looks through at the next step. It's also proved that the place that it aims for is where its leader stands, or a chick in its sight that has the same leader.
-3. **Its early learning period never reopens.** It's proved that no move adds a day of learning, or changes a mind whose learning is over, and that going back to dawn doesn't either. In every game, even one from a save, each chick has five days left on day 1, one fewer each day, and none on day 6 or the spare day. A save that says otherwise is refused as it's read, and gives a new game.
-4. **Each chick follows at most one leader, and following never forms a loop.** The type has room for one leader, and it's proved that going from leader to leader never comes back to the same chick.
-5. **Success is following the hen outdoors.** It's proved that a chick goes outdoors only while the door is open, which is only on day 6 and never on the spare day, in a line behind the hen, with a picture that's at least 75% this brood's hen, and with at least three good nights. For as long as the ending shows, it counts each chick that's outdoors, and no other.
+1. **A chick learns only from things in its line of sight.** Only a step changes its picture, and all that the picture gains comes from one moving thing that the chick sees. Once its first picture is finished, that thing is its leader, and at least a 50% match. While it can still learn, following such a thing improves the match, up to 100%.
+2. **It follows the visible thing closest to its remembered parent.** It may follow anything in sight but itself and the chicks in the line behind it. Its leader is one of those, and none of them is a closer match. It has no leader only if there are none, or its first picture isn't finished. This holds at dawn, after a change of outfit and after each step, though the chicks see through a newly opened door one step late. When a chick heads for something, that's its leader, or a chick in sight that has the same leader.
+3. **Its early learning period never reopens.** Each chick has five days of learning left on day 1, one fewer each day, and none on day 6 or the spare day. A save that says otherwise is refused. No move adds a day of learning or changes a mind whose learning is over, and nor does going back to the same day's dawn.
+4. **Each chick follows at most one leader, and following never forms a loop.** Going from leader to leader never comes back to the same chick.
+5. **Success is following the hen outdoors.** A chick goes out only while the door is open, in a line behind the hen, with a picture that's at least 75% hen and at least three good nights. The door opens only on day 6, and never on the spare day. The ending counts each chick that's outdoors, and no other.
 
-What the first two rest on is proved too:
+These are proved too:
 
-- **Sight.** A hatched chick sees something just if the straight line to it is at most 300 units long, misses all the furniture, and meets the wall only in the open doorway. Rounding may decide a line that only grazes one of those limits.
-- **Who stands where.** The chicks choose among all the things and hatched chicks on the floor, where they stand and as they're dressed, and nothing else.
+- **Sight.** A hatched chick sees something exactly when the straight line to it is at most 300 units long, misses all the furniture, and meets the wall only in the open doorway. Rounding may decide a line that only grazes one of those limits.
+- **Who stands where.** The chicks choose among all the things and hatched chicks on the floor, where they stand and as they're dressed, and nothing else. The hen always looks as this brood's hen does.
 - **The match.** Color, shape and motion count equally, and the percentage is rounded down. For a picture of just one look, each way in which a thing differs costs a third.
-
-So is the night: the brood stays the same, every prop keeps its outfit, and the chicks that wake weary are just those that went to bed hungry or cold. Each of the others gains one good night. No other move changes that count, and no chick ever has more good nights than there have been nights.
-
-So is the spare day. It can be taken just on the morning of day 6, by a game that hasn't had one, and only if a chick has exactly two good nights. Its morning has the outfits, the minds, the weary chicks and the good nights of day 6's dawn, and its night leads to day 6. No move gives it back, and no move counts more than one night. That the page shows the offer, and that a reload or a second tab can't take it again, is only tested.
-
-It's also proved that recording an ending leaves its brood's best at the greater of the two, and the other broods' as they were. That the page records each ending, and saves it, is only tested, and not with a straggler.
+- **The night.** The brood stays the same, and every prop keeps its outfit. A chick that went to bed hungry or cold wakes weary. Each of the others wakes rested, with one more good night. No other move changes that count, no move counts more than one night, and no chick has more good nights than there have been nights.
+- **The spare day.** It can be taken exactly when it's the morning of day 6, the game hasn't had one, and some chick has exactly two good nights. It starts with the outfits, minds, weary chicks and good nights of day 6's dawn, and its night leads to day 6. No move makes it available again.
+- **Best results.** Recording an ending keeps the greater of that ending and its brood's best, and leaves the other broods' alone.
 
 ### Where the proofs stop
 
+- **They're about the game, and not the page or its save.** It's only tested that the page offers the spare day, saves each dawn, and picks the right dawn after a reload or another tab's save. So is recording each ending, and that test has no straggler. A reload goes back to the last dawn that was saved, so if saving has failed, it can reopen learning and offer the spare day again.
+- The compiler does check that the page starts a game in just four ways: loading the save, trying a day again, hearing of another tab's save and starting over.
 - The proof of sight covers places from 0 to 4,000 units each way, and furniture with a radius from 1 to 100. That the game stays within those is only tested.
-- The proofs know a leader by its kind. That no day has two of a kind is only tested.
-- They're about moves that finish. That none panics is only tested.
-- They're about the game, and not the page. The compiler checks that only four of the page's functions start a game: those for loading the save, trying a day again, hearing of another tab's save and starting over. When they're called, and which dawn they pick, is only tested.
+- The proofs tell things apart by kind, so they rely on no day having two cats, say, or two hens. That's only tested.
+- They're about moves that finish. That none crashes is only tested.
 
 These are only tested too:
 
-- that a hatchling does form a first picture, and how fast a chick learns in a day
+- that a hatchling does form a first picture, that time does pass in the kitchen as the day goes on, and how much a chick learns in a day
 - that a chick does walk to the place that it aims for, even through a crowd, and does go out when it may
-- hatching, ties between leaders, what counts as moving, fed or warm, and the limit of two changes
+- hatching, when a day ends, ties between leaders, what counts as moving, fed or warm, and the limit of two changes
 - that each brood can be won with all six, and that the game can be lost, which scripted players show
 - each brood's hen, first mothers and order of days, and the spare day's kitchen
 - how an old save opens, which chicks an evening gives up on or the spare day's offer names, and the ending's tally of nights
