@@ -35,3 +35,38 @@ README.md or an earlier closing note names each of these gaps. I tried them, and
 - Another tab's night while "End the day already?" was open. A best result made with storage full, then worse ones, then room to save again.
 
 I didn't try another browser, or listen to the sound.
+
+## 2027-01-08, a second review, at 16fb9db
+
+Three more bugs, in the advice, the canvas and the help. None loses a save or breaks a proved rule. I didn't repeat the review above, and the code hasn't changed since it.
+
+### Bugs
+
+**1. In The Strays, following the advice leaves Dot unable to learn, and the advice then asks for a walk that can't help.**
+- Input: make the changes of the test "the strays can be won", but end each day as soon as the panel says "Full, warm and sure of their mother. Time for bed." That leaves Dot at a 95% match with a white, round, hopping teapot. On day 4, make the teapot feathered and the loaf white. Wait 50 seconds for the wool to leave, feed all six, and walk the loaf about. I played days 1 to 3 by script, and day 4 both by script and in Chromium, from the script's dawn.
+- Right answer: a chick that "knows its leader by heart" is ready for one more change, as the help says. Failing that, the panel says what's wrong, as it does elsewhere with "Dot has gone after Bean". The ticket for the four broods asks that every piece of advice be true of the brood being played.
+- What it did: the wardrobe said that Dot "will trust the teapot like this". But Dot followed Fig, even beside the moving teapot, and a chick never learns from a chick. Once all were fed, the advice was "Walk them about a little longer. They only learn while their leader is moving." It stayed so for the script's last 48 seconds, with Dot at 62% hen throughout, and never mentioned that Bean was cold. Only Dot's card gave a hint. Dot also kept to Fig when it began the day at a 99% match, and went on learning when it began at 100%.
+
+**2. After the browser resets its graphics, the kitchen loses its floor, and everything that moves leaves a smear.**
+- Input: begin day 2 in Chromium with an accelerated canvas, and restart its GPU process. A driver's reset does that to a player. I used DevTools' `Browser.crashGpuProcess`, with `--enable-gpu --ignore-gpu-blocklist --use-angle=swiftshader --enable-unsafe-swiftshader --enable-gpu-rasterization`. The canvas got `contextlost` and then `contextrestored`.
+- Right answer: the kitchen is drawn as before, since the browser has given the canvas back.
+- What it did: the floor, rug, nest, stove and yard were gone. The shade built up to solid purple, and each chick and prop left a trail of copies. The clock ran on, with no rug to be seen. "Try this day again" didn't mend it, though resizing the window did.
+
+**3. On a phone, the help opens scrolled to its end, past the rules that a new player needs first.**
+- Input: on a first visit, with an emulated touch screen of 390 by 664, tap "How to play".
+- Right answer: it opens at its title, and the first rule.
+- What it did: it opened 344 pixels down, in the middle of a sentence. The title, the first two rules and the third's heading were out of view, and with them how to move a prop. It also skips the title and at least the first rule's heading at 390 by 844, 412 by 785 and 360 by 640, and in a desktop window of 1280 by 550. Scrolling up reaches them.
+
+### For the owner to decide
+
+- **Should the wardrobe's colors show in a high-contrast theme?** With forced colors, five of the six are empty circles, and the cards lose their "% hen" bars and tuft colors. The hen's heart and the percentages remain.
+- **Should another tab's new eggs change the prop in hand?** When one tab chooses The Strays, another says "Drag the loaf to begin", but still pictures the teapot, and the arrow keys steer that.
+
+### What else I tried, and found right
+
+- Real key presses: the arrows under the help and the offer, P and ? under "End the day already?", P and the numbers after a dialog closes, and Enter twice on day 6's "Begin the day".
+- Double clicks and taps on "Start over" at four sizes, none of which chose a brood. Two fingers on two props. Widths from 320 to 1920, with no sideways scrolling.
+- Three days and the sound's button with storage blocked altogether. An 8-second stall of the page, which cost the day at most a second. A pause and a change of pixel density while the hen was leaving, and an ending left open for 90 seconds.
+- 1,499 scripted endings over the four broods, with weak, weary and half-fond chicks, half of them with the teapot waved about by the door. Each ended, no chick came back in, and no count changed afterward. So recording a straggler is still untried.
+
+I didn't try another browser or a real phone, or listen to the sound.
