@@ -348,12 +348,19 @@ test "a walk that teaches on day 5 teaches nothing on the spare day, whose night
   expect spare.dawn.good_nights == [3; brood_size] and spare.dawn.snug_nights == 4
 }
 
+// Makes every chick just full and just warm, apart from these.
+pub fn feed_and_warm(edit game: Game, hungry: [ChickId] = [], cold: [ChickId] = []) {
+  for id in chick_ids {
+    game.kitchen.floor.chicks[id].belly = if hungry.has(id) { 2999 } else { 3000 }
+    game.kitchen.floor.chicks[id].warmth = if cold.has(id) { 17_999 } else { 18_000 }
+  }
+}
+
 // All six go to bed fed on the spare day, and all but Bean are warm.
 pub fn beans_cold_spare_evening() -> Game {
   var game = Game(sixth_dawn())
   for move in [Move.stay_in, :wake] { game.play(move) }
-  for edit chick in game.kitchen.floor.chicks { (chick.belly, chick.warmth) = (3000, 18_000) }
-  game.kitchen.floor.chicks[1].warmth -= 1
+  feed_and_warm(edit game, cold: [1])
   game.play(:tuck_in)
   game
 }

@@ -56,7 +56,8 @@ fn has_a_lesson(game: Game, chick: ChickId) -> Bool {
 }
 
 // Greets the hatchlings, and then takes each chick in turn to the grain, for a walk and to the rug.
-fn look_after(edit game: Game) {
+// She cuts the walks short once `is_walked_enough`.
+pub fn look_after(edit game: Game, is_walked_enough: fn(Game) -> Bool) {
   game.play(:wake)
   while game.phase == :daytime {
     chicks = copy game.kitchen.floor.chicks
@@ -64,7 +65,7 @@ fn look_after(edit game: Game) {
       step_toward(edit game, game.dawn.brood.first_prop, circling(game, nest.center))
     } else if chicks.find_where(one => not one.is_fed()) is some(hungry) {
       coax(edit game, hungry, nearest_grain(game, hungry))
-    } else if chick_ids.first_where(chick => has_a_lesson(game, chick)) is some(pupil) {
+    } else if chick_ids.first_where(chick => has_a_lesson(game, chick)) is some(pupil) and not is_walked_enough(game) {
       coax(edit game, pupil, circling(game, hearth.center))
     } else if chicks.find_where(one => not one.is_warm()) is some(cold) {
       coax(edit game, cold, hearth.center)
@@ -87,18 +88,21 @@ fn lead_to_the_hen(edit game: Game) {
 }
 
 // A change of outfit, with the day on whose morning it's made.
-type Change = (Int, Kind, Look)
+pub type Change = (Int, Kind, Look)
+
+pub fn make_changes(edit game: Game, changes: [Change]) {
+  for (day, prop, look) in changes {
+    if day != game.dawn.day { continue }
+    expect game.can_dress(prop, look)
+    game.play(:dress(prop, look))
+  }
+}
 
 fn raise(brood: Brood, changes: [Change]) -> Game {
   var game = Game(Dawn.first(brood))
   while not game.is_last_day() {
-    for (day, prop, look) in changes {
-      if day != game.dawn.day { continue }
-      expect game.can_dress(prop, look)
-      game.play(:dress(prop, look))
-    }
-
-    look_after(edit game)
+    make_changes(edit game, changes)
+    look_after(edit game, _ => false)
     game.play(:sleep)
   }
 
@@ -142,16 +146,17 @@ test "the three pairs can be won, with the ticket's changes" {
   expect raise(:three_pairs, changes).phase == all_out
 }
 
+pub const strays_changes: List<Change> = [
+  (2, :teapot, Look(:red, :round, :hop)),
+  (2, :jug, Look(:blue, :tall, :hop)),
+  (3, :teapot, Look(:white, :round, :hop)),
+  (3, :jug, Look(:white, :tall, :hop)),
+  (4, :teapot, Look(:white, :feathered, :hop)),
+  (4, :loaf, Look(:white, :long, :hop)),
+  (5, :jug, Look(:white, :feathered, :hop)),
+  (5, :loaf, Look(:white, :feathered, :hop)),
+]
+
 test "the strays can be won" {
-  changes: List<Change> = [
-    (2, :teapot, Look(:red, :round, :hop)),
-    (2, :jug, Look(:blue, :tall, :hop)),
-    (3, :teapot, Look(:white, :round, :hop)),
-    (3, :jug, Look(:white, :tall, :hop)),
-    (4, :teapot, Look(:white, :feathered, :hop)),
-    (4, :loaf, Look(:white, :long, :hop)),
-    (5, :jug, Look(:white, :feathered, :hop)),
-    (5, :loaf, Look(:white, :feathered, :hop)),
-  ]
-  expect raise(:strays, changes).phase == all_out
+  expect raise(:strays, strays_changes).phase == all_out
 }

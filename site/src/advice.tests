@@ -1,0 +1,107 @@
+// The advice, as it's read by a player who does what it says.
+import ./narration { advice, chores, fitting_report, leader_percent }
+import ./rules/cast { ChickId, Kind, chick_ids, props }
+import ./rules/dawn { Dawn, all_attached_to, dawn_of }
+import ./rules/farmer { pass_time }
+import ./rules/game { Game, feed_and_warm }
+import ./rules/looks { Look }
+import ./rules/mind { Mind }
+import ./rules/nursemaid { look_after, make_changes, strays_changes }
+import ./rules/vector { Vector }
+
+const walk = "Walk them about a little longer. They only learn while their leader is moving."
+const grain = "Lead them to each spill of grain, and wait while they peck."
+const rug = "Lead them onto the rug by the stove to warm up."
+const bed = "Full, warm and sure of their mother. Time for bed."
+
+const bean: ChickId = 1
+const dot: ChickId = 2
+const fig: ChickId = 3
+
+fn percent(game: Game, chick: ChickId, kind: Kind) -> Int {
+  game.kitchen.minds[chick].percent(game.kitchen.look_of(:thing(kind)))
+}
+
+// Walks a prop round and round, near where it stands.
+fn walk_about(edit game: Game, prop: Kind, time: Duration) {
+  center = game.kitchen.thing(prop)?.body.position else panic("a prop never leaves")
+  for ms in 0..time.ms() by 50 {
+    game.play(:send(prop, center + Vector.at_angle(F64(ms) / 300.0, 30.0)))
+    game.play(:pass(50))
+  }
+}
+
+test "a chick knows its leader by heart only at a 100% match" {
+  (match_percent, by_heart, words) = each((95, 5, walk), (99, 5, walk), (100, 6, bed))
+  brown = Look(:brown, :round, :glide)
+  var minds = all_attached_to(brown)
+  minds[dot] = Mind.attached_to(Kind.teapot.own_look)
+  while minds[dot].percent(brown) < match_percent { minds[dot].watch(brown, 50) }
+  var game = Game(dawn_of(3, minds: minds, teapot: brown))
+  expect fitting_report(game.kitchen, :teapot).starts_with("They know this look by heart")
+    == (by_heart == 6)
+
+  game.play(:wake)
+  feed_and_warm(edit game)
+  expect leader_percent(game.kitchen, dot) == some(match_percent)
+  expect chores(game).map(chore => chore.done) == [by_heart, 6, 6] and advice(game) == words
+}
+
+// Plays a day, with walks for just as long as the panel asks for them, up to its "Time for bed".
+fn do_as_told(edit game: Game) {
+  make_changes(edit game, strays_changes)
+  look_after(edit game, now => advice(now) == rug or advice(now) == bed)
+  expect advice(game) == bed
+}
+
+fn strays_on_day_3() -> Game {
+  var game = Game(Dawn.first(:strays))
+  for _ in 1..3 {
+    do_as_told(edit game)
+    game.play(:sleep)
+  }
+
+  game
+}
+
+test "the strays all come round to the hen if each day ends as soon as the panel says" {
+  set_time_limit(120s)
+  var game = strays_on_day_3()
+  do_as_told(edit game)
+  expect leader_percent(game.kitchen, dot) == some(100)
+  game.play(:sleep)
+
+  make_changes(edit game, strays_changes)
+  expect percent(game, dot, :teapot) == 66
+  do_as_told(edit game)
+  expect game.kitchen.minds[dot] != game.dawn.minds[dot]
+  game.play(:sleep)
+
+  do_as_told(edit game)
+  expect game.dawn.day == 5 and chick_ids.all(chick => percent(game, chick, :hen) == 100)
+}
+
+test "a chick that prefers another to every prop is named, once the rest are seen to" {
+  set_time_limit(120s)
+  var game = strays_on_day_3()
+  make_changes(edit game, strays_changes)
+  look_after(edit game, now => percent(now, dot, :teapot) >= 95)
+  expect leader_percent(game.kitchen, dot) == some(95)
+  game.play(:sleep)
+
+  make_changes(edit game, strays_changes)
+  game.play(:wake)
+  pass_time(edit game, 50s)
+  walk_about(edit game, :loaf, 15s)
+  expect chick_ids.map(chick => leader_percent(game.kitchen, chick) else 0)
+    == [100, 100, 66, 100, 100, 100]
+  expect props.map(prop => percent(game, dot, prop)) == [62, 62, 62, 0]
+  expect game.kitchen.lines.leaders[dot] == some(:chick(fig))
+  expect game.kitchen.lines.head(dot) == some(:loaf)
+
+  feed_and_warm(edit game, cold: [bean])
+  expect advice(game) == rug
+  feed_and_warm(edit game)
+  expect advice(game)
+    == "Dot has gone after Fig. It prefers Fig to every prop, and goes where Fig does."
+}
