@@ -1,10 +1,12 @@
 // The advice, as it's read by a player who does what it says.
-import ./narration { advice, chores, fitting_report, leader_percent }
-import ./rules/cast { ChickId, Kind, chick_ids, props }
-import ./rules/dawn { Dawn, all_attached_to, dawn_of }
+import ./narration { advice, chores, fitting_report }
+import ./rules/cast { ChickId, Kind, chick_ids, chick_look, chick_names, props }
+import ./rules/dawn { Dawn, SpareDay, all_attached_to, dawn_of }
+import ./rules/days { DayNumber }
+import ./rules/errands { leader_percent }
 import ./rules/farmer { pass_time }
 import ./rules/game { Game, feed_and_warm }
-import ./rules/looks { Look }
+import ./rules/looks { Color, Look, Motion, Shape }
 import ./rules/mind { Mind }
 import ./rules/nursemaid { look_after, make_changes, strays_changes }
 import ./rules/vector { Vector }
@@ -104,4 +106,72 @@ test "a chick that prefers another to every prop is named, once the rest are see
   feed_and_warm(edit game)
   expect advice(game)
     == "Dot has gone after Fig. It prefers Fig to every prop, and goes where Fig does."
+}
+
+// These looks are close to a chick's own and to each other, so there are many ties and near ties.
+const close_looks: List<Look> = [Color.yellow, Color.white, Color.brown].flat_map(color => {
+  [Shape.round, Shape.feathered].flat_map(
+    shape => [Motion.hop, Motion.glide].map(motion => Look(color, shape, motion))
+  )
+})
+
+type CloseLook = Int where 0 <= it < 12
+
+// A chick with a mother of its own, which has then studied another look for a number of steps.
+data Oddity { chick: ChickId, mother: CloseLook, lesson: CloseLook, steps: u8 }
+type Oddities = List<Oddity> where it.size <= 4
+
+// The other chicks know the teapot or the loaf by heart. The teapot then hurries off for a while.
+data Setup { teapot: CloseLook, is_the_loafs: Bool, steps_away: Int where 0 <= it <= 50 }
+
+fn drawn_game(day: DayNumber, setup: Setup, oddities: [Oddity]) -> Game {
+  teapot = close_looks[setup.teapot]
+  var minds = all_attached_to(if setup.is_the_loafs { Kind.loaf.own_look } else { teapot })
+  for odd in oddities {
+    minds[odd.chick] = Mind.attached_to(close_looks[odd.mother])
+    for _ in 0..odd.steps { minds[odd.chick].watch(close_looks[odd.lesson], 50) }
+  }
+
+  spare_day = if day == 6 { SpareDay.today } else { SpareDay.unused }
+  var game = Game(dawn_of(day, minds: minds, teapot: teapot, spare_day: spare_day))
+  game.play(:wake)
+  game.play(:send(:teapot, Vector(560.0, 250.0)))
+  pass_time(edit game, 50ms * setup.steps_away)
+  feed_and_warm(edit game)
+  game
+}
+
+test "whenever the advice asks for a walk, walking a prop that leads a line teaches somebody" (
+  day: DayNumber,
+  setup: Setup,
+  oddities: Oddities,
+) {
+  game = drawn_game(day, setup, oddities)
+  if advice(game) != walk { return }
+  heads = props.filter(prop => chick_ids.any(chick => game.kitchen.lines.head(chick) == some(prop)))
+  expect heads.any(prop => {
+    var walked = copy game
+    walk_about(edit walked, prop, 2s)
+    walked.kitchen.minds != game.kitchen.minds
+  })
+}
+
+test "a chick that prefers another to every prop is named, and keeps nobody from the grain or the rug" (
+  day: DayNumber,
+  setup: Setup,
+  odd: Oddity,
+) {
+  var game = drawn_game(day, Setup { ..setup, steps_away: 0 }, [odd])
+  some(:chick(other)) = game.kitchen.lines.leaders[odd.chick] else return
+  mind = copy game.kitchen.minds[odd.chick]
+  looks = props.map(prop => game.kitchen.look_of(:thing(prop)))
+  if looks.any(look => mind.likeness(look) >= mind.likeness(chick_look)) { return }
+
+  expect advice(game).starts_with("{chick_names[odd.chick]} has gone after {chick_names[other]}.")
+  for needy in chick_ids.filter(chick => chick != odd.chick) {
+    feed_and_warm(edit game, hungry: [needy])
+    expect advice(game) == grain
+    feed_and_warm(edit game, cold: [needy])
+    expect advice(game) == rug
+  }
 }

@@ -1,6 +1,9 @@
 // The sentences that tell the player how things stand.
 import ./rules/broods { Brood, farewell }
-import ./rules/cast { ChickId, Kind, Who, brood_size, chick_ids, chick_look, chick_names, props }
+import ./rules/cast { ChickId, Kind, Who, brood_size, chick_ids, chick_look, chick_names }
+import ./rules/errands {
+  by_heart_percent, is_astray, knows_by_heart, leader_percent, likest_prop, next_errand,
+}
 import ./rules/game { Game }
 import ./rules/kitchen { Kitchen }
 import ./rules/mind { Picture, trusting_percent }
@@ -81,11 +84,6 @@ fn hindrances(kitchen: Kitchen) -> Text {
   hindered.map((why, chicks) => "{subject(chicks)} {why}.").join(" ")
 }
 
-// How like its remembered parent a chick finds its leader.
-pub fn leader_percent(kitchen: Kitchen, chick: ChickId) -> Int? {
-  kitchen.minds[chick].percent(kitchen.look_of(try kitchen.lines.leaders[chick]))
-}
-
 // `is_too_late` drops the hope that an unfinished picture will be finished.
 pub fn parent_words(picture: Picture, is_too_late: Bool = false) -> Text {
   color = picture.main_color() else return if is_too_late { "No mother" } else { "No mother yet" }
@@ -114,13 +112,6 @@ pub fn leader_words(kitchen: Kitchen, chick: ChickId, is_too_late: Bool = false)
 
   verb = if percent >= trusting_percent { "Follows" } else { "Doubtfully trails" }
   "{verb} {name} ({percent}% match)"
-}
-
-// A chick that's this sure of its leader is ready for the next change.
-const by_heart_percent = 95
-
-fn knows_by_heart(kitchen: Kitchen, chick: ChickId) -> Bool {
-  leader_percent(kitchen, chick) is some(percent) and percent >= by_heart_percent
 }
 
 pub data Chore { key label: Text, done: Int }
@@ -161,50 +152,44 @@ pub fn advice(game: Game) -> Text {
     return "Keep the {kitchen.brood.first_prop.label} moving beside the nest. A hatchling watches the nearest thing that moves."
   }
 
-  if chick_ids.filter_map(chick => stray_advice(kitchen, chick)).first() is some(rescue) {
-    return rescue
-  }
-
-  if not kitchen.floor.chicks.all(chick => chick.is_fed()) {
-    grain_advice
-  } else if not chick_ids.all(chick => knows_by_heart(kitchen, chick)) {
-    "Walk them about a little longer. They only learn while their leader is moving."
-  } else if not kitchen.floor.chicks.all(chick => chick.is_warm()) {
-    rug_advice
-  } else {
-    "Full, warm and sure of their mother. Time for bed."
-  }
+  errand_advice(kitchen, "Full, warm and sure of their mother. Time for bed.")
 }
 
 // Nobody learns on the spare day, so a chick with no mother by now will never follow anything.
 fn spare_day_advice(kitchen: Kitchen) -> Text {
-  followers = chick_ids.filter(chick => kitchen.minds[chick].is_attached())
-  motherless = chick_ids.filter(chick => not followers.has(chick))
-  if followers.filter_map(chick => stray_advice(kitchen, chick)).first() is some(rescue) {
-    rescue
-  } else if not followers.all(chick => kitchen.floor.chicks[chick].is_fed()) {
-    grain_advice
-  } else if not followers.all(chick => kitchen.floor.chicks[chick].is_warm()) {
-    rug_advice
-  } else if motherless.is_empty() {
+  motherless = chick_ids.filter(chick => not kitchen.minds[chick].is_attached())
+  bedtime = if motherless.is_empty() {
     "Full and warm. Time for bed."
   } else {
     "{names_of(motherless)} never found a mother, and can't be led. Time for bed."
   }
+
+  errand_advice(kitchen, bedtime)
+}
+
+fn errand_advice(kitchen: Kitchen, bedtime: Str) -> Text {
+  match next_errand(kitchen) {
+    :see_to(chick) => whereabouts(kitchen, chick)
+    :grain => grain_advice
+    :walk => "Walk them about a little longer. They only learn while their leader is moving."
+    :rug => rug_advice
+    :bed => bedtime
+  }
 }
 
 fn stray_advice(kitchen: Kitchen, chick: ChickId) -> Text? {
+  if is_astray(kitchen, chick) { whereabouts(kitchen, chick) } else { none }
+}
+
+fn whereabouts(kitchen: Kitchen, chick: ChickId) -> Text {
   mind = kitchen.minds[chick]
-  trouble = match kitchen.lines.head(chick) {
-    some(kind) if not kind.is_prop and kind != :hen => "has gone after the {kind.label}"
-    some(kind) if mind.trusts(kitchen.look_of(:thing(kind))) => return none
-    else => match kitchen.lines.leaders[chick] {
-      some(:chick(other)) if mind.trusts(chick_look) => "has gone after {chick_names[other]}"
-      else => "is lost"
-    }
+  trouble = match (kitchen.lines.head(chick), kitchen.lines.leaders[chick]) {
+    (some(kind), _) if not kind.is_prop and kind != :hen => "has gone after the {kind.label}"
+    (_, some(:chick(other))) if mind.trusts(chick_look) => "has gone after {chick_names[other]}"
+    else => "is lost"
   }
 
-  likest = try props.max_by(prop => mind.likeness(kitchen.look_of(:thing(prop))))
+  likest = likest_prop(kitchen, chick)
   percent = mind.percent(kitchen.look_of(:thing(likest)))
   remedy = if not mind.trusts(kitchen.look_of(:thing(likest))) {
     "Nothing of yours looks enough like its mother today."

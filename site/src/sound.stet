@@ -1,8 +1,9 @@
 // Peeps and chimes. The chicks sound content when they trust their leader, and shrill when not.
 import browser
 import storage
-import ./narration { chores, leader_percent }
+import ./narration { chores }
 import ./rules/cast { ChickId, brood_size }
+import ./rules/errands { leader_percent }
 import ./rules/mind { trusting_percent }
 import ./session
 

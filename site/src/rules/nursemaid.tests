@@ -65,7 +65,8 @@ pub fn look_after(edit game: Game, is_walked_enough: fn(Game) -> Bool) {
       step_toward(edit game, game.dawn.brood.first_prop, circling(game, nest.center))
     } else if chicks.find_where(one => not one.is_fed()) is some(hungry) {
       coax(edit game, hungry, nearest_grain(game, hungry))
-    } else if chick_ids.first_where(chick => has_a_lesson(game, chick)) is some(pupil) and not is_walked_enough(game) {
+    } else if chick_ids.first_where(chick => has_a_lesson(game, chick)) is some(pupil)
+        and not is_walked_enough(game) {
       coax(edit game, pupil, circling(game, hearth.center))
     } else if chicks.find_where(one => not one.is_warm()) is some(cold) {
       coax(edit game, cold, hearth.center)
@@ -157,6 +158,4 @@ pub const strays_changes: List<Change> = [
   (5, :loaf, Look(:white, :feathered, :hop)),
 ]
 
-test "the strays can be won" {
-  expect raise(:strays, strays_changes).phase == all_out
-}
+test "the strays can be won" { expect raise(:strays, strays_changes).phase == all_out }
