@@ -31,6 +31,12 @@ A cat, a tin mouse, a ball of wool and a goose will each adopt any chick that yo
 - A first visit begins brood 1. "Start over" and "Hatch another brood" offer all four, and the game stands still meanwhile. The offer warns if the game hasn't reached its ending. Choosing always hatches new eggs, and cancelling changes nothing.
 - A brood's best result is the most chicks that any of its endings has counted, stragglers included. It outlasts reloads and new eggs, and never falls. Recording one restarts no day in any tab.
 
+## The advice
+
+- A chick knows its leader by heart only at a 100% match, in the chores, the advice and the wardrobe.
+- The panel sends you after a stray first, then to the grain, for a walk and to the rug. It asks for a walk only if that can teach somebody.
+- A chick that follows another, and prefers it to every prop, is neither fetched nor walked. The advice names them both once the grain, the others' walk and the rug are done, on the spare day too.
+
 ## Growing strong
 
 - A good night counts when morning comes, so a day that's tried again counts only the last time.
@@ -74,6 +80,7 @@ These are proved too:
 - **The match.** Color, shape and motion count equally, and the percentage is rounded down. For a picture of just one look, each way in which a thing differs costs a third.
 - **The night.** The brood stays the same, and every prop keeps its outfit. A chick that went to bed hungry or cold wakes weary. Each of the others wakes rested, with one more good night. No other move changes that count, no move counts more than one night, and no chick has more good nights than there have been nights.
 - **The spare day.** It can be taken exactly when it's the morning of day 6, the game hasn't had one, and some chick has exactly two good nights. It starts with the outfits, minds, weary chicks and good nights of day 6's dawn, and its night leads to day 6. No move makes it available again.
+- **The advice,** on days 1 to 5 and the spare day. It picks a walk only if some chick that's still learning is in a line behind a prop or the hen, finds that a match of at least 50% and under 100%, and likes it at least as much as its own leader. It picks the grain only if a chick is hungry, and the rug only if one is cold. It calls them "sure of their mother" only if every chick that has one is fed, warm and at a 100% match with its leader. That the panel puts each pick into the right words, and that the walk then does teach, is only tested.
 - **Best results.** Recording an ending keeps the greater of that ending and its brood's best, and leaves the other broods' alone.
 
 ### Where the proofs stop
@@ -110,7 +117,7 @@ These are only tested too:
 
 ## The code
 
-- site/src/rules has the game, with no vars or views. Start at game.stet. The first four rules are kept in mind.stet, attention.stet and following.stet, and kitchen.stet puts them together. The doorstep is in procession.stet, the spare day's place in the week in dawn.stet, the broods in broods.stet, and their best results in results.stet. sight.stet and geometry.stet hold only proofs.
+- site/src/rules has the game, with no vars or views. Start at game.stet. The first four rules are kept in mind.stet, attention.stet and following.stet, and kitchen.stet puts them together. The doorstep is in procession.stet, the spare day's place in the week in dawn.stet, what to advise in errands.stet, the broods in broods.stet, and their best results in results.stet. sight.stet and geometry.stet hold only proofs.
 - site/src/art draws on the canvas.
 - The rest of site/src is the page, whose state is in session.stet.
 

@@ -105,7 +105,49 @@ test "a chick that prefers another to every prop is named, once the rest are see
   expect advice(game) == rug
   feed_and_warm(edit game)
   expect advice(game)
-    == "Dot has gone after Fig. It prefers Fig to every prop, and goes where Fig does."
+    == "Dot has gone after Fig. It prefers Fig to every prop. A chick learns nothing from another chick."
+}
+
+// Dot knows a white, round, hopping mother, and the rest follow the loaf.
+fn dot_among_the_loafs(day: DayNumber, teapot: Look) -> Game {
+  var minds = all_attached_to(Kind.loaf.own_look)
+  minds[dot] = Mind.attached_to(Look(:white, :round, :hop))
+  var game = Game(dawn_of(day, minds: minds, teapot: teapot, spare_day: spare_if_sixth(day)))
+  game.play(:wake)
+  feed_and_warm(edit game)
+  game
+}
+
+fn spare_if_sixth(day: DayNumber) -> SpareDay {
+  if day == 6 { :today } else { :unused }
+}
+
+test "a chick that's behind another is taken to the rug with it, and named even on the spare day" {
+  (day, ending) =
+    each((3, "A chick learns nothing from another chick."), (6, "Full and warm. Time for bed."))
+  var game = dot_among_the_loafs(day, Kind.teapot.own_look)
+  expect advice(game)
+    == "Dot has gone after Fig. Nothing of yours looks enough like its mother today. {ending}"
+  feed_and_warm(edit game, cold: [dot])
+  expect advice(game) == rug
+}
+
+test "a chick that would turn to a prop outside its line is fetched with that, and not walked" {
+  game = dot_among_the_loafs(3, Look(:white, :feathered, :hop))
+  expect game.kitchen.lines.head(dot) == some(:loaf)
+  expect advice(game) == "Dot has gone after Fig. Fetch it with the teapot."
+}
+
+test "a chick that likes the head of its line as much as it does another chick gets its walk" {
+  teapot = Look(:white, :feathered, :hop)
+  var minds = all_attached_to(teapot)
+  minds[dot] = Mind.attached_to(Look(:white, :round, :hop))
+  var game = Game(dawn_of(3, minds: minds, teapot: teapot))
+  game.play(:wake)
+  feed_and_warm(edit game)
+  expect game.kitchen.lines.leaders[dot] is some(:chick(_)) and advice(game) == walk
+  walk_about(edit game, :teapot, 11s)
+  expect percent(game, dot, :teapot) == 100
 }
 
 // These looks are close to a chick's own and to each other, so there are many ties and near ties.
@@ -132,8 +174,7 @@ fn drawn_game(day: DayNumber, setup: Setup, oddities: [Oddity]) -> Game {
     for _ in 0..odd.steps { minds[odd.chick].watch(close_looks[odd.lesson], 50) }
   }
 
-  spare_day = if day == 6 { SpareDay.today } else { SpareDay.unused }
-  var game = Game(dawn_of(day, minds: minds, teapot: teapot, spare_day: spare_day))
+  var game = Game(dawn_of(day, minds: minds, teapot: teapot, spare_day: spare_if_sixth(day)))
   game.play(:wake)
   game.play(:send(:teapot, Vector(560.0, 250.0)))
   pass_time(edit game, 50ms * setup.steps_away)

@@ -2,7 +2,7 @@
 import ./rules/broods { Brood, farewell }
 import ./rules/cast { ChickId, Kind, Who, brood_size, chick_ids, chick_look, chick_names }
 import ./rules/errands {
-  by_heart_percent, is_astray, knows_by_heart, leader_percent, likest_prop, next_errand,
+  by_heart_percent, is_astray, knows_by_heart, leader_percent, likest_prop, next_errand, playmate,
 }
 import ./rules/game { Game }
 import ./rules/kitchen { Kitchen }
@@ -173,6 +173,9 @@ fn errand_advice(kitchen: Kitchen, bedtime: Str) -> Text {
     :grain => grain_advice
     :walk => "Walk them about a little longer. They only learn while their leader is moving."
     :rug => rug_advice
+    :let_be(chick) if kitchen.minds[chick].is_learning() =>
+      "{whereabouts(kitchen, chick)} A chick learns nothing from another chick."
+    :let_be(chick) => "{whereabouts(kitchen, chick)} {bedtime}"
     :bed => bedtime
   }
 }
@@ -185,7 +188,8 @@ fn whereabouts(kitchen: Kitchen, chick: ChickId) -> Text {
   mind = kitchen.minds[chick]
   trouble = match (kitchen.lines.head(chick), kitchen.lines.leaders[chick]) {
     (some(kind), _) if not kind.is_prop and kind != :hen => "has gone after the {kind.label}"
-    (_, some(:chick(other))) if mind.trusts(chick_look) => "has gone after {chick_names[other]}"
+    (_, some(:chick(other))) if mind.trusts(chick_look) or playmate(kitchen, chick) is not none =>
+      "has gone after {chick_names[other]}"
     else => "is lost"
   }
 
@@ -193,6 +197,8 @@ fn whereabouts(kitchen: Kitchen, chick: ChickId) -> Text {
   percent = mind.percent(kitchen.look_of(:thing(likest)))
   remedy = if not mind.trusts(kitchen.look_of(:thing(likest))) {
     "Nothing of yours looks enough like its mother today."
+  } else if playmate(kitchen, chick) is some(other) {
+    "It prefers {chick_names[other]} to every prop."
   } else if leader_percent(kitchen, chick) is some(rival) and rival > percent {
     "Once that's out of sight, fetch it with the {likest.label}."
   } else {
