@@ -1,0 +1,65 @@
+// The page on a small touch screen.
+import json
+import test_tabs { BoundingBox, BrowserTab, css, open_blank_tab, wait }
+import ./player { is_teapot_at }
+import ./rules/cast { Kind }
+import ./rules/dawn { all_attached_to, dawn_of }
+
+with test_tabs
+
+data Phone { tab: BrowserTab, width: F64, height: F64 }
+
+fn second_morning(width: Int, height: Int) -> Phone {
+  tab = open_blank_tab()
+  tab.add_touch_screen()
+  tab.resize(width, height)
+  tab.store(:local, "dawn", json.encode(dawn_of(2, minds: all_attached_to(Kind.teapot.own_look))))
+  tab.visit("/")
+  tab.set_frame_rate(4)
+  wait(500ms)
+  Phone { tab, width: F64(width), height: F64(height) }
+}
+
+fn Phone.shows(self, target: Str) -> Bool {
+  BoundingBox { x, y, width, height } = @tab.bounding_box(target)
+  x >= 0.0 and y >= 0.0 and x + width <= @width and y + height <= @height
+}
+
+// Swipes a quarter of the screen at a time, with no flick, until all of the target is in view.
+// `across` is where the finger goes, from 0 at the left to 1 at the right.
+fn Phone.swipes_to(self, target: Str, across: F64) -> Bool {
+  for _ in 0..30 {
+    if @shows(target) { return true }
+    reach = @height / (if @tab.bounding_box(target).y < 0.0 { 4.0 } else { -4.0 })
+    before = @tab.bounding_box(css("main"))
+    (x, y) = (across * @width - before.x, @height / 2.0 - before.y)
+    @tab.finger_down(css("main"), x, y)
+    @tab.finger_move(css("main"), x, y + reach)
+    @tab.finger_up()
+    wait(250ms)
+  }
+
+  false
+}
+
+test "a phone that's held sideways shows the whole kitchen, and swipes reach the rest" {
+  set_time_limit(240s)
+  (width, height) = each((844, 390), (800, 360), (667, 375))
+  phone = second_morning(width, height)
+  (tab, kitchen) = (phone.tab, css("#kitchen"))
+  expect phone.shows(kitchen)
+  for target in [css(".wardrobe"), "Begin the day", css(".brood li:last-child"), kitchen] {
+    expect phone.swipes_to(target, 0.4)
+  }
+
+  expect phone.swipes_to("Begin the day", 0.4)
+  tab.tap("Begin the day")
+  wait(500ms)
+  expect phone.shows(kitchen)
+  (page, scale) = (tab.bounding_box(css("main")), tab.bounding_box(kitchen).width / 1040.0)
+  tab.finger_down(kitchen, 265.0 * scale, 395.0 * scale)
+  tab.finger_move(kitchen, 600.0 * scale, 220.0 * scale)
+  tab.finger_up()
+  wait(3s)
+  expect is_teapot_at(tab, 600, 250) and tab.bounding_box(css("main")).y == page.y
+}
