@@ -63,3 +63,28 @@ test "a phone that's held sideways shows the whole kitchen, and swipes reach the
   wait(3s)
   expect is_teapot_at(tab, 600, 250) and tab.bounding_box(css("main")).y == page.y
 }
+
+test "at any size, the whole kitchen is in view, and leaves a finger room to scroll by" {
+  set_time_limit(240s)
+  tab = second_morning(320, 320).tab
+  for width in [320, 480, 568, 641, 740, 900, 901, 1280] {
+    for height in [320, 375, 430, 500, 501, 600, 800] {
+      tab.resize(width, height)
+      phone = Phone { tab, width: F64(width), height: F64(height) }
+      kitchen = tab.bounding_box(css("#kitchen"))
+      expect phone.shows(css("#kitchen")) and not tab.overflows_horizontally(css("html"))
+      expect max(phone.width - kitchen.width, phone.height - kitchen.height) >= 88.0
+    }
+  }
+}
+
+test "by day, swipes beside the kitchen reach each button and card, and it covers none of them" {
+  set_time_limit(240s)
+  phone = second_morning(each(667, 932), 375)
+  phone.tab.tap("Begin the day")
+  for target in ["Pause", "Tuck them in", css(".brood li:last-child")] {
+    expect phone.swipes_to(target, 0.8)
+    kitchen = phone.tab.bounding_box(css("#kitchen"))
+    expect not phone.tab.bounding_boxes(css("button")).any(button => button.overlaps(kitchen))
+  }
+}
