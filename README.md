@@ -17,6 +17,8 @@ It's a game on a 2D canvas, written in Stet. Stet's pages are experimental, and 
 
 A cat, a tin mouse, a ball of wool and a goose will each adopt any chick that you mislay. Press a chick's card to see what it sees. P pauses, and ? opens the help.
 
+The whole kitchen fits the window. On a phone that's held sideways, it stays put while the panel and the cards scroll beside it. A finger on the kitchen steers whenever a prop can move, and otherwise scrolls the page.
+
 ## The broods
 
 | Brood | Its hen, always feathered | Hatched at first dawn, with a finished picture of | Days 2, 3 and 4 |

@@ -48,3 +48,13 @@ h2 {
     padding: 8px;
   }
 }
+
+/* On a phone that's held sideways, the panel and the cards scroll past the kitchen. */
+@media (min-width: 560px) and (max-height: 500px) and (min-aspect-ratio: 3 / 2) {
+  .game {
+    grid-template-areas: "top top" "stage panel" "stage brood";
+    grid-template-columns: minmax(0, 1fr) clamp(280px, 43%, 320px);
+    gap: 8px;
+    padding: 8px;
+  }
+}

@@ -133,7 +133,7 @@ li {
   background: var(--ink);
 }
 
-@media (max-width: 900px) {
+@media (max-width: 900px), (min-width: 560px) and (max-height: 500px) and (min-aspect-ratio: 3 / 2) {
   .brood {
     grid-template-columns: repeat(auto-fit, minmax(max(150px, 30%), 1fr));
   }

@@ -55,6 +55,10 @@ p {
   border-bottom: 1px dashed var(--edge);
 }
 
+.chores b {
+  white-space: nowrap;
+}
+
 .chores .done {
   color: #2c7038;
 }

@@ -124,6 +124,8 @@ pub fn stir() {
   if @game.dawn.day == 1 { play(:wake) }
 }
 
+pub live can_steer = @game.is_running() or (@game.phase == :morning and @game.dawn.day == 1)
+
 pub table direction_of(key: Str) -> Vector? {
   "ArrowLeft"  => Vector(-1.0, 0.0)
   "ArrowRight" => Vector(1.0, 0.0)

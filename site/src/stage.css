@@ -1,7 +1,9 @@
+/* The whole kitchen fits in the window, below a masthead of two lines. */
 .stage {
   grid-area: stage;
   position: relative;
-  align-self: start;
+  place-self: start center;
+  width: min(100%, (100svh - 96px) * 1040 / 620);
   overflow: hidden;
   border-radius: 14px;
   box-shadow: 0 0 0 2px var(--ink);
@@ -11,8 +13,12 @@
   display: block;
   width: 100%;
   aspect-ratio: 1040 / 620;
-  touch-action: none;
   cursor: grab;
+}
+
+/* While there's nothing to steer, a swipe scrolls the page as it does anywhere else. */
+#kitchen.steerable {
+  touch-action: none;
 }
 
 #kitchen.dragging {
@@ -36,4 +42,11 @@
 
 .curtain button:not(.primary) {
   background: var(--paper);
+}
+
+@media (min-width: 560px) and (max-height: 500px) and (min-aspect-ratio: 3 / 2) {
+  .stage {
+    position: sticky;
+    top: 8px;
+  }
 }

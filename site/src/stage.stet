@@ -29,6 +29,7 @@ view KitchenCanvas() {
     id="kitchen"
     role="img"
     aria-label="The farm kitchen"
+    class.steerable={session.can_steer}
     class.dragging={@drag is not none}
     on.mount={await paint(element)}
     on.pointerdown={grab(event)}
