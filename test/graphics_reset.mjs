@@ -1,6 +1,6 @@
 #!/usr/bin/env node
-// Restarts Chromium's GPU process during a day, as a driver's reset would, and then looks at the
-// kitchen. A page test can't do that, so this drives Chromium itself.
+// Restarts Chromium's GPU process on each screen, as a driver's reset would, and then looks at every
+// canvas. A page test can't do that, so this drives Chromium itself.
 import assert from "node:assert/strict";
 import { spawn } from "node:child_process";
 import { once } from "node:events";
@@ -122,7 +122,14 @@ try {
   session = (await send("Target.attachToTarget", { targetId, flatten: true })).sessionId;
   await send("Page.navigate", { url: `http://127.0.0.1:${server.address().port}/` }, session);
 
-  await press("Start over", "The Three Pairs", "Begin the day", "Tuck them in", "End the day");
+  // Between them, these screens have every canvas that the page makes.
+  await press("Start over");
+  await expectSameAfterReset("the offer of broods");
+  await press("The Three Pairs", "Begin the day", "Pause");
+  await expectSameAfterReset("a pause");
+  await press("Tuck them in", "End the day");
+  await expectSameAfterReset("an evening");
+
   await press("On to morning", "Begin the day");
   while ((await secondsLeft()) > 117) await sleep(200);
   const left = await secondsLeft();
