@@ -6,6 +6,7 @@ It's a game on a 2D canvas, written in Stet. Stet's pages are experimental, and 
 
     stet run --watch    # serves the page, and prints its address
     stet test           # needs Node 22.15 or later, and Chromium
+    stet test --scripts # also restarts Chromium's graphics under the built page
     stet prove
 
 ## How to play
@@ -114,6 +115,7 @@ These are only tested too:
 - A weary chick learns half as fast.
 - No chick comes to harm.
 - In a hidden tab, the game stands still and makes no sound.
+- If the browser resets its graphics, the kitchen is drawn afresh and the day goes on.
 - The chicks go on walking during the ending, and a straggler is counted once it's out.
 - "Open the door" doesn't wait for stragglers. The advice counts every chick that's behind the hen and able to go out, and one that's far back can still lose sight of her, or turn to a prop, and stay in.
 

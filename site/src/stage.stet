@@ -83,7 +83,7 @@ fn paint(canvas: HTMLCanvasElement) {
   loop {
     now = await Window.next_frame()
     scale = fit_to_screen(canvas, picture.width, picture.height)
-    if scale != scenery.scale { scenery = paint_scenery(scale) }
+    if scale != scenery.scale or scenery.is_wiped() { scenery = paint_scenery(scale) }
     focus = Focus { in_hand: session.in_hand, watched: session.watched }
     draw_picture(pen_for(canvas, scale), scenery, session.game, focus, now / 1000.0)
   }

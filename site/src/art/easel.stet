@@ -34,6 +34,10 @@ pub fn Backdrop.new(width: F64, height: F64, scale: F64, draw: fn(Pen)) -> Backd
   Backdrop { canvas, scale }
 }
 
+// When the browser resets its graphics, it empties each canvas and undoes what `pen_for` set.
+// Asking the canvas itself misses no reset, whichever canvases were hit and whenever that was.
+pub fn Backdrop.is_wiped(self) -> Bool { @canvas.get_context("2d")?.line_cap != some(:round) }
+
 pub fn Backdrop.draw(self, pen: Pen) {
   pen.at(0.0, 0.0, size: 1.0 / @scale, () => pen.context.draw_image(@canvas, 0, 0))
 }
