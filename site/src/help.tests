@@ -1,5 +1,6 @@
 import test_tabs { BrowserTab, css, wait }
-import ./player { open_game }
+import ./player { open_game, resume_game }
+import ./rules/cast { Kind }
 
 with test_tabs
 
@@ -24,5 +25,22 @@ test "the help opens at its title, even after it was scrolled down and closed" {
     expect not is_in_view(tab, css(".help h2"))
     tab.press("escape")
     expect not tab.is_visible("How to raise a chick")
+  }
+}
+
+test "each dialog opens with its title in view, at any size" {
+  set_time_limit(240s)
+  tab = resume_game(2, Kind.teapot.own_look)
+  tab.click("Begin the day")
+  for (width, height) in [
+    (320, 320), (320, 568), (390, 844), (667, 375), (1280, 300), (1280, 800),
+  ] {
+    tab.resize(width, height)
+    for opener in ["How to play", "Start over", "Tuck them in"] {
+      tab.click(opener)
+      wait(500ms)
+      expect is_in_view(tab, css("dialog[open] h2"))
+      tab.press("escape")
+    }
   }
 }
