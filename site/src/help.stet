@@ -9,7 +9,8 @@ import ./session
 
 pub view Help() {
   <dialog.Dialog class="help" aria-label="How to raise a chick" on.close={session.show_help(false)}>
-    <h2>"How to raise a chick"</h2>
+    // The focus would start at the first control, and scroll the rules away to show it.
+    <h2 tabindex="-1" autofocus>"How to raise a chick"</h2>
     <dl class="rules">
       <dt>"It loves what it saw first"</dt>
       <dd>
