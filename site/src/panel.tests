@@ -125,3 +125,20 @@ test "the spare day is headed as one, and nothing on it says that the chicks can
   expect tab.texts(css(".panel .advice"))
     == ["Their learning is over. All six won't go outdoors with the hen."]
 }
+
+test "the fifth evening and the sixth day promise no learning" {
+  set_time_limit(120s)
+  tab = resume_at(dawn_of(4))
+  for slowed in ["walks and learns", "walks"] {
+    for step in ["Begin the day", "Tuck them in", "End the day"] { tab.click(step) }
+    expect tab.has_text(css(".story"), "a weary chick {slowed} more slowly the next day.")
+    expect tab.texts(css(".parent"))[1] == "No mother yet"
+    tab.click("On to morning")
+  }
+
+  expect tab.is_visible("Day 6 of 6") and tab.texts(css(".parent"))[1] == "No mother"
+  expect tab.texts(css(".leader"))[1] == "Has nobody to follow"
+  tab.click("boot")
+  expect tab.texts(css(".panel .advice"))
+    == ["The boot looks too strange for all of them. They'll hang back."]
+}
