@@ -204,3 +204,13 @@ test "the spare evening doesn't talk of learning to come, as the fifth does" {
   expect bedtime_report(spare).ends_with("a weary chick walks more slowly the next day.")
   expect outlook(spare) == "Their learning is over. All six won't go outdoors with the hen."
 }
+
+test "an evening says that the weary will learn more slowly just if they can learn next morning" {
+  day = each(2..=6)
+  var game = Game(dawn_of(day, spare_day: if day == 6 { :today } else { :unused }))
+  game.play(:wake)
+  game.play(:tuck_in)
+  report = bedtime_report(game.kitchen)
+  game.play(:sleep)
+  expect report.contains("learn") == game.kitchen.minds[0].is_learning()
+}

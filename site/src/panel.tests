@@ -1,11 +1,12 @@
-import test_tabs { css, wait }
+import test_tabs { BrowserTab, css, wait }
 import ./narration { mixed_brood }
 import ./player {
   choose, click_floor, color_at, lead_to_the_hen, open_game, resume_at, resume_game,
 }
 import ./rules/cast { Kind }
-import ./rules/dawn { dawn_of }
+import ./rules/dawn { Dawn, SpareDay, dawn_of }
 import ./rules/looks { Look }
+import ./rules/mind { Mind }
 
 with test_tabs
 
@@ -141,4 +142,26 @@ test "the fifth evening and the sixth day promise no learning" {
   tab.click("boot")
   expect tab.texts(css(".panel .advice"))
     == ["The boot looks too strange for all of them. They'll hang back."]
+}
+
+// The page may say that learning is over, but has no other reason to bring it up.
+fn speaks_of_learning(tab: BrowserTab) -> Bool {
+  words = tab.screen().replace("learning is over", "").replace("nothing left to teach", "")
+  ["learn", "teach", "by heart", "Change one", " yet", "Watching"].any(word => words.contains(word))
+}
+
+test "the page speaks of learning just while there's some left, whatever is in hand" {
+  set_time_limit(240s)
+  (day, spare_day) =
+    each((5, SpareDay.unused), (6, SpareDay.unused), (6, SpareDay.today), (6, SpareDay.used))
+
+  // Pip knows the teapot by heart, Bean half knows the jug, and the rest have no mother.
+  var minds = Dawn.first(:teapots_own).minds
+  minds[1] = Mind.attached_to(Kind.mouse.own_look)
+  tab = resume_at(dawn_of(day, minds: minds, spare_day: spare_day))
+  for step in ["teapot", "jug", "loaf", "boot", "Begin the day", "Tuck them in", "End the day"] {
+    if not tab.is_visible(step) { continue }
+    tab.click(step)
+    expect speaks_of_learning(tab) == (day == 5)
+  }
 }
