@@ -39,6 +39,7 @@ The whole kitchen fits the window. On a phone that's held sideways, it stays put
 - A chick knows its leader by heart only at a 100% match, in the chores, the advice and the wardrobe.
 - The panel sends you after a stray first, then to the grain, for a walk and to the rug. It asks for a walk only if that can teach somebody.
 - A chick that follows another, and prefers it to every prop, is neither fetched nor walked. The advice names them both once the grain, the others' walk and the rug are done, on the spare day too.
+- From day 5's evening on, the panel promises no more learning. On day 6 and the spare day, the card of a chick that never finished its first picture no longer says that it's watching for a mother.
 
 ## Growing strong
 
@@ -53,7 +54,6 @@ The whole kitchen fits the window. On a phone that's held sideways, it stays put
 - A game has at most one spare day, and no night counts twice.
 - It's headed "A spare day", and has day 5's furniture, grain and visitors. The wardrobe opens with two changes, and any made just before choosing are put back. Chicks that woke weary are still weary.
 - **Nobody learns on it.** The early learning period ended with the fifth night, and never reopens. So its only chores are food and warmth, and it can't help a chick that isn't fond enough of the hen.
-- From then on, the card of a chick that never finished its first picture no longer says that it's watching for a mother.
 - The day ends in an evening, with the door shut, and its night counts like any other. Then day 6 comes, with no offer.
 - The ending's tally of nights is out of six after a spare day, and otherwise out of five. Best results count the same either way.
 

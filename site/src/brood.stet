@@ -19,9 +19,7 @@ view ChickCard(id: ChickId) {
   live memory = session.game.kitchen.minds[id]
   live hen_percent = @memory.percent(session.brood.hen)
   live doorstep = session.game.kitchen.doorstep
-
-  // Staying in mustn't look like another chance to find a mother.
-  live is_too_late = session.game.dawn.spare_day != :unused
+  live is_too_late = not @memory.is_learning()
   live needs = if @chick.is_hatched() and not session.game.is_last_day() {
     needs_of(@chick)
   } else {

@@ -232,7 +232,7 @@ pub fn bedtime_report(kitchen: Kitchen) -> Text {
   var report = ""
   if not hungry.is_empty() { report += "{names_of(hungry)} went to bed hungry. " }
   if not cold.is_empty() { report += "{names_of(cold)} went to bed cold. " }
-  slowed = if kitchen.minds[0].is_learning() { "walks and learns" } else { "walks" }
+  slowed = if kitchen.minds[0].days_left > 1 { "walks and learns" } else { "walks" }
   report + "That isn't a good night, and a weary chick {slowed} more slowly the next day."
 }
 
@@ -242,7 +242,8 @@ pub fn fitting_report(kitchen: Kitchen, prop: Kind) -> Text {
   trusting = chick_ids.filter(chick => kitchen.minds[chick].trusts(look))
   doubting = chick_ids.filter(chick => not trusting.has(chick))
   if trusting.is_empty() {
-    "The {prop.label} looks too strange for all of them. They'll hang back, and learn nothing from it."
+    lesson = if kitchen.minds[0].is_learning() { ", and learn nothing from it" } else { "" }
+    "The {prop.label} looks too strange for all of them. They'll hang back{lesson}."
   } else if not doubting.is_empty() {
     "{names_of(trusting)} will trust the {prop.label} like this, but {names_of(doubting)} won't."
   } else if kitchen.minds.any(

@@ -197,10 +197,11 @@ test "the spare day holds out no hope for a chick that never found a mother" {
   expect spare_day_advice(kitchen) == "Tuck never found a mother, and can't be led. Time for bed."
 }
 
-test "the spare evening doesn't talk of learning to come, as the fifth does" {
+test "the spare evening doesn't talk of learning to come, as the fourth does" {
   minds = all_attached_to(gentle_disguises[1])
-  (fifth, spare) = (Kitchen(dawn_of(5, minds: minds)), spare_day_for(minds).kitchen)
-  expect bedtime_report(fifth).ends_with("a weary chick walks and learns more slowly the next day.")
+  (fourth, spare) = (Kitchen(dawn_of(4, minds: minds)), spare_day_for(minds).kitchen)
+  expect bedtime_report(fourth)
+    .ends_with("a weary chick walks and learns more slowly the next day.")
   expect bedtime_report(spare).ends_with("a weary chick walks more slowly the next day.")
   expect outlook(spare) == "Their learning is over. All six won't go outdoors with the hen."
 }

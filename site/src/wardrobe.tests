@@ -15,6 +15,7 @@ test "one change is trusted, two are too many, and a third isn't allowed" {
   tab.click("feathered")
   expect tab.is_visible("0 changes left today") and tab.is_disabled("strut")
   expect tab.has_text(css(".advice"), "too strange for all of them")
+  expect tab.has_text(css(".advice"), "They'll hang back, and learn nothing from it.")
   expect tab.texts(css(".leader"))[0] == "Doubtfully trails Bean (33% match)"
   tab.click("jug")
   expect tab.is_disabled("red") and not tab.is_disabled("blue")
