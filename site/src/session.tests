@@ -179,3 +179,30 @@ test "a save with more good nights than nights gives a new game" {
   tab.reload()
   expect tab.is_visible("Day 1 of 6")
 }
+
+fn hatch(tab: BrowserTab, number: Int) {
+  tab.click("Start over")
+  choose(tab, number)
+  wait(500ms)
+}
+
+test "new eggs reach a tab that's on day 1 of the same brood, and put the first prop in its hand" {
+  set_time_limit(120s)
+  (one, other) = (open_game(), open_game())
+  hatch(one, 3)
+  one.click("Begin the day")
+  give_up_on_the_day(one)
+  hatch(other, 3)
+  expect one.is_visible("Drag the teapot to begin.") and not one.is_visible("On to morning")
+
+  one.click("Begin the day")
+  other.reload()
+  other.set_frame_rate(4)
+  open_game().close()
+  expect one.is_visible("Tuck them in")
+
+  hatch(other, 4)
+  expect one.is_visible("The Strays") and one.is_visible("Drag the loaf to begin.")
+  one.press("right")
+  expect one.texts(css(".segmented [aria-pressed=true]")) == ["loaf"]
+}
