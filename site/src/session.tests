@@ -1,5 +1,5 @@
 import json
-import test_tabs { BrowserTab, css, wait }
+import test_tabs { BrowserTab, css, open_tab, wait }
 import ./player { choose, is_teapot_at, click_floor, open_game, resume_at, resume_game }
 import ./rules/dawn { all_attached_to, dawn_of, old_save }
 import ./rules/mind { Mind }
@@ -205,4 +205,42 @@ test "new eggs reach a tab that's on day 1 of the same brood, and put the first 
   expect one.is_visible("The Strays") and one.is_visible("Drag the loaf to begin.")
   one.press("right")
   expect one.texts(css(".segmented [aria-pressed=true]")) == ["loaf"]
+}
+
+// These go through a day of The Three Pairs, who have all hatched and can be put to bed at once.
+const idle_day: List<Text> = [
+  "Begin the day", "jug", "Pause", "Tuck them in", "End the day", "On to morning",
+]
+
+test "new eggs leave every tab showing the same, wherever it had got to" {
+  set_time_limit(240s)
+  (number, steps) = (each(3, 4), each(0..=idle_day.size))
+  (one, other) = (open_game(), open_game())
+  hatch(one, 3)
+  one.click(css(".brood li:first-child button"))
+  for step in idle_day[..steps] { one.click(step) }
+  hatch(other, number)
+  expect one.screen() == other.screen()
+}
+
+test "a tab that missed new eggs never saves over them, however alike the two games are" {
+  set_time_limit(240s)
+  nights = each(0, 1)
+  (deaf, other) = (open_game(), open_tab("/", browser: "elsewhere"))
+  other.set_frame_rate(4)
+  hatch(deaf, 3)
+  other.store(:local, "dawn", deaf.stored(:local, "dawn"))
+  hatch(other, 3)
+  for tab in [deaf, other] {
+    for _ in 0..nights {
+      for step in idle_day { tab.click(step) }
+    }
+  }
+
+  deaf.click("Begin the day")
+  give_up_on_the_day(deaf)
+  theirs = other.stored(:local, "dawn")
+  deaf.store(:local, "dawn", theirs, is_heard: false)
+  deaf.click("On to morning")
+  expect deaf.stored(:local, "dawn") == theirs and deaf.is_visible("Day {nights + 1} of 6")
 }
