@@ -60,10 +60,11 @@ The whole kitchen fits the window. On a phone that's held sideways, it stays put
 ## Saving, and its limits
 
 - Each dawn is saved in the browser, the spare day's too, in one save that all tabs share. When one tab saves a dawn, the others move to it too.
+- New eggs take every other tab to the same first morning, with that brood's first prop in hand, even from day 1 of the same brood. Each game has a number in its save, so a tab that missed the news finds out before it saves a dawn or tries a day again, and never brings the old game back.
 - "Try this day again", or a reload, goes back to that day's dawn and no further. That takes back everything since, so it isn't a reopening of learning.
 - If the browser's storage is full, the page says that it couldn't save, and the game goes on. A reload then goes back to the last dawn that was saved, even from day 6, and to the best results that were saved.
 - The page gives up a game without asking when another tab saves a dawn, and when the save can't be read. It gives no warning for new eggs after the ending.
-- A save from before there were four broods opens as brood 1, with every past night counted as good. A save from before the spare day opens with that day unused. A save with more good nights than nights is refused, and gives a new game. A page from before the four broods can't read a newer save. One from before the spare day takes that day for day 6, and refuses a save with six good nights.
+- A save from before there were four broods opens as brood 1, with every past night counted as good. A save from before the spare day opens with that day unused, and one from before games had numbers opens as it was. A save with more good nights than nights is refused, and gives a new game. A page from before the four broods can't read a newer save. One from before the spare day takes that day for day 6, and refuses a save with six good nights.
 - The browser has no lock on its storage, so if two tabs save within a few milliseconds of each other, one dawn or best result can be lost.
 
 ## The rules, and what's proved
@@ -84,6 +85,7 @@ These are proved too:
 - **The night.** The brood stays the same, and every prop keeps its outfit. A chick that went to bed hungry or cold wakes weary. Each of the others wakes rested, with one more good night. No other move changes that count, no move counts more than one night, and no chick has more good nights than there have been nights.
 - **The spare day.** It can be taken exactly when it's the morning of day 6, the game hasn't had one, and some chick has exactly two good nights. It starts with the outfits, minds, weary chicks and good nights of day 6's dawn, and its night leads to day 6. No move makes it available again.
 - **The advice,** on days 1 to 5 and the spare day. It picks a walk only if some chick that's still learning is in a line behind a prop or the hen, finds that a match of at least 50% and under 100%, and likes it at least as much as its own leader. It picks the grain only if a chick is hungry, and the rug only if one is cold. It calls them "sure of their mother" only if every chick that has one is fed, warm and at a 100% match with its leader. That the panel puts each pick into the right words, and that the walk then does teach, is only tested.
+- **New eggs.** Their game has a different number from the one that it replaces, and no move changes a game's number. That the tabs act on this is only tested.
 - **Best results.** Recording an ending keeps the greater of that ending and its brood's best, and leaves the other broods' alone.
 
 ### Where the proofs stop

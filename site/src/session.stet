@@ -81,9 +81,16 @@ pub fn show_help(is_shown: Bool) { @shows_help = is_shown }
 
 pub fn show_offer(is_shown: Bool) { @shows_offer = is_shown }
 
-pub fn replay_day() { begin_at(@game.dawn) }
+pub fn replay_day() {
+  // Another tab may have replaced this game, and then it isn't begun again.
+  @saved.read_again()
+  begin_at(@game.dawn)
+}
 
-fn catch_up() { begin_at(@saved.value) }
+fn catch_up() {
+  begin_at(@saved.value)
+  if @game.dawn.day == 1 { greet_new_eggs() }
+}
 
 fn begin_at(take dawn: Dawn) {
   @game = Game(dawn)
@@ -91,11 +98,18 @@ fn begin_at(take dawn: Dawn) {
 }
 
 pub fn start_over(chosen: Brood) {
-  begin_at(Dawn.first(chosen))
+  // The new game has to differ from the latest that was saved, or other tabs would see no change.
+  @saved.read_again()
+  begin_at(@saved.value.new_eggs(chosen))
   @saved.set(@game.dawn)
-  @in_hand = chosen.first_prop
-  @watched = none
+  greet_new_eggs()
   @shows_offer = false
+}
+
+fn greet_new_eggs() {
+  @in_hand = @brood.first_prop
+  @watched = none
+  tuck_in.stop()
 }
 
 pub action tuck_in(is_all_done: Bool) {

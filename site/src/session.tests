@@ -111,6 +111,8 @@ test "the days go on when they can't be saved, and the page says so" {
   }
 
   expect tab.is_visible("Day 6 of 6") and tab.screen().contains("couldn't be saved")
+  for step in ["Begin the day", "Pause", "Try this day again"] { tab.click(step) }
+  expect tab.is_visible("Day 6 of 6")
 }
 
 test "new eggs in one tab are new eggs in all" {
@@ -243,4 +245,21 @@ test "a tab that missed new eggs never saves over them, however alike the two ga
   deaf.store(:local, "dawn", theirs, is_heard: false)
   deaf.click("On to morning")
   expect deaf.stored(:local, "dawn") == theirs and deaf.is_visible("Day {nights + 1} of 6")
+}
+
+test "new eggs differ from the latest that were saved, even in a tab that missed those" {
+  tab = open_game()
+  theirs = json.encode(Dawn.first(:teapots_own).new_eggs(:three_pairs))
+  tab.store(:local, "dawn", theirs, is_heard: false)
+  hatch(tab, 3)
+  expect tab.is_visible("The Three Pairs") and tab.stored(:local, "dawn") != some(theirs)
+}
+
+test "a tab that missed new eggs goes to them when it tries its day again" {
+  tab = resume_game(3, Kind.teapot.own_look)
+  tab.click("Begin the day")
+  give_up_on_the_day(tab)
+  tab.store(:local, "dawn", json.encode(dawn_of(3).new_eggs(:strays)), is_heard: false)
+  tab.click("Try this day again")
+  expect tab.is_visible("Drag the loaf to begin.")
 }

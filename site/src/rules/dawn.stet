@@ -29,6 +29,8 @@ pub type Dawn {
   // How many nights the whole brood has gone to bed fed and warm.
   pub readonly snug_nights: Int = 0,
   pub readonly spare_day: SpareDay = :unused,
+  // This tells a game from those that it replaced, whose dawns may be alike in every other way.
+  pub readonly game_number: Int = 0,
 } where 0 <= snug_nights <= nights_before(day, spare_day)
   claim @minds.all(mind => mind.days_left == last_day - @day)
   claim @outfits.all(outfit => outfit.prop.is_prop)
@@ -75,6 +77,14 @@ pub fn Dawn.first(brood: Brood) -> Dawn {
   }
 }
 
+// The first dawn of the game that replaces this one. Its number only has to differ, so it may wrap.
+pub fn Dawn.new_eggs(self, brood: Brood) -> Dawn {
+  claim result.game_number != @game_number
+  claim result.day == 1 and result.brood == brood
+
+  Dawn { ..Dawn.first(brood), game_number: @game_number +% 1 }
+}
+
 // The morning after this one, given how things stood at bedtime.
 pub fn Dawn.next(
   self,
@@ -86,7 +96,7 @@ pub fn Dawn.next(
   proved require minds.all(mind => mind.days_left == last_day - @day)
   proved require outfits.all(outfit => outfit.prop.is_prop)
 
-  claim result.brood == @brood
+  claim result.brood == @brood and result.game_number == @game_number
   claim result.nights() == @nights() + 1
   claim result.weary == old weary and result.outfits == old outfits
   claim every chick in 0..brood_size {
@@ -98,7 +108,7 @@ pub fn Dawn.next(
   good_nights =
     List.filled_by(brood_size, chick => @good_nights[chick] + (if weary[chick] { 0 } else { 1 }))
   (day, spare_day) = if @is_spare_day() { (@day, SpareDay.used) } else { (@day + 1, @spare_day) }
-  Dawn { brood: @brood, day, minds, weary, good_nights, outfits, snug_nights, spare_day }
+  Dawn { ..copy self, day, minds, weary, good_nights, outfits, snug_nights, spare_day }
 }
 
 // The last day's dawn over again, as that of the spare day.

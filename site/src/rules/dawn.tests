@@ -179,3 +179,10 @@ test "a save from before the spare day opens with that day unused" {
   expect json.decode<Dawn>(old_save()).spare_day == :unused
   expect json.try_decode<Dawn>(save_without_a_spare_day().replace("4,5]", "4,6]")) is none
 }
+
+test "a save from before games had numbers opens as it was, and new eggs never look like it" {
+  dawn = each(Dawn.first(:three_pairs), dawn_of(3), sixth_dawn(spare_day: :today))
+  unnumbered = json.encode(dawn).replace(`,"game_number":0`, "")
+  expect not unnumbered.contains("game_number") and json.decode<Dawn>(unnumbered) == dawn
+  expect json.encode(dawn.new_eggs(dawn.brood)) != json.encode(dawn)
+}

@@ -117,6 +117,9 @@ pub fn Game.play(edit self, move: Move) {
   claim if old @dawn.spare_day != :unused { @dawn.spare_day != :unused }
   claim if old @dawn.spare_day == :used { identical(@dawn, old @dawn) }
 
+  // No move passes a game off as another.
+  claim @dawn.game_number == old @dawn.game_number
+
   // No night counts twice, and none is taken back.
   claim 0 <= @dawn.nights() - old @dawn.nights() <= (if old @phase == :evening { 1 } else { 0 })
   claim every chick in 0..brood_size {
