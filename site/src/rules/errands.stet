@@ -45,8 +45,14 @@ pub fn next_errand(kitchen: Kitchen) -> Errand {
   } else if followers.first_where(chick => playmate(kitchen, chick) is not none) is some(smitten) {
     :let_be(smitten)
   } else {
-    prove every chick in 0..brood_size { not kitchen.minds[chick].is_attached() or followers.has(chick) }
-    prove every chick in followers { not is_left_out(kitchen, chick) and playmate(kitchen, chick) is none }
+    prove every chick in 0..brood_size {
+      not kitchen.minds[chick].is_attached() or followers.has(chick)
+    }
+
+    prove every chick in followers {
+      not is_left_out(kitchen, chick) and playmate(kitchen, chick) is none
+    }
+
     prove every chick in followers { led.has(chick) }
     :bed
   }
