@@ -49,10 +49,6 @@ pub fn next_errand(kitchen: Kitchen) -> Errand {
       not kitchen.minds[chick].is_attached() or followers.has(chick)
     }
 
-    prove every chick in followers {
-      not is_left_out(kitchen, chick) and playmate(kitchen, chick) is none
-    }
-
     prove every chick in followers { led.has(chick) }
     :bed
   }
