@@ -4,9 +4,9 @@ Six eggs are hatching in a farm kitchen, and Pip already believes that a red tea
 
 It's a game on a 2D canvas, written in Stet. Stet's pages are experimental, and this one has only been tried in Chromium.
 
-    stet run --watch    # serves the page, and prints its address
-    stet test           # needs Node 22.15 or later, and Chromium
-    stet test --scripts # also restarts Chromium's graphics under the built page
+    stet run --watch      # serves the page, and prints its address
+    stet test             # needs Node 22.15 or later, and Chromium
+    stet test --scripts   # also restarts Chromium's graphics under the built page
     stet prove
 
 ## How to play
@@ -84,7 +84,7 @@ These are proved too:
 - **The match.** Color, shape and motion count equally, and the percentage is rounded down. For a picture of just one look, each way in which a thing differs costs a third.
 - **The night.** The brood stays the same, and every prop keeps its outfit. A chick that went to bed hungry or cold wakes weary. Each of the others wakes rested, with one more good night. No other move changes that count, no move counts more than one night, and no chick has more good nights than there have been nights.
 - **The spare day.** It can be taken exactly when it's the morning of day 6, the game hasn't had one, and some chick has exactly two good nights. It starts with the outfits, minds, weary chicks and good nights of day 6's dawn, and its night leads to day 6. No move makes it available again.
-- **The advice,** on days 1 to 5 and the spare day. It picks a walk only if some chick that's still learning is in a line behind a prop or the hen, finds that a match of at least 50% and under 100%, and likes it at least as much as its own leader. It picks the grain only if a chick is hungry, and the rug only if one is cold. It calls them "sure of their mother" only if every chick that has one is fed, warm and at a 100% match with its leader. That the panel puts each pick into the right words, and that the walk then does teach, is only tested.
+- **The advice,** on days 1 to 5 and the spare day. It picks a walk only if some chick that's still learning is in a line behind a prop or the hen, finds that a match of at least 50% and under 100%, and likes it at least as much as its own leader. It picks the grain only if a chick is hungry, and the rug only if one is cold. It finds nothing more to say than "Time for bed" only if every chick that has a mother is fed, warm and, while it can still learn, at a 100% match with its leader. The order of the picks, whom they name, their words, the advice about hatchlings, and that a walk then does teach are only tested.
 - **New eggs.** Their game has a different number from the one that it replaces, and no move changes a game's number. That the tabs act on this is only tested.
 - **Best results.** Recording an ending keeps the greater of that ending and its brood's best, and leaves the other broods' alone.
 
@@ -104,7 +104,11 @@ These are only tested too:
 - that each brood can be won with all six, and that the game can be lost, which scripted players show
 - each brood's hen, first mothers and order of days, and the spare day's kitchen
 - how an old save opens, which chicks an evening gives up on or the spare day's offer names, and the ending's tally of nights
-- the controls, saving, and what the page says and draws. The canvas is checked at a few points, and the sound only for when it plays. Nobody has listened to it.
+- the controls, saving, the layout, and what the page says and draws. Phones are only emulated. The canvas is checked at a few points, and by its mean color after a reset of the graphics. The sound is checked only for when it plays. Nobody has listened to it.
+
+## A limit in high-contrast themes
+
+With forced colors, five of the wardrobe's six colors are blank circles, and the cards lose their "% hen" bars and tuft colors. The colors' names, the hen's heart and the percentages remain.
 
 ## Where the brief was silent
 
@@ -126,5 +130,6 @@ These are only tested too:
 - site/src/rules has the game, with no vars or views. Start at game.stet. The first four rules are kept in mind.stet, attention.stet and following.stet, and kitchen.stet puts them together. The doorstep is in procession.stet, the spare day's place in the week in dawn.stet, what to advise in errands.stet, the broods in broods.stet, and their best results in results.stet. sight.stet and geometry.stet hold only proofs.
 - site/src/art draws on the canvas.
 - The rest of site/src is the page, whose state is in session.stet.
+- test/graphics_reset.mjs drives Chromium itself, since a page test can't take a 2D canvas away.
 
 The page uses Stet's look, icons, dialog, tooltips and shortcuts. It leaves out tabs for choosing a prop, since they take the arrow keys that steer, and toasts, since they'd cover the brood's cards. The brood is six buttons with pictures and the offer of broods is four, with nothing to sort or filter, so there's no data_table.
