@@ -105,3 +105,14 @@ test "a prop hurries for just as long as Shift is held, whichever key goes down 
   wait(500ms)
   expect is_teapot_at(tab, x, 425)
 }
+
+test "an arrow begins the first day, but not with Alt or Command, and nor does a right click" {
+  tab = open_game()
+  tab.press("alt+right")
+  tab.press("meta+right")
+  tab.right_click(css("#kitchen"))
+  wait(1s)
+  expect tab.is_visible("Begin the day") and is_teapot_at(tab, 265, 425)
+  tab.press("right")
+  expect tab.is_visible("Tuck them in") and not tab.is_visible("Begin the day")
+}

@@ -4,7 +4,7 @@ import ./player {
   choose, click_floor, color_at, lead_to_the_hen, open_game, resume_at, resume_game,
 }
 import ./rules/cast { Kind }
-import ./rules/dawn { Dawn, SpareDay, dawn_of }
+import ./rules/dawn { Dawn, SpareDay, all_attached_to, dawn_of, sixth_dawn }
 import ./rules/looks { Look }
 import ./rules/mind { Mind }
 
@@ -164,4 +164,58 @@ test "the page speaks of learning just while there's some left, whatever is in h
     tab.click(step)
     expect speaks_of_learning(tab) == (day == 5)
   }
+}
+
+test "the fourth day has two days of learning left, and its evening has one more" {
+  tab = resume_game(4, Kind.teapot.own_look)
+  expect tab.is_visible("2 days of learning left")
+  expect tab.count(css(".learning i")) == 5 and tab.count(css(".learning .spent")) == 3
+  tab.click("Begin the day")
+  tab.click("Tuck them in")
+  expect tab.is_visible("Some of the chicks are still hungry, cold or unsure of their leader.")
+  tab.click("End the day")
+  expect tab.texts(css(".panel .advice")) == ["There's one more day to teach them what a hen is."]
+}
+
+test "chicks that could go out are left behind if the door opens before they're led to the hen" {
+  set_time_limit(120s)
+  tab = resume_at(sixth_dawn(good_nights: [3; 6]))
+  tab.click("Begin the day")
+  wait(500ms)
+  expect tab.texts(css(".chores li > *")) == ["Ready to follow the hen", "0 of 6"]
+  expect tab.texts(css(".panel .advice"))
+    == ["Lead them close to the hen. Then keep still, or slip out of their sight."]
+
+  tab.click("Open the door")
+  expect tab.texts(css(".story")) == ["The door swings open. The hen clucks once, and sets off…"]
+  expect tab.count(css(".panel button")) == 0
+  wait(14s)
+  expect tab.texts(css(".chores li:first-child > *")) == ["Outdoors with the hen", "0 of 6"]
+  expect tab.texts(css(".story")) == [
+    "The hen has the yard to herself. Indoors, six young chickens are settling down to a life among the crockery. All six could have gone, but didn't keep up with the hen.",
+  ]
+}
+
+test "when all six go out, the ending says what becomes of the teapot" {
+  set_time_limit(120s)
+  tab = resume_at(sixth_dawn(good_nights: [3; 6]))
+  lead_to_the_hen(tab)
+  wait(4s)
+  tab.click("Open the door")
+  wait(13s)
+  expect tab.texts(css(".story")) == [
+    "Out they go, all six in a line, as if they'd never had any other mother. The teapot is washed and put back on the dresser. It doesn't say anything, but it's very proud.",
+  ]
+}
+
+test "a chick whose mother looks just like a chick knows the one that it follows by heart" {
+  var minds = all_attached_to(Kind.teapot.own_look)
+  minds[2] = Mind.attached_to(Look(:yellow, :round, :hop))
+  tab = resume_at(dawn_of(3, minds: minds))
+  tab.click("Begin the day")
+  wait(500ms)
+  expect tab.texts(css(".leader"))[2] == "Follows Fig (100% match)"
+  expect tab.texts(css(".chores li:first-child > *")) == ["Know their leader by heart", "6 of 6"]
+  expect tab.texts(css(".panel .advice"))
+    == ["Lead them to each spill of grain, and wait while they peck."]
 }

@@ -56,6 +56,15 @@ pub fn lead_to_the_hen(tab: BrowserTab) {
   wait(2s)
 }
 
+// On day 5 or the spare day. The hen then takes them round the grain and the rug.
+pub fn hand_over_to_the_hen(tab: BrowserTab) {
+  tab.click("Begin the day")
+  for (x, y) in [(330, 340), (480, 300), (660, 260)] {
+    click_floor(tab, x, y)
+    wait(3s)
+  }
+}
+
 pub fn color_at(tab: BrowserTab, x: Int, y: Int) -> Text {
   color = tab.color_at(css("#kitchen"), F64(x) * scale(tab), F64(y) * scale(tab))
   "#{color.r.hex(2)}{color.g.hex(2)}{color.b.hex(2)}"

@@ -1,6 +1,7 @@
-import test_tabs { wait }
-import ./player { open_game, resume_game }
+import test_tabs { becomes_true, css, wait }
+import ./player { hand_over_to_the_hen, open_game, resume_at, resume_game }
 import ./rules/cast { Kind }
+import ./rules/dawn { sixth_dawn }
 
 test "the sound stays off after a reload" with test_tabs {
   tab = open_game()
@@ -64,4 +65,29 @@ test "there's no sound while the game is muted or stands still, and it comes bac
 
   wait(1.5s)
   expect Speaker.play.calls.size > heard
+}
+
+// A peep slides from one pitch to another, and a note of a chime holds its own.
+fn chimed_notes() -> List<F64> {
+  Speaker.play.calls
+    .filter(call => call.args.from_hz == call.args.to_hz)
+    .map(call => call.args.from_hz)
+}
+
+test "a chore gets its chime when it's first done, and none when it's done again"
+    with test_tabs, Speaker = Earplugs {} {
+  set_time_limit(240s)
+  chime: List<F64> = [523.25, 659.25, 783.99]
+  (fed, warm) = (css(".chores li:first-child.done"), css(".chores li:last-child.done"))
+  tab = resume_at(sixth_dawn(spare_day: :today))
+  always(() => chimed_notes().is_empty() or tab.is_visible(warm), () => hand_over_to_the_hen(tab))
+  expect tab.texts(css(".chores b")) == ["0 of 6", "6 of 6"] and chimed_notes() == chime
+
+  expect becomes_true(40s, () => tab.is_visible(fed) or chimed_notes() != chime)
+  expect tab.texts(css(".chores b")) == ["6 of 6", "6 of 6"] and chimed_notes() == chime + chime
+
+  expect becomes_true(20s, () => tab.texts(css(".chores b")) == ["6 of 6", "0 of 6"])
+  expect becomes_true(20s, () => tab.is_visible(warm))
+  wait(1s)
+  expect chimed_notes() == chime + chime
 }

@@ -2,7 +2,7 @@
 import json
 import test_tabs { BrowserTab, becomes_true, css, wait }
 import ./narration { weakness_warning }
-import ./player { click_floor, lead_to_the_hen, open_game, resume_at }
+import ./player { hand_over_to_the_hen, lead_to_the_hen, open_game, resume_at }
 import ./rules/dawn { save_without_a_spare_day, sixth_dawn }
 import ./rules/game { beans_cold_spare_evening }
 
@@ -14,14 +14,8 @@ fn good_nights(tab: BrowserTab) -> List<Int> {
   tab.texts(css(".strength")).map(words => words.cut(' ').0.to_int() else panic("no number"))
 }
 
-// Hands the chicks over to the hen, who takes them round the grain and on to the rug.
 fn put_to_bed_fed_and_warm(tab: BrowserTab) {
-  tab.click("Begin the day")
-  for (x, y) in [(330, 340), (480, 300), (660, 260)] {
-    click_floor(tab, x, y)
-    wait(3s)
-  }
-
+  hand_over_to_the_hen(tab)
   expect becomes_true(100s, () => tab.texts(css(".chores b")) == ["6 of 6", "6 of 6"])
   tab.click("Tuck them in")
 }
