@@ -3,17 +3,17 @@ import ./narration { advice, chores, fitting_report }
 import ./rules/cast { ChickId, Kind, chick_ids, chick_look, chick_names, props }
 import ./rules/dawn { Dawn, SpareDay, all_attached_to, dawn_of }
 import ./rules/days { DayNumber }
-import ./rules/errands { leader_percent }
 import ./rules/farmer { pass_time }
 import ./rules/game { Game, feed_and_warm }
 import ./rules/looks { Color, Look, Motion, Shape }
 import ./rules/mind { Mind }
 import ./rules/nursemaid { look_after, make_changes, strays_changes }
+import ./rules/plights { leader_percent }
 import ./rules/vector { Vector }
 
 const walk = "Walk them about a little longer. They only learn while their leader is moving."
-const grain = "Lead them to each spill of grain, and wait while they peck."
-const rug = "Lead them onto the rug by the stove to warm up."
+pub const grain = "Lead them to each spill of grain, and wait while they peck."
+pub const rug = "Lead them onto the rug by the stove to warm up."
 const bed = "Full, warm and sure of their mother. Time for bed."
 
 const bean: ChickId = 1

@@ -1,12 +1,13 @@
 // The sentences that tell the player how things stand.
 import ./rules/broods { Brood, farewell }
-import ./rules/cast { ChickId, Kind, Who, brood_size, chick_ids, chick_look, chick_names }
-import ./rules/errands {
-  by_heart_percent, is_astray, knows_by_heart, leader_percent, likest_prop, next_errand, playmate,
-}
+import ./rules/cast { ChickId, Kind, Who, brood_size, chick_ids, chick_names }
+import ./rules/errands { errand_for }
 import ./rules/game { Game }
 import ./rules/kitchen { Kitchen }
 import ./rules/mind { Picture, trusting_percent }
+import ./rules/plights {
+  Hindrance, Trouble, able_to_go, by_heart_percent, hindrance_of, knows_by_heart, leader_percent,
+}
 import ./rules/procession { nights_to_grow_strong }
 
 pub fn names_of(chicks: [ChickId]) -> Text {
@@ -16,6 +17,13 @@ pub fn names_of(chicks: [ChickId]) -> Text {
     1 => names[0]
     size if size == brood_size => "All six"
     else => "{names[..names.size - 1].join(", ")} and {names[names.size - 1]}"
+  }
+}
+
+fn name_of(who: Who) -> Text {
+  match who {
+    :thing(kind) => "the {kind.label}"
+    :chick(chick) => chick_names[chick]
   }
 }
 
@@ -57,31 +65,20 @@ pub fn spare_day_offer(game: Game) -> Text {
   "{subject(game.one_night_short())} one good night short."
 }
 
-// What keeps a chick in, wherever it's led.
-table hindrance(is_strong: Bool, is_fond: Bool) -> Str? {
-  true  | true  => none
-  false | true  => "too weak"
-  true  | false => "not fond enough of the hen"
-  false | false => "too weak, and not fond enough of the hen"
-}
-
-fn hindrance_of(kitchen: Kitchen, chick: ChickId) -> Str? {
-  doorstep = kitchen.doorstep
-  hindrance(doorstep.is_strong_enough(chick), kitchen.minds[chick].is_devoted_to(doorstep.hen))
-}
-
-fn able_to_go(kitchen: Kitchen) -> List<ChickId> {
-  chick_ids.filter(chick => hindrance_of(kitchen, chick) is none)
+table hindrance_words(hindrance: Hindrance) -> Str {
+  :weak              => "too weak"
+  :not_fond          => "not fond enough of the hen"
+  :weak_and_not_fond => "too weak, and not fond enough of the hen"
 }
 
 // A sentence for each hindrance, which names the chicks that have it.
 fn hindrances(kitchen: Kitchen) -> Text {
-  var hindered = Map<Text, List<ChickId>>()
+  var hindered = Map<Hindrance, List<ChickId>>()
   for chick in chick_ids {
     hindered.get_or_insert(hindrance_of(kitchen, chick) else continue, []).push(chick)
   }
 
-  hindered.map((why, chicks) => "{subject(chicks)} {why}.").join(" ")
+  hindered.map((why, chicks) => "{subject(chicks)} {hindrance_words(why)}.").join(" ")
 }
 
 // `is_too_late` drops the hope that an unfinished picture will be finished.
@@ -105,13 +102,8 @@ pub fn leader_words(kitchen: Kitchen, chick: ChickId, is_too_late: Bool = false)
   if not kitchen.minds[chick].is_attached() and not is_too_late { return "Watching for what moves" }
   (some(leader), some(percent)) = (kitchen.lines.leaders[chick], leader_percent(kitchen, chick))
     else return "Has nobody to follow"
-  name = match leader {
-    :thing(kind) => "the {kind.label}"
-    :chick(other) => chick_names[other]
-  }
-
   verb = if percent >= trusting_percent { "Follows" } else { "Doubtfully trails" }
-  "{verb} {name} ({percent}% match)"
+  "{verb} {name_of(leader)} ({percent}% match)"
 }
 
 pub data Chore { key label: Text, done: Int }
@@ -140,88 +132,45 @@ pub fn chores(game: Game) -> List<Chore> {
   [lesson] + needs
 }
 
-const grain_advice = "Lead them to each spill of grain, and wait while they peck."
-const rug_advice = "Lead them onto the rug by the stove to warm up."
-
-// The most useful thing to do next.
 pub fn advice(game: Game) -> Text {
-  kitchen = game.kitchen
-  if game.is_last_day() { return doorstep_advice(game) }
-  if game.dawn.is_spare_day() { return spare_day_advice(kitchen) }
-  if not kitchen.minds.all(mind => mind.is_attached()) {
-    return "Keep the {kitchen.brood.first_prop.label} moving beside the nest. A hatchling watches the nearest thing that moves."
-  }
-
-  errand_advice(kitchen, "Full, warm and sure of their mother. Time for bed.")
-}
-
-// Nobody learns on the spare day, so a chick with no mother by now will never follow anything.
-fn spare_day_advice(kitchen: Kitchen) -> Text {
-  motherless = chick_ids.filter(chick => not kitchen.minds[chick].is_attached())
-  bedtime = if motherless.is_empty() {
-    "Full and warm. Time for bed."
-  } else {
-    "{names_of(motherless)} never found a mother, and can't be led. Time for bed."
-  }
-
-  errand_advice(kitchen, bedtime)
-}
-
-fn errand_advice(kitchen: Kitchen, bedtime: Str) -> Text {
-  match next_errand(kitchen) {
-    :see_to(chick) => whereabouts(kitchen, chick)
-    :grain => grain_advice
+  match errand_for(game) {
+    :greet_hatchlings => "Keep the {game.dawn.brood.first_prop.label} moving beside the nest. A hatchling watches the nearest thing that moves."
+    :fetch(trouble) | :left_out(trouble) => trouble_words(trouble)
+    :grain => "Lead them to each spill of grain, and wait while they peck."
     :walk => "Walk them about a little longer. They only learn while their leader is moving."
-    :rug => rug_advice
-    :let_be(chick) if kitchen.minds[chick].is_learning() =>
-      "{whereabouts(kitchen, chick)} A chick learns nothing from another chick."
-    :let_be(chick) => "{whereabouts(kitchen, chick)} {bedtime}"
-    :bed => bedtime
+    :rug => "Lead them onto the rug by the stove to warm up."
+    :let_be(trouble) if not game.dawn.is_spare_day() =>
+      "{trouble_words(trouble)} A chick learns nothing from another chick."
+    :let_be(trouble) => "{trouble_words(trouble)} {bedtime_words(game)}"
+    :bed => bedtime_words(game)
+    :none_can_go => "None of them can go out. {hindrances(game.kitchen)}"
+    :lead_to_the_hen => "Lead them close to the hen. Then keep still, or slip out of their sight."
+    :open_the_door(going) if going == brood_size => "All six are hers. Open the door!"
+    :open_the_door(_) => "No other chick can go out with her. Open the door."
   }
 }
 
-fn stray_advice(kitchen: Kitchen, chick: ChickId) -> Text? {
-  if is_astray(kitchen, chick) { whereabouts(kitchen, chick) } else { none }
+fn trouble_words(trouble: Trouble) -> Text {
+  whereabouts = match trouble.gone_after {
+    some(who) => "has gone after {name_of(who)}"
+    none => "is lost"
+  }
+
+  remedy = match trouble.remedy {
+    :trusts_no_prop => "Nothing of yours looks enough like its mother today."
+    :prefers(other) => "It prefers {chick_names[other]} to every prop."
+    :wait_and_fetch(prop) => "Once that's out of sight, fetch it with the {prop.label}."
+    :fetch(prop) => "Fetch it with the {prop.label}."
+  }
+
+  "{chick_names[trouble.chick]} {whereabouts}. {remedy}"
 }
 
-fn whereabouts(kitchen: Kitchen, chick: ChickId) -> Text {
-  mind = kitchen.minds[chick]
-  trouble = match (kitchen.lines.head(chick), kitchen.lines.leaders[chick]) {
-    (some(kind), _) if not kind.is_prop and kind != :hen => "has gone after the {kind.label}"
-    (_, some(:chick(other))) if mind.trusts(chick_look) or playmate(kitchen, chick) is not none =>
-      "has gone after {chick_names[other]}"
-    else => "is lost"
-  }
-
-  likest = likest_prop(kitchen, chick)
-  percent = mind.percent(kitchen.look_of(:thing(likest)))
-  remedy = if not mind.trusts(kitchen.look_of(:thing(likest))) {
-    "Nothing of yours looks enough like its mother today."
-  } else if playmate(kitchen, chick) is some(other) {
-    "It prefers {chick_names[other]} to every prop."
-  } else if leader_percent(kitchen, chick) is some(rival) and rival > percent {
-    "Once that's out of sight, fetch it with the {likest.label}."
-  } else {
-    "Fetch it with the {likest.label}."
-  }
-
-  "{chick_names[chick]} {trouble}. {remedy}"
-}
-
-fn doorstep_advice(game: Game) -> Text {
-  kitchen = game.kitchen
-  able = able_to_go(kitchen)
-  if able.is_empty() {
-    "None of them can go out. {hindrances(kitchen)}"
-  } else if able.filter_map(chick => stray_advice(kitchen, chick)).first() is some(rescue) {
-    rescue
-  } else if game.hens_chicks() != able {
-    "Lead them close to the hen. Then keep still, or slip out of their sight."
-  } else if able.size == brood_size {
-    "All six are hers. Open the door!"
-  } else {
-    "No other chick can go out with her. Open the door."
-  }
+fn bedtime_words(game: Game) -> Text {
+  if not game.dawn.is_spare_day() { return "Full, warm and sure of their mother. Time for bed." }
+  motherless = chick_ids.filter(chick => not game.kitchen.minds[chick].is_attached())
+  if motherless.is_empty() { return "Full and warm. Time for bed." }
+  "{names_of(motherless)} never found a mother, and can't be led. Time for bed."
 }
 
 pub fn bedtime_report(kitchen: Kitchen) -> Text {

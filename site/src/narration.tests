@@ -1,9 +1,12 @@
 import json
+import ./advice { grain, rug }
 import ./rules/broods { any_brood }
 import ./rules/dawn { Dawn, all_attached_to, dawn_of, sixth_dawn }
 import ./rules/days { DayNumber }
 import ./rules/farmer { do_chores, gentle_disguises, pass_time, raised_until, starved_until }
+import ./rules/game { feed_and_warm }
 import ./rules/mind { Mind }
+import ./rules/plights { plight_of, trouble_of }
 
 test "names are listed as in a sentence" {
   expect names_of([]) == "Nobody" and names_of([2]) == "Dot"
@@ -122,7 +125,9 @@ test "the fitting report and the outlook go by this brood's hen" {
 test "the advice for the strays begins with the loaf, and knows whom Dot has gone after" {
   game = Game(Dawn.first(:strays))
   expect advice(game).starts_with("Keep the loaf moving")
-  expect stray_advice(game.kitchen, 2) == some("Dot has gone after Bean. Fetch it with the teapot.")
+  expect plight_of(game.kitchen, 2) == :astray
+  expect trouble_words(trouble_of(game.kitchen, 2, :astray))
+    == "Dot has gone after Bean. Fetch it with the teapot."
 }
 
 test "a brood that's never fed is warned on the fourth evening, and told on the last morning" {
@@ -174,16 +179,16 @@ test "the spare day has a story of its own, and asks only for food and warmth" {
   expect morning_story(game).starts_with("The yard can wait until tomorrow.")
   expect fitting_report(game.kitchen, :teapot) == "All six will trust the teapot like this."
   expect chores(game).map(chore => chore.label) == ["Fed", "Warm"]
-  expect advice(game) == grain_advice
+  expect advice(game) == grain
   do_chores(edit game)
   expect chores(game).map(chore => chore.done) == [6, 6]
   expect advice(game) == "Full and warm. Time for bed."
 }
 
 test "the spare day's advice sends the fed to the rug, and the player after a stray" {
-  var kitchen = Kitchen(sixth_dawn(spare_day: :today))
-  for edit one in kitchen.floor.chicks { one.belly = 3000 }
-  expect spare_day_advice(kitchen) == rug_advice
+  var game = Game(sixth_dawn(spare_day: :today))
+  feed_and_warm(edit game, cold: chick_ids)
+  expect advice(game) == rug
   expect advice(spare_day_for(all_attached_to(Kind.wool.own_look)))
     == "Pip has gone after Bean. Nothing of yours looks enough like its mother today."
 }
@@ -191,10 +196,10 @@ test "the spare day's advice sends the fed to the rug, and the player after a st
 test "the spare day holds out no hope for a chick that never found a mother" {
   var minds = all_attached_to(gentle_disguises[2])
   minds[5] = Mind()
-  var kitchen = spare_day_for(minds).kitchen
-  expect spare_day_advice(kitchen) == grain_advice
-  for edit one in kitchen.floor.chicks[..5] { (one.belly, one.warmth) = (3000, 18_000) }
-  expect spare_day_advice(kitchen) == "Tuck never found a mother, and can't be led. Time for bed."
+  var game = spare_day_for(minds)
+  expect advice(game) == grain
+  feed_and_warm(edit game, hungry: [5], cold: [5])
+  expect advice(game) == "Tuck never found a mother, and can't be led. Time for bed."
 }
 
 test "the spare evening doesn't talk of learning to come, as the fourth does" {

@@ -3,8 +3,8 @@ import browser
 import storage
 import ./narration { chores }
 import ./rules/cast { ChickId, brood_size }
-import ./rules/errands { leader_percent }
 import ./rules/mind { trusting_percent }
+import ./rules/plights { leader_percent }
 import ./session
 
 live muted = storage.slot("muted", false)
