@@ -1,14 +1,14 @@
 // How to play. The day waits while this is open.
 import widgets/dialog
 import widgets/shortcuts
+import ./dialogs
 import ./keys
 import ./rules/days { last_day }
 import ./rules/mind { devoted_percent, learning_days, trusting_percent }
 import ./rules/procession { nights_to_grow_strong }
-import ./session
 
 pub view Help() {
-  <dialog.Dialog class="help" aria-label="How to raise a chick" on.close={session.show_help(false)}>
+  <dialog.Dialog class="help" aria-label="How to raise a chick" on.close={dialogs.show_help(false)}>
     // The focus would start at the first control, and scroll the rules away to show it.
     <h2 tabindex="-1" autofocus>"How to raise a chick"</h2>
     <dl class="rules">
@@ -42,7 +42,7 @@ pub view Help() {
       <shortcuts.Sheet commands={keys.commands}/>
     </details>
     <footer>
-      <button class="primary" on.click={session.show_help(false)}>"Back to the kitchen"</button>
+      <button class="primary" on.click={dialogs.show_help(false)}>"Back to the kitchen"</button>
     </footer>
   </dialog.Dialog>
 }

@@ -1,5 +1,6 @@
 // The top of the page: the title, how long the chicks can still learn, and the game's own buttons.
 import icons { Icon }
+import ./dialogs
 import ./rules/mind { learning_days }
 import ./session
 import ./sound
@@ -24,9 +25,9 @@ pub view Masthead() {
       <Tool
         icon={icons.circle_question_mark}
         label="How to play"
-        on.click={session.show_help(true)}
+        on.click={dialogs.show_help(true)}
       />
-      <Tool icon={icons.rotate_ccw} label="Start over" on.click={session.show_offer(true)}/>
+      <Tool icon={icons.rotate_ccw} label="Start over" on.click={dialogs.show_offer(true)}/>
     </div>
   </header>
 }

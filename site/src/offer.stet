@@ -1,17 +1,20 @@
 // The four broods to choose from. The game waits while this is open.
 import widgets/dialog
+import ./bests
+import ./dialogs
 import ./narration { first_mothers_words, hen_words }
 import ./portrait { HenPortrait }
 import ./rules/broods { Brood }
 import ./rules/cast { brood_size }
+import ./saves
 import ./session
 
 pub view Offer() {
-  <dialog.Dialog class="offer" aria-label="Choose a brood" on.close={session.show_offer(false)}>
+  <dialog.Dialog class="offer" aria-label="Choose a brood" on.close={dialogs.show_offer(false)}>
     // Cancel comes first and so has the focus, or one Enter too many would forget a game.
     <header>
       <h2>"Choose a brood"</h2>
-      <button on.click={session.show_offer(false)}>"Cancel"</button>
+      <button on.click={dialogs.show_offer(false)}>"Cancel"</button>
     </header>
     if session.game.phase is not :ended(_) {
       <p class="advice caution" role="alert">
@@ -25,7 +28,7 @@ pub view Offer() {
 }
 
 view BroodCard(brood: Brood) {
-  <button class="clutch plain" on.click={session.start_over(brood)}>
+  <button class="clutch plain" on.click={saves.start_over(brood)}>
     <HenPortrait hen={brood.hen}/>
     <span class="about">
       <b>"{Int(brood) + 1}. {brood.title}"</b>
@@ -33,7 +36,7 @@ view BroodCard(brood: Brood) {
       <span class="mothers">{first_mothers_words(brood)}</span>
       <span class="best">
         "Best: "
-        match session.results.best(brood) {
+        match bests.results.best(brood) {
           some(outdoors) => "{outdoors} of {brood_size}"
           none => "not finished yet"
         }

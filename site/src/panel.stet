@@ -1,4 +1,5 @@
 // The panel beside the kitchen, which tells the story and says what to do.
+import ./dialogs
 import ./narration {
   advice, bedtime_report, chores, epilogue, morning_story, outlook, spare_day_offer,
   weakness_warning,
@@ -8,6 +9,7 @@ import ./rules/cast { ChickId, brood_size, props }
 import ./rules/days { last_day }
 import ./rules/game { day_ms }
 import ./rules/procession { nights_to_grow_strong }
+import ./saves
 import ./session
 import ./wardrobe { Wardrobe }
 
@@ -46,7 +48,7 @@ view Morning() {
   <footer>
     if session.game.can_stay_in() {
       <p class="advice caution">{spare_day_offer(session.game)}</p>
-      <button on.click={session.stay_in()}>"Stay in one more day"</button>
+      <button on.click={saves.stay_in()}>"Stay in one more day"</button>
     }
     <button class="primary" on.click={session.play(:wake)}>"Begin the day"</button>
   </footer>
@@ -87,7 +89,7 @@ view Daytime() {
       <button
         class.primary={@is_all_done}
         disabled={not session.game.can_tuck_in()}
-        on.click={session.tuck_in(@is_all_done)}
+        on.click={dialogs.tuck_in(@is_all_done)}
       >
         "Tuck them in"
       </button>
@@ -101,8 +103,8 @@ view Evening() {
   <p class="advice">{outlook(session.game.kitchen)}</p>
   if weakness_warning(session.game) is some(warning) { <p class="advice caution">{warning}</p> }
   <footer>
-    <button on.click={session.replay_day()}>"Try this day again"</button>
-    <button class="primary" on.click={session.sleep_until_morning()}>"On to morning"</button>
+    <button on.click={saves.replay_day()}>"Try this day again"</button>
+    <button class="primary" on.click={saves.sleep_until_morning()}>"On to morning"</button>
   </footer>
 }
 
@@ -118,8 +120,8 @@ view Ending(outdoors: [ChickId]) {
     />
   </ul>
   <footer>
-    <button on.click={session.replay_day()}>"Try this day again"</button>
-    <button class="primary" on.click={session.show_offer(true)}>"Hatch another brood"</button>
+    <button on.click={saves.replay_day()}>"Try this day again"</button>
+    <button class="primary" on.click={dialogs.show_offer(true)}>"Hatch another brood"</button>
   </footer>
 }
 

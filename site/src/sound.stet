@@ -1,6 +1,7 @@
 // Peeps and chimes. The chicks sound content when they trust their leader, and shrill when not.
 import browser
 import storage
+import ./clock
 import ./narration { chores }
 import ./rules/cast { ChickId, brood_size }
 import ./rules/mind { trusting_percent }
@@ -46,7 +47,7 @@ pub WebAudio is Speaker {
 }
 
 task chatter {
-  run while session.is_playing and session.game.phase is not :ended(_)
+  run while clock.is_ticking and session.game.phase is not :ended(_)
 
   loop {
     await sleep(350ms + 1ms * Random.below(900))

@@ -4,6 +4,7 @@ import ./art/easel { fit_to_screen, pen_for }
 import ./art/picture { Focus, camera_x, draw_picture, paint_scenery }
 import ./rules/thing { Thing }
 import ./rules/vector { Vector }
+import ./saves
 import ./session
 
 // `offset` goes from the pointer to the prop's feet, so that a prop doesn't jump when it's grabbed.
@@ -18,7 +19,7 @@ pub view Stage() {
       <div class="curtain">
         <h2>"Paused"</h2>
         <button class="primary" autofocus on.click={session.toggle_pause()}>"Go on"</button>
-        <button on.click={session.replay_day()}>"Try this day again"</button>
+        <button on.click={saves.replay_day()}>"Try this day again"</button>
       </div>
     }
   </div>

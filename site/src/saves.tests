@@ -1,6 +1,7 @@
 import json
 import test_tabs { BrowserTab, css, open_tab, wait }
 import ./player { choose, is_teapot_at, click_floor, open_game, resume_at, resume_game }
+import ./rules/cast { Kind }
 import ./rules/dawn { all_attached_to, dawn_of, old_save }
 import ./rules/mind { Mind }
 
