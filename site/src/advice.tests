@@ -40,7 +40,7 @@ test "a chick knows its leader by heart only at a 100% match" {
   minds[dot] = Mind.attached_to(Kind.teapot.own_look)
   while minds[dot].percent(brown) < match_percent { minds[dot].watch(brown, 50) }
   var game = Game(dawn_of(3, minds: minds, teapot: brown))
-  expect fitting_report(game.kitchen, :teapot).starts_with("They know this look by heart")
+  expect fitting_report(game, :teapot).starts_with("They know this look by heart")
     == (by_heart == 6)
 
   game.play(:wake)

@@ -19,7 +19,6 @@ view ChickCard(id: ChickId) {
   live memory = session.game.kitchen.minds[id]
   live hen_percent = @memory.percent(session.brood.hen)
   live doorstep = session.game.kitchen.doorstep
-  live is_too_late = not @memory.is_learning()
   live needs = if @chick.is_hatched() and not session.game.is_last_day() {
     needs_of(@chick)
   } else {
@@ -54,9 +53,9 @@ view ChickCard(id: ChickId) {
         <path d={silhouette(@memory.picture.main_shape())} fill={parent_paint(@memory.picture)}/>
         <path d={face(@memory.picture.main_shape())} fill="none"/>
       </svg>
-      <span>{parent_words(@memory.picture, is_too_late: @is_too_late)}</span>
+      <span>{parent_words(@memory)}</span>
     </span>
-    <span class="leader">{leader_words(session.game.kitchen, id, is_too_late: @is_too_late)}</span>
+    <span class="leader">{leader_words(session.game.kitchen, id)}</span>
     <span class="strength" class.strong={@doorstep.is_strong_enough(id)}>
       {strength_words(@doorstep.good_nights[id])}
     </span>

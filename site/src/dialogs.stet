@@ -1,5 +1,6 @@
 // Which dialogs are open: the help, the offer of broods, and the question before an early night.
 import widgets/dialog
+import ./narration { early_night_warning }
 import ./session
 
 pub var shows_help = false
@@ -15,12 +16,7 @@ pub fn show_offer(is_shown: Bool) { @shows_offer = is_shown }
 pub action tuck_in(is_all_done: Bool) {
   skip if running
 
-  detail = if session.game.dawn.is_spare_day() {
-    "Some of the chicks are still hungry or cold."
-  } else {
-    "Some of the chicks are still hungry, cold or unsure of their leader."
-  }
-
+  detail = early_night_warning(session.game)
   if is_all_done
       or await dialog.confirm("End the day already?", detail: detail, accept: "End the day") {
     session.play(:tuck_in)

@@ -33,8 +33,7 @@ pub view Masthead() {
 }
 
 view LearningPeriod() {
-  // The chicks all hatch on one day, so the first speaks for the rest.
-  live days_left = session.game.kitchen.minds[0].days_left
+  live days_left = session.game.days_of_learning_left()
 
   <p class="learning">
     for day in 0..learning_days { <i class.spent={day < learning_days - @days_left}></i> }

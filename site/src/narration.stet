@@ -4,7 +4,7 @@ import ./rules/cast { ChickId, Kind, Who, brood_size, chick_ids, chick_names }
 import ./rules/errands { errand_for }
 import ./rules/game { Game }
 import ./rules/kitchen { Kitchen }
-import ./rules/mind { Picture, trusting_percent }
+import ./rules/mind { Mind, trusting_percent }
 import ./rules/plights {
   Hindrance, Trouble, able_to_go, by_heart_percent, hindrance_of, knows_by_heart, leader_percent,
 }
@@ -81,9 +81,10 @@ fn hindrances(kitchen: Kitchen) -> Text {
   hindered.map((why, chicks) => "{subject(chicks)} {hindrance_words(why)}.").join(" ")
 }
 
-// `is_too_late` drops the hope that an unfinished picture will be finished.
-pub fn parent_words(picture: Picture, is_too_late: Bool = false) -> Text {
-  color = picture.main_color() else return if is_too_late { "No mother" } else { "No mother yet" }
+pub fn parent_words(mind: Mind) -> Text {
+  picture = mind.picture
+  color = picture.main_color()
+    else return if mind.is_learning() { "No mother yet" } else { "No mother" }
   shape = picture.main_shape() else return "Mother is {color.name}…"
   motion = picture.main_motion() else return "Mother is {color.name}, {shape.name}…"
   "Mother is {color.name}, {shape.name}, and {motion.name}s"
@@ -97,9 +98,10 @@ pub fn strength_words(good_nights: Int) -> Text {
   }
 }
 
-pub fn leader_words(kitchen: Kitchen, chick: ChickId, is_too_late: Bool = false) -> Text {
+pub fn leader_words(kitchen: Kitchen, chick: ChickId) -> Text {
   if not kitchen.floor.chicks[chick].is_hatched() { return "Still in the egg" }
-  if not kitchen.minds[chick].is_attached() and not is_too_late { return "Watching for what moves" }
+  mind = kitchen.minds[chick]
+  if mind.is_learning() and not mind.is_attached() { return "Watching for what moves" }
   (some(leader), some(percent)) = (kitchen.lines.leaders[chick], leader_percent(kitchen, chick))
     else return "Has nobody to follow"
   verb = if percent >= trusting_percent { "Follows" } else { "Doubtfully trails" }
@@ -118,7 +120,7 @@ pub fn chores(game: Game) -> List<Chore> {
     Chore { label: "Fed", done: kitchen.floor.chicks.count(chick => chick.is_fed()) },
     Chore { label: "Warm", done: kitchen.floor.chicks.count(chick => chick.is_warm()) },
   ]
-  if game.dawn.is_spare_day() { return needs }
+  if not game.can_learn() { return needs }
 
   lesson = if game.dawn.day == 1 {
     Chore { label: "Have found a mother", done: kitchen.minds.count(mind => mind.is_attached()) }
@@ -139,7 +141,7 @@ pub fn advice(game: Game) -> Text {
     :grain => "Lead them to each spill of grain, and wait while they peck."
     :walk => "Walk them about a little longer. They only learn while their leader is moving."
     :rug => "Lead them onto the rug by the stove to warm up."
-    :let_be(trouble) if not game.dawn.is_spare_day() =>
+    :let_be(trouble) if game.can_learn() =>
       "{trouble_words(trouble)} A chick learns nothing from another chick."
     :let_be(trouble) => "{trouble_words(trouble)} {bedtime_words(game)}"
     :bed => bedtime_words(game)
@@ -167,13 +169,23 @@ fn trouble_words(trouble: Trouble) -> Text {
 }
 
 fn bedtime_words(game: Game) -> Text {
-  if not game.dawn.is_spare_day() { return "Full, warm and sure of their mother. Time for bed." }
+  if game.can_learn() { return "Full, warm and sure of their mother. Time for bed." }
   motherless = chick_ids.filter(chick => not game.kitchen.minds[chick].is_attached())
   if motherless.is_empty() { return "Full and warm. Time for bed." }
   "{names_of(motherless)} never found a mother, and can't be led. Time for bed."
 }
 
-pub fn bedtime_report(kitchen: Kitchen) -> Text {
+// Why the player might not want to end the day yet.
+pub fn early_night_warning(game: Game) -> Text {
+  if game.can_learn() {
+    "Some of the chicks are still hungry, cold or unsure of their leader."
+  } else {
+    "Some of the chicks are still hungry or cold."
+  }
+}
+
+pub fn bedtime_report(game: Game) -> Text {
+  kitchen = game.kitchen
   hungry = chick_ids.filter(chick => not kitchen.floor.chicks[chick].is_fed())
   cold = chick_ids.filter(chick => not kitchen.floor.chicks[chick].is_warm())
   if hungry.is_empty() and cold.is_empty() { return "All six fell asleep full and warm." }
@@ -181,23 +193,23 @@ pub fn bedtime_report(kitchen: Kitchen) -> Text {
   var report = ""
   if not hungry.is_empty() { report += "{names_of(hungry)} went to bed hungry. " }
   if not cold.is_empty() { report += "{names_of(cold)} went to bed cold. " }
-  slowed = if kitchen.minds[0].days_left > 1 { "walks and learns" } else { "walks" }
+  slowed = if game.days_of_learning_left() > 1 { "walks and learns" } else { "walks" }
   report + "That isn't a good night, and a weary chick {slowed} more slowly the next day."
 }
 
 // What the brood will make of a prop as it's dressed now.
-pub fn fitting_report(kitchen: Kitchen, prop: Kind) -> Text {
+pub fn fitting_report(game: Game, prop: Kind) -> Text {
+  kitchen = game.kitchen
   look = kitchen.look_of(:thing(prop))
   trusting = chick_ids.filter(chick => kitchen.minds[chick].trusts(look))
   doubting = chick_ids.filter(chick => not trusting.has(chick))
   if trusting.is_empty() {
-    lesson = if kitchen.minds[0].is_learning() { ", and learn nothing from it" } else { "" }
+    lesson = if game.can_learn() { ", and learn nothing from it" } else { "" }
     "The {prop.label} looks too strange for all of them. They'll hang back{lesson}."
   } else if not doubting.is_empty() {
     "{names_of(trusting)} will trust the {prop.label} like this, but {names_of(doubting)} won't."
-  } else if kitchen.minds.any(
-    mind => mind.percent(look) < by_heart_percent or not mind.is_learning()
-  ) {
+  } else if not game.can_learn()
+      or kitchen.minds.any(mind => mind.percent(look) < by_heart_percent) {
     "All six will trust the {prop.label} like this."
   } else if look == kitchen.brood.hen {
     "No {prop.label} could look more like a hen."
@@ -207,13 +219,14 @@ pub fn fitting_report(kitchen: Kitchen, prop: Kind) -> Text {
 }
 
 // What the player should know before letting the night pass.
-pub fn outlook(kitchen: Kitchen) -> Text {
+pub fn outlook(game: Game) -> Text {
+  kitchen = game.kitchen
   unready = chick_ids.filter(chick => not kitchen.minds[chick].is_devoted_to(kitchen.brood.hen))
   if unready.is_empty() {
     return "Every one of them is dreaming of something very like a hen."
   }
 
-  match kitchen.minds[0].days_left {
+  match game.days_of_learning_left() {
     0 => "Their learning is over. {names_of(unready)} won't go outdoors with the hen."
     1 =>
       "Their learning ends tonight, for good. {names_of(unready)} won't go outdoors with the hen."

@@ -32,28 +32,27 @@ test "the advice owns up when a disguise has gone too far" {
 }
 
 test "the bedtime report tells the hungry from the cold" {
-  var kitchen = Kitchen(Dawn.first(:teapots_own))
-  for edit one in kitchen.floor.chicks { (one.belly, one.warmth) = (3000, 18_000) }
-  expect bedtime_report(kitchen) == "All six fell asleep full and warm."
-  kitchen.floor.chicks[1].belly -= 1
-  kitchen.floor.chicks[4].warmth -= 1
-  expect bedtime_report(kitchen).starts_with("Bean went to bed hungry. Moss went to bed cold.")
+  var game = Game(Dawn.first(:teapots_own))
+  feed_and_warm(edit game)
+  expect bedtime_report(game) == "All six fell asleep full and warm."
+  feed_and_warm(edit game, hungry: [1], cold: [4])
+  expect bedtime_report(game).starts_with("Bean went to bed hungry. Moss went to bed cold.")
 }
 
 test "the fitting report says who would be left out" {
   minds =
     chick_ids.map(id => Mind.attached_to((if id < 4 { Kind.cat } else { Kind.mouse }).own_look))
-  expect fitting_report(Kitchen(dawn_of(1, minds: minds)), :jug)
+  expect fitting_report(Game(dawn_of(1, minds: minds)), :jug)
     == "Moss and Tuck will trust the jug like this, but Pip, Bean, Dot and Fig won't."
 }
 
 test "the last evening of learning names the chicks that aren't ready" {
-  expect outlook(raised_until(5, gentle_disguises).kitchen).starts_with("Every one")
+  expect outlook(raised_until(5, gentle_disguises)).starts_with("Every one")
   var minds = all_attached_to(Kind.hen.own_look)
   minds[3] = Mind.attached_to(Kind.goose.own_look)
   dawn = dawn_of(5, minds: minds)
-  expect outlook(Kitchen(dawn)).ends_with("for good. Fig won't go outdoors with the hen.")
-  expect outlook(Kitchen(Dawn.first(:teapots_own))).starts_with("There are 4 more days")
+  expect outlook(Game(dawn)).ends_with("for good. Fig won't go outdoors with the hen.")
+  expect outlook(Game(Dawn.first(:teapots_own))).starts_with("There are 4 more days")
 }
 
 test "the epilogue says who went and who stayed" {
@@ -62,9 +61,8 @@ test "the epilogue says who went and who stayed" {
 }
 
 test "the fitting report asks for a change only while the chicks can still learn one" {
-  expect fitting_report(raised_until(5, []).kitchen, :teapot).contains("Change one thing")
-  expect fitting_report(raised_until(6, []).kitchen, :teapot)
-    == "All six will trust the teapot like this."
+  expect fitting_report(raised_until(5, []), :teapot).contains("Change one thing")
+  expect fitting_report(raised_until(6, []), :teapot) == "All six will trust the teapot like this."
 }
 
 // A save that was written by hand can hold pictures that no play would give.
@@ -84,10 +82,10 @@ test "a day can be played and told, whatever pictures its save holds" (
   game.play(:wake)
   for _ in 0..3 {
     pass_time(edit game, 2s)
-    expect not advice(game).is_empty() and not outlook(game.kitchen).is_empty()
+    expect not advice(game).is_empty() and not outlook(game).is_empty()
     for chick in chick_ids {
       expect not leader_words(game.kitchen, chick).is_empty()
-      expect not parent_words(game.kitchen.minds[chick].picture).is_empty()
+      expect not parent_words(game.kitchen.minds[chick]).is_empty()
     }
   }
 }
@@ -117,9 +115,9 @@ test "a brood's opening story and its happy ending name each of its first mother
 
 test "the fitting report and the outlook go by this brood's hen" {
   (brood, other) = (any_brood(), any_brood())
-  kitchen = Kitchen(dawn_of(5, minds: all_attached_to(other.hen), teapot: other.hen, brood: brood))
-  expect fitting_report(kitchen, :teapot).starts_with("No teapot could") == (other == brood)
-  expect outlook(kitchen).starts_with("Every one") == (other == brood)
+  game = Game(dawn_of(5, minds: all_attached_to(other.hen), teapot: other.hen, brood: brood))
+  expect fitting_report(game, :teapot).starts_with("No teapot could") == (other == brood)
+  expect outlook(game).starts_with("Every one") == (other == brood)
 }
 
 test "the advice for the strays begins with the loaf, and knows whom Dot has gone after" {
@@ -177,7 +175,7 @@ fn spare_day_for(minds: List<Mind>) -> Game {
 test "the spare day has a story of its own, and asks only for food and warmth" {
   var game = spare_day_for(all_attached_to(gentle_disguises[1]))
   expect morning_story(game).starts_with("The yard can wait until tomorrow.")
-  expect fitting_report(game.kitchen, :teapot) == "All six will trust the teapot like this."
+  expect fitting_report(game, :teapot) == "All six will trust the teapot like this."
   expect chores(game).map(chore => chore.label) == ["Fed", "Warm"]
   expect advice(game) == grain
   do_chores(edit game)
@@ -204,7 +202,7 @@ test "the spare day holds out no hope for a chick that never found a mother" {
 
 test "the spare evening doesn't talk of learning to come, as the fourth does" {
   minds = all_attached_to(gentle_disguises[1])
-  (fourth, spare) = (Kitchen(dawn_of(4, minds: minds)), spare_day_for(minds).kitchen)
+  (fourth, spare) = (Game(dawn_of(4, minds: minds)), spare_day_for(minds))
   expect bedtime_report(fourth)
     .ends_with("a weary chick walks and learns more slowly the next day.")
   expect bedtime_report(spare).ends_with("a weary chick walks more slowly the next day.")
@@ -216,7 +214,7 @@ test "an evening says that the weary will learn more slowly just if they can lea
   var game = Game(dawn_of(day, spare_day: if day == 6 { :today } else { :unused }))
   game.play(:wake)
   game.play(:tuck_in)
-  report = bedtime_report(game.kitchen)
+  report = bedtime_report(game)
   game.play(:sleep)
   expect report.contains("learn") == game.kitchen.minds[0].is_learning()
 }

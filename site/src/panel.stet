@@ -98,9 +98,9 @@ view Daytime() {
 }
 
 view Evening() {
-  <p class="story">{bedtime_report(session.game.kitchen)}</p>
+  <p class="story">{bedtime_report(session.game)}</p>
   <Portrait/>
-  <p class="advice">{outlook(session.game.kitchen)}</p>
+  <p class="advice">{outlook(session.game)}</p>
   if weakness_warning(session.game) is some(warning) { <p class="advice caution">{warning}</p> }
   <footer>
     <button on.click={saves.replay_day()}>"Try this day again"</button>

@@ -50,7 +50,7 @@ pub view Wardrobe() {
       <span class="key">"like the hen"</span>
     </small>
   </div>
-  <p class="advice" role="status">{fitting_report(session.game.kitchen, session.in_hand)}</p>
+  <p class="advice" role="status">{fitting_report(session.game, session.in_hand)}</p>
 }
 
 view Choice(label: Str, look: Look, is_hens: Bool, children: view(), ...button) {

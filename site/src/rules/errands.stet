@@ -25,8 +25,7 @@ pub type Errand =
 pub fn errand_for(game: Game) -> Errand {
   if game.is_last_day() {
     doorstep_errand(game)
-  } else if not game.dawn.is_spare_day()
-      and game.kitchen.minds.any(mind => not mind.is_attached()) {
+  } else if game.can_learn() and game.kitchen.minds.any(mind => not mind.is_attached()) {
     :greet_hatchlings
   } else {
     next_errand(game.kitchen)

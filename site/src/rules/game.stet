@@ -5,7 +5,7 @@ import ./dawn { Dawn, Outfit }
 import ./days { last_day, parade, way_out }
 import ./kitchen { Kitchen, all_follow_their_best, is_as_at, never_reopened }
 import ./looks { Look }
-import ./mind { StepMs }
+import ./mind { DaysLeft, StepMs }
 import ./procession { loves_the_hen, nights_to_grow_strong, only_hers_went_out, would_go_outdoors }
 import ./vector { Vector }
 
@@ -178,6 +178,20 @@ spec fn is_the_spare_morning(dawn: Dawn, morning: Game) -> Bool {
 }
 
 pub fn Game.is_last_day(self) -> Bool { @dawn.is_last_day() }
+
+// This counts today. The chicks all hatch on one day, so Pip speaks for the rest.
+pub fn Game.days_of_learning_left(self) -> DaysLeft {
+  claim @kitchen.minds.all(mind => mind.days_left == result)
+
+  @kitchen.minds[0].days_left
+}
+
+pub fn Game.can_learn(self) -> Bool {
+  claim @kitchen.minds.all(mind => mind.is_learning() == result)
+  claim result == (@dawn.day <= 5 and not @dawn.is_spare_day())
+
+  @days_of_learning_left() > 0
+}
 
 pub fn Game.one_night_short(self) -> List<ChickId> {
   chick_ids.filter(chick => @dawn.good_nights[chick] == nights_to_grow_strong - 1)
