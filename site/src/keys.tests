@@ -1,5 +1,5 @@
 import test_tabs { css, wait }
-import ./player { click_floor, is_teapot_at, open_game, resume_game }
+import ./player { click_floor, end_the_day_early, is_teapot_at, open_game, resume_game }
 
 with test_tabs
 
@@ -51,8 +51,7 @@ test "a pause doesn't outlast a day that's ended during it" {
   tab.click("Begin the day")
   tab.press("p")
   expect tab.is_visible("Paused")
-  tab.click("Tuck them in")
-  tab.click("End the day")
+  end_the_day_early(tab)
   expect not tab.is_visible("Paused")
 }
 

@@ -1,6 +1,9 @@
 import json
-import test_tabs { BrowserTab, css, open_blank_tab, wait }
-import ./player { choose, click_floor, lead_to_the_hen, open_game, resume_at, resume_game }
+import test_tabs { BrowserTab, css, wait }
+import ./player {
+  choose, click_floor, open_game, open_on_a_phone, open_the_door, play_to_the_ending, resume_at,
+  resume_game,
+}
 import ./rules/broods { Brood }
 import ./rules/cast { Kind }
 import ./rules/dawn { Dawn, all_attached_to, dawn_of }
@@ -72,11 +75,7 @@ test "the keyboard can choose a brood, and starts where Enter is harmless" {
 }
 
 test "the offer fits a phone, where a finger chooses" {
-  tab = open_blank_tab()
-  tab.add_touch_screen()
-  tab.resize(each(320, 390), 640)
-  tab.visit("/")
-  tab.set_frame_rate(4)
+  tab = open_on_a_phone(each(320, 390), 640)
   tab.tap("Start over")
   wait(500ms)
   box = tab.bounding_box(css(".offer"))
@@ -104,13 +103,6 @@ fn odd_couples_last_dawn() -> Dawn {
   }
 
   dawn_of(6, minds: minds, teapot: hen, brood: :odd_couple, good_nights: [3, 3, 3, 3, 2, 2])
-}
-
-fn play_to_the_ending(tab: BrowserTab) {
-  lead_to_the_hen(tab)
-  wait(4s)
-  tab.click("Open the door")
-  wait(13s)
 }
 
 test "a best result outlasts a worse one, a reload and new eggs, and disturbs no other tab" {
@@ -148,8 +140,7 @@ test "an ending with nobody outdoors is a result, and replaces none that another
   var theirs = Results()
   theirs.record(their_brood, 5)
   tab.store(:local, "results", json.encode(theirs), is_heard: false)
-  tab.click("Open the door")
-  wait(13s)
+  open_the_door(tab)
   tab.reload()
   expect bests(tab) == expected.map(words => copy words)
 }
@@ -160,8 +151,7 @@ test "an ending that can't be saved still shows, and the page says so" {
   tab.set_storage_full(true)
   tab.click("Begin the day")
   wait(1s)
-  tab.click("Open the door")
-  wait(13s)
+  open_the_door(tab)
   expect tab.texts(css(".chores b"))[0] == "0 of 6" and tab.screen().contains("couldn't be saved")
   expect bests(tab)[0] == "0 of 6"
 }

@@ -1,7 +1,8 @@
 import test_tabs { BrowserTab, css, wait }
 import ./narration { mixed_brood }
 import ./player {
-  choose, click_floor, color_at, lead_to_the_hen, open_game, resume_at, resume_game,
+  choose, click_floor, color_at, end_the_day_early, lead_to_the_hen, open_game, open_the_door,
+  play_to_the_ending, resume_at, resume_game,
 }
 import ./rules/cast { Kind }
 import ./rules/dawn { Dawn, SpareDay, all_attached_to, dawn_of, sixth_dawn }
@@ -32,8 +33,7 @@ test "ending a day early asks first, and the clock waits for the answer" {
   wait(5s)
   tab.click("Cancel")
   expect tab.is_visible("95 s to dusk")
-  tab.click("Tuck them in")
-  tab.click("End the day")
+  end_the_day_early(tab)
   expect tab.has_text(css(".story"), "went to bed hungry")
   tab.click("On to morning")
   expect tab.texts(css("hgroup > *")) == ["Day 2 of 6", "Knitting day"]
@@ -49,8 +49,7 @@ test "a brood that loves a hen-shaped teapot goes over to the hen, and out into 
   wait(4s)
   expect tab.texts(css(".chores b")) == ["6 of 6"]
   expect tab.is_visible("All six are hers. Open the door!")
-  tab.click("Open the door")
-  wait(13s)
+  open_the_door(tab)
   expect tab.texts(css(".chores b")) == ["6 of 6", "3 of 5"]
   expect color_at(tab, 320, 250) == "#8a5a35"  // The apple tree has come into view.
   tab.click("Hatch another brood")
@@ -63,8 +62,7 @@ test "chicks that only half know the hen stay in, and learn no more" {
   tab = resume_game(6, Look(:brown, :feathered, :glide))
   lead_to_the_hen(tab)
   expect tab.texts(css(".chores b")) == ["0 of 6"]
-  tab.click("Open the door")
-  wait(13s)
+  open_the_door(tab)
   expect tab.texts(css(".chores b"))[0] == "0 of 6"
   expect tab.texts(css(".likeness")) == List.filled(6, "66% hen")
 }
@@ -74,8 +72,7 @@ test "the portrait sets the prop in hand, as it's dressed, beside the hen" {
   tab.click("boot")
   tab.click("hop")
   tab.click("Begin the day")
-  tab.click("Tuck them in")
-  tab.click("End the day")
+  end_the_day_early(tab)
   expect tab.texts(css("figcaption span"))
     == ["The boot green, tall, hops", "The hen brown, feathered, struts"]
 }
@@ -89,8 +86,7 @@ test "a double click begins the last day, and doesn't open the door as well" {
 test "the evening names the chicks that can no longer grow strong, while the day can be tried again" {
   tab = resume_at(dawn_of(4, good_nights: [0, 1, 3, 0, 2, 2]))
   tab.click("Begin the day")
-  tab.click("Tuck them in")
-  tab.click("End the day")
+  end_the_day_early(tab)
   expect tab.texts(css(".caution"))
     == ["Pip and Fig can no longer reach the 3 good nights that it takes to go outdoors."]
   expect tab.is_visible("Try this day again")
@@ -105,8 +101,7 @@ test "only the strong count as ready, and the morning and the ending say why the
   expect tab.texts(css(".leader"))[2] == "Follows the hen (100% match)"
   expect tab.texts(css(".chores b")) == ["2 of 6"]
   expect tab.is_visible("No other chick can go out with her. Open the door.")
-  tab.click("Open the door")
-  wait(13s)
+  open_the_door(tab)
   expect tab.texts(css(".chores b"))[0] == "2 of 6"
   expect tab.has_text(css(".story"), "Dot is too weak. Fig and Moss are not fond enough")
 }
@@ -131,7 +126,8 @@ test "the fifth evening and the sixth day promise no learning" {
   set_time_limit(120s)
   tab = resume_at(dawn_of(4))
   for slowed in ["walks and learns", "walks"] {
-    for step in ["Begin the day", "Tuck them in", "End the day"] { tab.click(step) }
+    tab.click("Begin the day")
+    end_the_day_early(tab)
     expect tab.has_text(css(".story"), "a weary chick {slowed} more slowly the next day.")
     expect tab.texts(css(".parent"))[1] == "No mother yet"
     tab.click("On to morning")
@@ -199,10 +195,7 @@ test "chicks that could go out are left behind if the door opens before they're 
 test "when all six go out, the ending says what becomes of the teapot" {
   set_time_limit(120s)
   tab = resume_at(sixth_dawn(good_nights: [3; 6]))
-  lead_to_the_hen(tab)
-  wait(4s)
-  tab.click("Open the door")
-  wait(13s)
+  play_to_the_ending(tab)
   expect tab.texts(css(".story")) == [
     "Out they go, all six in a line, as if they'd never had any other mother. The teapot is washed and put back on the dresser. It doesn't say anything, but it's very proud.",
   ]

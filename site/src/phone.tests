@@ -1,7 +1,6 @@
 // The page on a small touch screen.
-import json
-import test_tabs { BoundingBox, BrowserTab, css, open_blank_tab, wait }
-import ./player { is_teapot_at }
+import test_tabs { BoundingBox, BrowserTab, css, wait }
+import ./player { is_teapot_at, open_on_a_phone }
 import ./rules/cast { Kind }
 import ./rules/dawn { all_attached_to, dawn_of }
 
@@ -10,12 +9,8 @@ with test_tabs
 data Phone { tab: BrowserTab, width: F64, height: F64 }
 
 fn second_morning(width: Int, height: Int) -> Phone {
-  tab = open_blank_tab()
-  tab.add_touch_screen()
-  tab.resize(width, height)
-  tab.store(:local, "dawn", json.encode(dawn_of(2, minds: all_attached_to(Kind.teapot.own_look))))
-  tab.visit("/")
-  tab.set_frame_rate(4)
+  dawn = dawn_of(2, minds: all_attached_to(Kind.teapot.own_look))
+  tab = open_on_a_phone(width, height, dawn: dawn)
   wait(500ms)
   Phone { tab, width: F64(width), height: F64(height) }
 }

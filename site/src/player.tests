@@ -1,6 +1,6 @@
 // Steps that the page tests share. Places are in the kitchen's own units.
 import json
-import test_tabs { BrowserTab, css, open_tab, wait }
+import test_tabs { BrowserTab, css, open_blank_tab, open_tab, wait }
 import ./rules/broods { Brood }
 import ./rules/dawn { Dawn, all_attached_to, dawn_of }
 import ./rules/days { DayNumber }
@@ -8,10 +8,26 @@ import ./rules/looks { Look }
 
 pub const teapot_red = "#d8402f"
 
-pub fn open_game() -> BrowserTab {
-  tab = open_tab("/")
-  tab.set_frame_rate(4)
+// Every frame of a wait has to be drawn, so 60 a second would make the tests slow. At 4, a frame
+// is 250 ms, which is the longest that the game's clock counts in full. The rate outlasts a reload.
+fn draw_fewer_frames(tab: BrowserTab) { tab.set_frame_rate(4) }
+
+// Tabs share their storage if they're in the same browser.
+pub fn open_game(browser: Str = "tab") -> BrowserTab {
+  tab = open_tab("/", browser: browser)
+  draw_fewer_frames(tab)
   wait(500ms)
+  tab
+}
+
+// Opens the game on a touch screen of this size, at `dawn` if there is one.
+pub fn open_on_a_phone(width: Int, height: Int, dawn: Dawn? = none) -> BrowserTab {
+  tab = open_blank_tab()
+  tab.add_touch_screen()
+  tab.resize(width, height)
+  if dawn is some(saved) { tab.store(:local, "dawn", json.encode(saved)) }
+  tab.visit("/")
+  draw_fewer_frames(tab)
   tab
 }
 
@@ -24,7 +40,6 @@ pub fn resume_at(dawn: Dawn) -> BrowserTab {
   tab = open_game()
   tab.store(:local, "dawn", json.encode(dawn))
   tab.reload()
-  tab.set_frame_rate(4)
   wait(500ms)
   tab
 }
@@ -44,6 +59,25 @@ pub fn click_floor(tab: BrowserTab, x: Int, y: Int) {
   point_at(tab, x, y)
   tab.pointer_down()
   tab.pointer_up()
+}
+
+// With chores left, the page asks first.
+pub fn end_the_day_early(tab: BrowserTab) {
+  tab.click("Tuck them in")
+  tab.click("End the day")
+}
+
+// Opens the door, and waits for the hen to cross the yard and the ending to show.
+pub fn open_the_door(tab: BrowserTab) {
+  tab.click("Open the door")
+  wait(13s)
+}
+
+// Plays day 6 from its morning, and lets the last in line catch up before the door opens.
+pub fn play_to_the_ending(tab: BrowserTab) {
+  lead_to_the_hen(tab)
+  wait(4s)
+  open_the_door(tab)
 }
 
 pub fn lead_to_the_hen(tab: BrowserTab) {

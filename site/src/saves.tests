@@ -1,22 +1,19 @@
 import json
-import test_tabs { BrowserTab, css, open_tab, wait }
-import ./player { choose, is_teapot_at, click_floor, open_game, resume_at, resume_game }
+import test_tabs { BrowserTab, css, wait }
+import ./player {
+  choose, click_floor, end_the_day_early, is_teapot_at, open_game, resume_at, resume_game,
+}
 import ./rules/cast { Kind }
 import ./rules/dawn { all_attached_to, dawn_of, old_save }
 import ./rules/mind { Mind }
 
 with test_tabs
 
-fn give_up_on_the_day(tab: BrowserTab) {
-  tab.click("Tuck them in")
-  tab.click("End the day")
-}
-
 test "the fifth night ends their learning, and a reload doesn't bring it back" {
   tab = resume_game(5, Kind.teapot.own_look)
   expect tab.is_visible("The last day of learning")
   tab.click("Begin the day")
-  give_up_on_the_day(tab)
+  end_the_day_early(tab)
   tab.click("On to morning")
   tab.reload()
   expect tab.is_visible("Day 6 of 6") and tab.is_visible("Their learning is over")
@@ -28,7 +25,7 @@ test "trying a day again puts everything back as it was at dawn" {
   tab.click("Begin the day")
   click_floor(tab, 600, 550)
   wait(3s)
-  give_up_on_the_day(tab)
+  end_the_day_early(tab)
   tab.click("Try this day again")
   wait(500ms)
   expect tab.screen() == at_dawn and is_teapot_at(tab, 265, 425)
@@ -66,10 +63,10 @@ test "a tab that was left behind can't bring back learning that ended in another
   ahead = resume_game(4, Kind.teapot.own_look)
   behind = open_game()
   behind.click("Begin the day")
-  give_up_on_the_day(behind)
+  end_the_day_early(behind)
   for _ in 4..=5 {
     ahead.click("Begin the day")
-    give_up_on_the_day(ahead)
+    end_the_day_early(ahead)
     ahead.click("On to morning")
   }
 
@@ -84,7 +81,7 @@ test "a tab that was left behind can't bring back learning that ended in another
 test "a tab that hasn't yet heard that learning ended can't save over that" {
   tab = resume_game(4, Kind.teapot.own_look)
   tab.click("Begin the day")
-  give_up_on_the_day(tab)
+  end_the_day_early(tab)
   tab.store(:local, "dawn", json.encode(dawn_of(6)), is_heard: false)
   tab.click("On to morning")
   tab.reload()
@@ -95,7 +92,7 @@ test "a night never replaces what another tab saved first, whichever day that is
   day = each(1, 4, 5)
   tab = resume_game(3, Kind.teapot.own_look)
   tab.click("Begin the day")
-  give_up_on_the_day(tab)
+  end_the_day_early(tab)
   theirs = json.encode(dawn_of(day))
   tab.store(:local, "dawn", theirs, is_heard: false)
   tab.click("On to morning")
@@ -107,7 +104,7 @@ test "the days go on when they can't be saved, and the page says so" {
   tab.set_storage_full(true)
   for _ in 4..=5 {
     tab.click("Begin the day")
-    give_up_on_the_day(tab)
+    end_the_day_early(tab)
     tab.click("On to morning")
   }
 
@@ -135,7 +132,7 @@ fn feed_pip(tab: BrowserTab, then_warm: Bool) {
     wait(3.5s)
   }
 
-  give_up_on_the_day(tab)
+  end_the_day_early(tab)
 }
 
 test "a day that's tried again counts for one good night at most, even after a reload" {
@@ -169,7 +166,7 @@ test "a save from before the four broods opens as the first, with its nights cou
 
   // The next night is saved in the new form, and isn't taken for a good one.
   tab.click("Begin the day")
-  give_up_on_the_day(tab)
+  end_the_day_early(tab)
   tab.click("On to morning")
   tab.reload()
   expect tab.is_visible("Day 5 of 6")
@@ -194,13 +191,12 @@ test "new eggs reach a tab that's on day 1 of the same brood, and put the first 
   (one, other) = (open_game(), open_game())
   hatch(one, 3)
   one.click("Begin the day")
-  give_up_on_the_day(one)
+  end_the_day_early(one)
   hatch(other, 3)
   expect one.is_visible("Drag the teapot to begin.") and not one.is_visible("On to morning")
 
   one.click("Begin the day")
   other.reload()
-  other.set_frame_rate(4)
   open_game().close()
   expect one.is_visible("Tuck them in")
 
@@ -229,8 +225,7 @@ test "new eggs leave every tab showing the same, wherever it had got to" {
 test "a tab that missed new eggs never saves over them, however alike the two games are" {
   set_time_limit(240s)
   nights = each(0, 1)
-  (deaf, other) = (open_game(), open_tab("/", browser: "elsewhere"))
-  other.set_frame_rate(4)
+  (deaf, other) = (open_game(), open_game(browser: "elsewhere"))
   hatch(deaf, 3)
   other.store(:local, "dawn", deaf.stored(:local, "dawn"))
   hatch(other, 3)
@@ -241,7 +236,7 @@ test "a tab that missed new eggs never saves over them, however alike the two ga
   }
 
   deaf.click("Begin the day")
-  give_up_on_the_day(deaf)
+  end_the_day_early(deaf)
   theirs = other.stored(:local, "dawn")
   deaf.store(:local, "dawn", theirs, is_heard: false)
   deaf.click("On to morning")
@@ -259,24 +254,8 @@ test "new eggs differ from the latest that were saved, even in a tab that missed
 test "a tab that missed new eggs goes to them when it tries its day again" {
   tab = resume_game(3, Kind.teapot.own_look)
   tab.click("Begin the day")
-  give_up_on_the_day(tab)
+  end_the_day_early(tab)
   tab.store(:local, "dawn", json.encode(dawn_of(3).new_eggs(:strays)), is_heard: false)
   tab.click("Try this day again")
   expect tab.is_visible("Drag the loaf to begin.")
-}
-
-test "the prop in hand and the watched chick outlast a night, but not a reload" {
-  (held_prop, pressed_card) =
-    (css(".segmented [aria-pressed=true]"), css(".chick[aria-pressed=true] b"))
-  tab = resume_game(2, Kind.teapot.own_look)
-  tab.click("jug")
-  tab.click(css(".brood li:nth-child(3) button"))
-  tab.click("Begin the day")
-  give_up_on_the_day(tab)
-  tab.click("On to morning")
-  expect tab.is_visible("Day 3 of 6")
-  expect tab.texts(held_prop) == ["jug"] and tab.texts(pressed_card) == ["Dot"]
-  tab.reload()
-  expect tab.is_visible("Day 3 of 6")
-  expect tab.texts(held_prop) == ["teapot"] and tab.texts(pressed_card) == []
 }

@@ -2,7 +2,10 @@
 import json
 import test_tabs { BrowserTab, becomes_true, css, wait }
 import ./narration { weakness_warning }
-import ./player { hand_over_to_the_hen, lead_to_the_hen, open_game, resume_at }
+import ./player {
+  end_the_day_early, hand_over_to_the_hen, lead_to_the_hen, open_game, open_the_door,
+  play_to_the_ending, resume_at,
+}
 import ./rules/dawn { save_without_a_spare_day, sixth_dawn }
 import ./rules/game { beans_cold_spare_evening }
 
@@ -18,14 +21,6 @@ fn put_to_bed_fed_and_warm(tab: BrowserTab) {
   hand_over_to_the_hen(tab)
   expect becomes_true(100s, () => tab.texts(css(".chores b")) == ["6 of 6", "6 of 6"])
   tab.click("Tuck them in")
-}
-
-// Returns the ending's tallies, of the chicks outdoors and of the nights.
-fn ending(tab: BrowserTab) -> List<Text> {
-  wait(4s)
-  tab.click("Open the door")
-  wait(13s)
-  tab.texts(css(".chores b"))
 }
 
 test "the offer names the chicks with exactly two good nights, and isn't made without one" {
@@ -62,9 +57,8 @@ test "a good spare night lets all six go out, and the tally of nights is out of 
     tab.reload()
   }
 
-  tab.set_frame_rate(4)
-  lead_to_the_hen(tab)
-  expect ending(tab) == ["6 of 6", "4 of 6"]
+  play_to_the_ending(tab)
+  expect tab.texts(css(".chores b")) == ["6 of 6", "4 of 6"]
   tab.click("Hatch another brood")
   expect tab.texts(css(".offer .best"))[0] == "Best: 6 of 6"
 }
@@ -80,8 +74,9 @@ test "a chick that's cold on the spare night gets no other, and stays in" {
   tab = resume_at(game.dawn)
   expect tab.is_visible("Day 6 of 6") and not tab.is_visible(stay_in)
   expect good_nights(tab) == [3, 2, 4, 4, 5, 6]
-  lead_to_the_hen(tab)
-  expect ending(tab) == ["5 of 6", "3 of 6"] and tab.has_text(css(".story"), "Bean is too weak.")
+  play_to_the_ending(tab)
+  expect tab.texts(css(".chores b")) == ["5 of 6", "3 of 6"]
+    and tab.has_text(css(".story"), "Bean is too weak.")
 }
 
 test "the spare night counts once, however often its day is reloaded or tried again" {
@@ -91,7 +86,6 @@ test "the spare night counts once, however often its day is reloaded or tried ag
   tab.click("Begin the day")
   wait(2s)
   tab.reload()
-  tab.set_frame_rate(4)
   for step in ["Try this day again", "On to morning"] {
     expect tab.is_visible("A spare day") and good_nights(tab)[0] == 2
     put_to_bed_fed_and_warm(tab)
@@ -126,7 +120,9 @@ test "a spare day that can't be saved is still played, and only once" {
   tab.set_storage_full(true)
   tab.click(stay_in)
   expect tab.is_visible("A spare day") and tab.screen().contains("couldn't be saved")
-  for step in ["Begin the day", "Tuck them in", "End the day", "On to morning"] { tab.click(step) }
+  tab.click("Begin the day")
+  end_the_day_early(tab)
+  tab.click("On to morning")
   expect tab.is_visible("Day 6 of 6") and not tab.is_visible(stay_in)
 }
 
@@ -135,7 +131,9 @@ test "beginning day 6 passes up the offer, and trying the day again brings it ba
   tab = resume_at(sixth_dawn())
   lead_to_the_hen(tab)
   expect not tab.is_visible(stay_in)
-  expect ending(tab) == ["4 of 6", "3 of 5"]
+  wait(4s)
+  open_the_door(tab)
+  expect tab.texts(css(".chores b")) == ["4 of 6", "3 of 5"]
   tab.click("Try this day again")
   expect tab.is_visible(stay_in)
 }

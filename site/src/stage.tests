@@ -1,5 +1,7 @@
-import test_tabs { BrowserTab, css, open_blank_tab, open_tab, wait }
-import ./player { click_floor, color_at, is_teapot_at, open_game, point_at, resume_at }
+import test_tabs { BrowserTab, css, open_tab, wait }
+import ./player {
+  click_floor, color_at, is_teapot_at, open_game, open_on_a_phone, point_at, resume_at,
+}
 import ./rules/dawn { dawn_of }
 
 with test_tabs
@@ -70,11 +72,7 @@ test "Pip begins by dreaming of something red" {
 }
 
 test "the page fits a phone, where a finger drags the teapot" {
-  tab = open_blank_tab()
-  tab.add_touch_screen()
-  tab.resize(390, 800)
-  tab.visit("/")
-  tab.set_frame_rate(4)
+  tab = open_on_a_phone(390, 800)
   expect not tab.overflows_horizontally(css("html"))
 
   scale = tab.bounding_box(css("#kitchen")).width / 1040.0

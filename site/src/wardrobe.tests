@@ -1,5 +1,5 @@
 import test_tabs { css, wait }
-import ./player { click_floor, color_at, resume_game }
+import ./player { click_floor, color_at, end_the_day_early, resume_game }
 import ./rules/broods { Brood }
 import ./rules/cast { Kind }
 
@@ -45,8 +45,7 @@ test "a walk in a new disguise is remembered the next morning" {
   }
 
   expect tab.texts(css(".chores b"))[0] == "6 of 6"
-  tab.click("Tuck them in")
-  tab.click("End the day")
+  end_the_day_early(tab)
   tab.click("On to morning")
   tab.reload()
   expect tab.texts(css(".likeness")) == List.filled(6, "33% hen")
