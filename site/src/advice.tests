@@ -1,7 +1,7 @@
 // The advice, as it's read by a player who does what it says.
 import ./narration { advice, chores, fitting_report }
 import ./rules/cast { ChickId, Kind, chick_ids, chick_look, chick_names, props }
-import ./rules/dawn { Dawn, SpareDay, all_attached_to, dawn_of }
+import ./rules/dawn { Dawn, all_attached_to, dawn_of, spare_if_sixth }
 import ./rules/days { DayNumber }
 import ./rules/farmer { pass_time }
 import ./rules/game { Game, feed_and_warm }
@@ -116,10 +116,6 @@ fn dot_among_the_loafs(day: DayNumber, teapot: Look) -> Game {
   game.play(:wake)
   feed_and_warm(edit game)
   game
-}
-
-fn spare_if_sixth(day: DayNumber) -> SpareDay {
-  if day == 6 { :today } else { :unused }
 }
 
 test "a chick that's behind another is taken to the rug with it, and named even on the spare day" {

@@ -1,7 +1,7 @@
 import json
 import ./advice { grain, rug }
 import ./rules/broods { any_brood }
-import ./rules/dawn { Dawn, all_attached_to, dawn_of, sixth_dawn }
+import ./rules/dawn { Dawn, all_attached_to, dawn_of, sixth_dawn, spare_if_sixth }
 import ./rules/days { DayNumber }
 import ./rules/farmer { do_chores, gentle_disguises, pass_time, raised_until, starved_until }
 import ./rules/game { feed_and_warm }
@@ -211,7 +211,7 @@ test "the spare evening doesn't talk of learning to come, as the fourth does" {
 
 test "an evening says that the weary will learn more slowly just if they can learn next morning" {
   day = each(2..=6)
-  var game = Game(dawn_of(day, spare_day: if day == 6 { :today } else { :unused }))
+  var game = Game(dawn_of(day, spare_day: spare_if_sixth(day)))
   game.play(:wake)
   game.play(:tuck_in)
   report = bedtime_report(game)

@@ -30,6 +30,11 @@ pub fn dawn_of(
   }
 }
 
+// The sixth day ends in a night only if it's the spare one.
+pub fn spare_if_sixth(day: DayNumber) -> SpareDay {
+  if day == 6 { :today } else { :unused }
+}
+
 pub fn all_attached_to(mother: Look) -> PerChick<Mind> {
   List.filled(brood_size, Mind.attached_to(mother))
 }

@@ -133,7 +133,7 @@ test "the odd couple can be won" {
   expect raise(:odd_couple, changes).phase == all_out
 }
 
-test "the three pairs can be won, with the ticket's changes" {
+test "the three pairs can be won" {
   changes: List<Change> = [
     (2, :teapot, Look(:red, :feathered, :glide)),
     (2, :loaf, Look(:brown, :feathered, :hop)),
