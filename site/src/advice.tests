@@ -3,7 +3,7 @@ import ./narration { advice, chores, fitting_report }
 import ./rules/cast { ChickId, Kind, chick_ids, chick_look, chick_names, props }
 import ./rules/dawn { Dawn, all_attached_to, dawn_of, spare_if_sixth }
 import ./rules/days { DayNumber }
-import ./rules/farmer { pass_time }
+import ./rules/farmer { pass_time, percent, place_of, walk_round }
 import ./rules/game { Game, feed_and_warm }
 import ./rules/looks { Color, Look, Motion, Shape }
 import ./rules/mind { Mind }
@@ -19,19 +19,6 @@ const bed = "Full, warm and sure of their mother. Time for bed."
 const bean: ChickId = 1
 const dot: ChickId = 2
 const fig: ChickId = 3
-
-fn percent(game: Game, chick: ChickId, kind: Kind) -> Int {
-  game.kitchen.minds[chick].percent(game.kitchen.look_of(:thing(kind)))
-}
-
-// Walks a prop round and round, near where it stands.
-fn walk_about(edit game: Game, prop: Kind, time: Duration) {
-  center = game.kitchen.thing(prop)?.body.position else panic("a prop never leaves")
-  for ms in 0..time.ms() by 50 {
-    game.play(:send(prop, center + Vector.at_angle(F64(ms) / 300.0, 30.0)))
-    game.play(:pass(50))
-  }
-}
 
 test "a chick knows its leader by heart only at a 100% match" {
   (match_percent, by_heart, words) = each((95, 5, walk), (99, 5, walk), (100, 6, bed))
@@ -94,7 +81,7 @@ test "a chick that prefers another to every prop is named, once the rest are see
   make_changes(edit game, strays_changes)
   game.play(:wake)
   pass_time(edit game, 50s)
-  walk_about(edit game, :loaf, 15s)
+  walk_round(edit game, :loaf, place_of(game, :loaf), 15s)
   expect chick_ids.map(chick => leader_percent(game.kitchen, chick) else 0)
     == [100, 100, 66, 100, 100, 100]
   expect props.map(prop => percent(game, dot, prop)) == [62, 62, 62, 0]
@@ -142,7 +129,7 @@ test "a chick that likes the head of its line as much as it does another chick g
   game.play(:wake)
   feed_and_warm(edit game)
   expect game.kitchen.lines.leaders[dot] is some(:chick(_)) and advice(game) == walk
-  walk_about(edit game, :teapot, 11s)
+  walk_round(edit game, :teapot, place_of(game, :teapot), 11s)
   expect percent(game, dot, :teapot) == 100
 }
 
@@ -188,7 +175,7 @@ test "whenever the advice asks for a walk, walking a prop that leads a line teac
   heads = props.filter(prop => chick_ids.any(chick => game.kitchen.lines.head(chick) == some(prop)))
   expect heads.any(prop => {
     var walked = copy game
-    walk_about(edit walked, prop, 2s)
+    walk_round(edit walked, prop, place_of(game, prop), 2s)
     walked.kitchen.minds != game.kitchen.minds
   })
 }

@@ -3,29 +3,16 @@
 import ./broods { Brood }
 import ./cast { ChickId, Kind, chick_ids, props }
 import ./dawn { Dawn }
-import ./farmer { pass_time }
+import ./farmer { circling, pass_time, percent, place_of, step_toward }
 import ./game { Game, Phase }
 import ./looks { Look }
 import ./room { hearth, nest }
 import ./vector { Vector }
 
-fn place_of(game: Game, prop: Kind) -> Vector {
-  game.kitchen.thing(prop)?.body.position else panic("a prop never leaves")
-}
-
-fn percent(game: Game, chick: ChickId, prop: Kind) -> Int {
-  game.kitchen.minds[chick].percent(game.kitchen.look_of(:thing(prop)))
-}
-
 fn favorite(game: Game, chick: ChickId) -> Kind {
   leader = game.kitchen.lines.leaders[chick]
   props.max_by(prop => (percent(game, chick, prop), leader == some(:thing(prop))))
     else panic("there are four props")
-}
-
-fn step_toward(edit game: Game, prop: Kind, goal: Vector) {
-  game.play(:send(prop, game.kitchen.floor.room.walk(place_of(game, prop), goal, 6.0)))
-  game.play(:pass(50))
 }
 
 // Takes a step toward the goal with the chick's favorite prop, or else goes back for the chick.
@@ -35,11 +22,6 @@ fn coax(edit game: Game, chick: ChickId, goal: Vector) {
   is_behind = game.kitchen.lines.leaders[chick] == some(:thing(prop))
     and place.distance_to(place_of(game, prop)) < 250.0
   step_toward(edit game, prop, if is_behind { goal } else { place })
-}
-
-// A place that goes round and round another as the day goes on.
-fn circling(game: Game, center: Vector) -> Vector {
-  center + Vector.at_angle(F64(game.elapsed_ms) / 500.0, 55.0)
 }
 
 fn nearest_grain(game: Game, chick: ChickId) -> Vector {
