@@ -1,6 +1,6 @@
 // The advice, as it's read by a player who does what it says.
 import ./narration { advice, chores, fitting_report }
-import ./rules/cast { ChickId, Kind, chick_ids, chick_look, chick_names, props }
+import ./rules/cast { ChickId, chick_ids, chick_look, chick_names, plain, props }
 import ./rules/dawn { Dawn, all_attached_to, dawn_of, spare_if_sixth }
 import ./rules/days { DayNumber }
 import ./rules/farmer { pass_time, percent, place_of, walk_round }
@@ -24,7 +24,7 @@ test "a chick knows its leader by heart only at a 100% match" {
   (match_percent, by_heart, words) = each((95, 5, walk), (99, 5, walk), (100, 6, bed))
   brown = Look(:brown, :round, :glide)
   var minds = all_attached_to(brown)
-  minds[dot] = Mind.attached_to(Kind.teapot.own_look)
+  minds[dot] = Mind.attached_to(plain(:teapot))
   while minds[dot].percent(brown) < match_percent { minds[dot].watch(brown, 50) }
   var game = Game(dawn_of(3, minds: minds, teapot: brown))
   expect fitting_report(game, :teapot).starts_with("They know this look by heart")
@@ -97,7 +97,7 @@ test "a chick that prefers another to every prop is named, once the rest are see
 
 // Dot knows a white, round, hopping mother, and the rest follow the loaf.
 fn dot_among_the_loafs(day: DayNumber, teapot: Look) -> Game {
-  var minds = all_attached_to(Kind.loaf.own_look)
+  var minds = all_attached_to(plain(:loaf))
   minds[dot] = Mind.attached_to(Look(:white, :round, :hop))
   var game = Game(dawn_of(day, minds: minds, teapot: teapot, spare_day: spare_if_sixth(day)))
   game.play(:wake)
@@ -108,7 +108,7 @@ fn dot_among_the_loafs(day: DayNumber, teapot: Look) -> Game {
 test "a chick that's behind another is taken to the rug with it, and named even on the spare day" {
   (day, ending) =
     each((3, "A chick learns nothing from another chick."), (6, "Full and warm. Time for bed."))
-  var game = dot_among_the_loafs(day, Kind.teapot.own_look)
+  var game = dot_among_the_loafs(day, plain(:teapot))
   expect advice(game)
     == "Dot has gone after Fig. Nothing of yours looks enough like its mother today. {ending}"
   feed_and_warm(edit game, cold: [dot])
@@ -151,7 +151,7 @@ data Setup { teapot: CloseLook, is_the_loafs: Bool, steps_away: Int where 0 <= i
 
 fn drawn_game(day: DayNumber, setup: Setup, oddities: [Oddity]) -> Game {
   teapot = close_looks[setup.teapot]
-  var minds = all_attached_to(if setup.is_the_loafs { Kind.loaf.own_look } else { teapot })
+  var minds = all_attached_to(if setup.is_the_loafs { plain(:loaf) } else { teapot })
   for odd in oddities {
     minds[odd.chick] = Mind.attached_to(close_looks[odd.mother])
     for _ in 0..odd.steps { minds[odd.chick].watch(close_looks[odd.lesson], 50) }

@@ -1,6 +1,6 @@
 import test_tabs { BrowserTab, css, wait }
 import ./player { open_game, resume_game }
-import ./rules/cast { Kind }
+import ./rules/cast { plain }
 
 with test_tabs
 
@@ -30,7 +30,7 @@ test "the help opens at its title, even after it was scrolled down and closed" {
 
 test "each dialog opens with its title in view, at any size" {
   set_time_limit(240s)
-  tab = resume_game(2, Kind.teapot.own_look)
+  tab = resume_game(2, plain(:teapot))
   tab.click("Begin the day")
   for (width, height) in [
     (320, 320), (320, 568), (390, 844), (667, 375), (1280, 300), (1280, 800),

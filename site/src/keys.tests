@@ -1,5 +1,6 @@
 import test_tabs { css, wait }
 import ./player { click_floor, end_the_day_early, is_teapot_at, open_game, resume_game }
+import ./rules/cast { plain }
 
 with test_tabs
 
@@ -47,7 +48,7 @@ test "a paused day can be tried again, and the new one isn't paused" {
 }
 
 test "a pause doesn't outlast a day that's ended during it" {
-  tab = resume_game(2, Kind.teapot.own_look)
+  tab = resume_game(2, plain(:teapot))
   tab.click("Begin the day")
   tab.press("p")
   expect tab.is_visible("Paused")
@@ -60,7 +61,7 @@ test "the keyboard can find out a color's name, and what a chick needs" {
     (css("[aria-label=brown]"), "brown"),
     (css(".brood li:first-child button"), "Hungry, Cold"),
   )
-  tab = resume_game(2, Kind.teapot.own_look)
+  tab = resume_game(2, plain(:teapot))
   tab.press_in(target, "tab")
   tab.press("shift+tab")
   wait(500ms)
@@ -68,7 +69,7 @@ test "the keyboard can find out a color's name, and what a chick needs" {
 }
 
 test "no screen has a tooltip that the focus can't get to" {
-  tab = resume_game(2, Kind.teapot.own_look)
+  tab = resume_game(2, plain(:teapot))
   for step in ["Begin the day", "Tuck them in", "End the day", "On to morning", "How to play"] {
     tab.click(step)
     expect tab.count(css("[data-tip]")) > 0

@@ -1,6 +1,7 @@
 import json
 import ./advice { grain, rug }
 import ./rules/broods { any_brood }
+import ./rules/cast { brown_hen, plain }
 import ./rules/dawn { Dawn, all_attached_to, dawn_of, sixth_dawn, spare_if_sixth }
 import ./rules/days { DayNumber }
 import ./rules/farmer { do_chores, gentle_disguises, pass_time, raised_until, starved_until }
@@ -40,16 +41,15 @@ test "the bedtime report tells the hungry from the cold" {
 }
 
 test "the fitting report says who would be left out" {
-  minds =
-    chick_ids.map(id => Mind.attached_to((if id < 4 { Kind.cat } else { Kind.mouse }).own_look))
+  minds = chick_ids.map(id => Mind.attached_to(plain(if id < 4 { :cat } else { :mouse })))
   expect fitting_report(Game(dawn_of(1, minds: minds)), :jug)
     == "Moss and Tuck will trust the jug like this, but Pip, Bean, Dot and Fig won't."
 }
 
 test "the last evening of learning names the chicks that aren't ready" {
   expect outlook(raised_until(5, gentle_disguises)).starts_with("Every one")
-  var minds = all_attached_to(Kind.hen.own_look)
-  minds[3] = Mind.attached_to(Kind.goose.own_look)
+  var minds = all_attached_to(brown_hen)
+  minds[3] = Mind.attached_to(plain(:goose))
   dawn = dawn_of(5, minds: minds)
   expect outlook(Game(dawn)).ends_with("for good. Fig won't go outdoors with the hen.")
   expect outlook(Game(Dawn.first(:teapots_own))).starts_with("There are 4 more days")
@@ -75,8 +75,8 @@ test "a day can be played and told, whatever pictures its save holds" (
     json.encode(mind).replace(`"days_left":` + "{mind.days_left}", `"days_left":` + "{6 - day}")
   })
 
-  plain = dawn_of(day, brood: brood)
-  save = json.encode(plain).replace(json.encode(plain.minds), "[{odd_minds.join(",")}]")
+  usual = dawn_of(day, brood: brood)
+  save = json.encode(usual).replace(json.encode(usual.minds), "[{odd_minds.join(",")}]")
   var game = Game(json.decode<Dawn>(save))
   expect chick_ids.all(chick => game.kitchen.minds[chick].picture == minds[chick].picture)
   game.play(:wake)
@@ -143,7 +143,7 @@ test "a brood that's never fed is warned on the fourth evening, and told on the 
 
 // Pip and Bean can go out. Dot is too weak, Fig and Moss aren't fond enough, and Tuck is neither.
 pub fn mixed_brood() -> Dawn {
-  (blue, brown) = (Brood.three_pairs.hen, Brood.teapots_own.hen)
+  (blue, brown) = (Brood.three_pairs.hen, brown_hen)
   minds = [blue, blue, blue, brown, brown, brown].map(mother => Mind.attached_to(mother))
   dawn_of(6, minds: minds, teapot: blue, brood: :three_pairs, good_nights: [3, 5, 2, 3, 5, 0])
 }
@@ -154,7 +154,7 @@ const mixed_reasons = "Dot is too weak. Fig and Moss are not fond enough of the 
 test "the last morning names those that can't go out, and why" {
   expect morning_story(Game(mixed_brood()))
     .ends_with("when they're hers. Not all of them can go out. {mixed_reasons}")
-  expect morning_story(Game(dawn_of(6, minds: all_attached_to(Brood.teapots_own.hen))))
+  expect morning_story(Game(dawn_of(6, minds: all_attached_to(brown_hen))))
     .ends_with("when they're hers.")
 }
 
@@ -163,7 +163,7 @@ test "the ending says why each chick stayed in" {
   expect epilogue(kitchen, [0, 1]).ends_with("crockery. {mixed_reasons}")
   expect epilogue(kitchen, [1])
     .ends_with("crockery. {mixed_reasons} Pip could have gone, but didn't keep up with the hen.")
-  expect epilogue(Kitchen(dawn_of(6, minds: all_attached_to(Brood.teapots_own.hen))), [])
+  expect epilogue(Kitchen(dawn_of(6, minds: all_attached_to(brown_hen))), [])
     .ends_with("crockery. All six could have gone, but didn't keep up with the hen.")
 }
 
@@ -187,7 +187,7 @@ test "the spare day's advice sends the fed to the rug, and the player after a st
   var game = Game(sixth_dawn(spare_day: :today))
   feed_and_warm(edit game, cold: chick_ids)
   expect advice(game) == rug
-  expect advice(spare_day_for(all_attached_to(Kind.wool.own_look)))
+  expect advice(spare_day_for(all_attached_to(plain(:wool))))
     == "Pip has gone after Bean. Nothing of yours looks enough like its mother today."
 }
 

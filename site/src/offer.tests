@@ -5,7 +5,7 @@ import ./player {
   resume_game,
 }
 import ./rules/broods { Brood }
-import ./rules/cast { Kind }
+import ./rules/cast { plain }
 import ./rules/dawn { Dawn, all_attached_to, dawn_of }
 import ./rules/looks { Look }
 import ./rules/results { Results }
@@ -34,7 +34,7 @@ test "a first visit begins the first brood, and starting over offers all four" {
 
 test "the offer warns of an unfinished game, stops it meanwhile, and changes nothing if cancelled" {
   by_key = each(false, true)
-  tab = resume_game(3, Kind.teapot.own_look)
+  tab = resume_game(3, plain(:teapot))
   tab.click("Begin the day")
   click_floor(tab, 600, 400)
   wait(1.5s)
@@ -50,7 +50,7 @@ test "the offer warns of an unfinished game, stops it meanwhile, and changes not
 
 test "choosing hatches new eggs, even of the same brood, and a reload keeps them" {
   (number, title, eggs) = each((2, "The Odd Couple", 4), (3, "The Three Pairs", 0))
-  tab = resume_game(4, Kind.teapot.own_look, brood: :odd_couple)
+  tab = resume_game(4, plain(:teapot), brood: :odd_couple)
   tab.click("Start over")
   choose(tab, number)
   for _ in 0..2 {
@@ -134,7 +134,7 @@ test "an ending with nobody outdoors is a result, and replaces none that another
     (Brood.strays, ["0 of 6", unfinished, unfinished, "5 of 6"]),
     (Brood.teapots_own, ["5 of 6", unfinished, unfinished, unfinished]),
   )
-  tab = resume_game(6, Kind.teapot.own_look)
+  tab = resume_game(6, plain(:teapot))
   tab.click("Begin the day")
   wait(1s)
   var theirs = Results()
@@ -147,7 +147,7 @@ test "an ending with nobody outdoors is a result, and replaces none that another
 
 test "an ending that can't be saved still shows, and the page says so" {
   set_time_limit(120s)
-  tab = resume_game(6, Kind.teapot.own_look)
+  tab = resume_game(6, plain(:teapot))
   tab.set_storage_full(true)
   tab.click("Begin the day")
   wait(1s)

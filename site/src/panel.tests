@@ -4,7 +4,7 @@ import ./player {
   choose, click_floor, color_at, end_the_day_early, lead_to_the_hen, open_game, open_the_door,
   play_to_the_ending, resume_at, resume_game,
 }
-import ./rules/cast { Kind }
+import ./rules/cast { brown_hen, plain }
 import ./rules/dawn { Dawn, SpareDay, all_attached_to, dawn_of, sixth_dawn }
 import ./rules/looks { Look }
 import ./rules/mind { Mind }
@@ -40,7 +40,7 @@ test "ending a day early asks first, and the clock waits for the answer" {
 }
 
 test "a brood that loves a hen-shaped teapot goes over to the hen, and out into the yard" {
-  tab = resume_game(6, Kind.hen.own_look)
+  tab = resume_game(6, brown_hen)
   lead_to_the_hen(tab)
 
   // The barrel hides the teapot from the last in line for a while.
@@ -68,7 +68,7 @@ test "chicks that only half know the hen stay in, and learn no more" {
 }
 
 test "the portrait sets the prop in hand, as it's dressed, beside the hen" {
-  tab = resume_game(2, Kind.teapot.own_look)
+  tab = resume_game(2, plain(:teapot))
   tab.click("boot")
   tab.click("hop")
   tab.click("Begin the day")
@@ -78,7 +78,7 @@ test "the portrait sets the prop in hand, as it's dressed, beside the hen" {
 }
 
 test "a double click begins the last day, and doesn't open the door as well" {
-  tab = resume_game(6, Kind.hen.own_look)
+  tab = resume_game(6, brown_hen)
   tab.double_click("Begin the day")
   expect tab.is_visible("Open the door")
 }
@@ -153,7 +153,7 @@ test "the page speaks of learning just while there's some left, whatever is in h
 
   // Pip knows the teapot by heart, Bean half knows the jug, and the rest have no mother.
   var minds = Dawn.first(:teapots_own).minds
-  minds[1] = Mind.attached_to(Kind.mouse.own_look)
+  minds[1] = Mind.attached_to(plain(:mouse))
   tab = resume_at(dawn_of(day, minds: minds, spare_day: spare_day))
   for step in ["teapot", "jug", "loaf", "boot", "Begin the day", "Tuck them in", "End the day"] {
     if not tab.is_visible(step) { continue }
@@ -163,7 +163,7 @@ test "the page speaks of learning just while there's some left, whatever is in h
 }
 
 test "the fourth day has two days of learning left, and its evening has one more" {
-  tab = resume_game(4, Kind.teapot.own_look)
+  tab = resume_game(4, plain(:teapot))
   expect tab.is_visible("2 days of learning left")
   expect tab.count(css(".learning i")) == 5 and tab.count(css(".learning .spent")) == 3
   tab.click("Begin the day")
@@ -202,7 +202,7 @@ test "when all six go out, the ending says what becomes of the teapot" {
 }
 
 test "a chick whose mother looks just like a chick knows the one that it follows by heart" {
-  var minds = all_attached_to(Kind.teapot.own_look)
+  var minds = all_attached_to(plain(:teapot))
   minds[2] = Mind.attached_to(Look(:yellow, :round, :hop))
   tab = resume_at(dawn_of(3, minds: minds))
   tab.click("Begin the day")

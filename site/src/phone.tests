@@ -1,7 +1,7 @@
 // The page on a small touch screen.
 import test_tabs { BoundingBox, BrowserTab, css, wait }
 import ./player { is_teapot_at, open_on_a_phone }
-import ./rules/cast { Kind }
+import ./rules/cast { plain }
 import ./rules/dawn { all_attached_to, dawn_of }
 
 with test_tabs
@@ -9,7 +9,7 @@ with test_tabs
 data Phone { tab: BrowserTab, width: F64, height: F64 }
 
 fn second_morning(width: Int, height: Int) -> Phone {
-  dawn = dawn_of(2, minds: all_attached_to(Kind.teapot.own_look))
+  dawn = dawn_of(2, minds: all_attached_to(plain(:teapot)))
   tab = open_on_a_phone(width, height, dawn: dawn)
   wait(500ms)
   Phone { tab, width: F64(width), height: F64(height) }

@@ -3,14 +3,14 @@ import test_tabs { BrowserTab, css, wait }
 import ./player {
   choose, click_floor, end_the_day_early, is_teapot_at, open_game, resume_at, resume_game,
 }
-import ./rules/cast { Kind }
+import ./rules/cast { plain }
 import ./rules/dawn { all_attached_to, dawn_of, old_save }
 import ./rules/mind { Mind }
 
 with test_tabs
 
 test "the fifth night ends their learning, and a reload doesn't bring it back" {
-  tab = resume_game(5, Kind.teapot.own_look)
+  tab = resume_game(5, plain(:teapot))
   expect tab.is_visible("The last day of learning")
   tab.click("Begin the day")
   end_the_day_early(tab)
@@ -20,7 +20,7 @@ test "the fifth night ends their learning, and a reload doesn't bring it back" {
 }
 
 test "trying a day again puts everything back as it was at dawn" {
-  tab = resume_game(2, Kind.teapot.own_look)
+  tab = resume_game(2, plain(:teapot))
   at_dawn = tab.screen()
   tab.click("Begin the day")
   click_floor(tab, 600, 550)
@@ -32,7 +32,7 @@ test "trying a day again puts everything back as it was at dawn" {
 }
 
 test "starting over asks first, and then forgets the saved brood" {
-  tab = resume_game(3, Kind.teapot.own_look)
+  tab = resume_game(3, plain(:teapot))
   tab.click("Start over")
   tab.click("Cancel")
   expect tab.is_visible("3 days of learning left")
@@ -60,7 +60,7 @@ test "a save for the last day that has learning left gives a new game" {
 
 test "a tab that was left behind can't bring back learning that ended in another" {
   set_time_limit(120s)
-  ahead = resume_game(4, Kind.teapot.own_look)
+  ahead = resume_game(4, plain(:teapot))
   behind = open_game()
   behind.click("Begin the day")
   end_the_day_early(behind)
@@ -79,7 +79,7 @@ test "a tab that was left behind can't bring back learning that ended in another
 }
 
 test "a tab that hasn't yet heard that learning ended can't save over that" {
-  tab = resume_game(4, Kind.teapot.own_look)
+  tab = resume_game(4, plain(:teapot))
   tab.click("Begin the day")
   end_the_day_early(tab)
   tab.store(:local, "dawn", json.encode(dawn_of(6)), is_heard: false)
@@ -90,7 +90,7 @@ test "a tab that hasn't yet heard that learning ended can't save over that" {
 
 test "a night never replaces what another tab saved first, whichever day that is" {
   day = each(1, 4, 5)
-  tab = resume_game(3, Kind.teapot.own_look)
+  tab = resume_game(3, plain(:teapot))
   tab.click("Begin the day")
   end_the_day_early(tab)
   theirs = json.encode(dawn_of(day))
@@ -100,7 +100,7 @@ test "a night never replaces what another tab saved first, whichever day that is
 }
 
 test "the days go on when they can't be saved, and the page says so" {
-  tab = resume_game(4, Kind.teapot.own_look)
+  tab = resume_game(4, plain(:teapot))
   tab.set_storage_full(true)
   for _ in 4..=5 {
     tab.click("Begin the day")
@@ -114,7 +114,7 @@ test "the days go on when they can't be saved, and the page says so" {
 }
 
 test "new eggs in one tab are new eggs in all" {
-  (one, other) = (resume_game(3, Kind.teapot.own_look), open_game())
+  (one, other) = (resume_game(3, plain(:teapot)), open_game())
   one.click("Start over")
   choose(one, 2)
   wait(500ms)
@@ -138,8 +138,8 @@ fn feed_pip(tab: BrowserTab, then_warm: Bool) {
 test "a day that's tried again counts for one good night at most, even after a reload" {
   set_time_limit(120s)
   (is_warm, nights) = each((true, 2), (false, 1))
-  var minds = all_attached_to(Kind.boot.own_look)
-  minds[0] = Mind.attached_to(Kind.teapot.own_look)
+  var minds = all_attached_to(plain(:boot))
+  minds[0] = Mind.attached_to(plain(:teapot))
   tab = resume_at(dawn_of(3, minds: minds, good_nights: [1, 0, 0, 0, 0, 0]))
   feed_pip(tab, true)
   expect tab.attribute(css(".brood li:first-child button"), "data-tip") == some("Fed, Warm")
@@ -252,7 +252,7 @@ test "new eggs differ from the latest that were saved, even in a tab that missed
 }
 
 test "a tab that missed new eggs goes to them when it tries its day again" {
-  tab = resume_game(3, Kind.teapot.own_look)
+  tab = resume_game(3, plain(:teapot))
   tab.click("Begin the day")
   end_the_day_early(tab)
   tab.store(:local, "dawn", json.encode(dawn_of(3).new_eggs(:strays)), is_heard: false)

@@ -1,12 +1,13 @@
 import test_tabs { css }
 import ./player { end_the_day_early, resume_game }
+import ./rules/cast { plain }
 
 with test_tabs
 
 test "the prop in hand and the watched chick outlast a night, but not a reload" {
   (held_prop, pressed_card) =
     (css(".segmented [aria-pressed=true]"), css(".chick[aria-pressed=true] b"))
-  tab = resume_game(2, Kind.teapot.own_look)
+  tab = resume_game(2, plain(:teapot))
   tab.click("jug")
   tab.click(css(".brood li:nth-child(3) button"))
   tab.click("Begin the day")

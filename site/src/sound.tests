@@ -1,6 +1,6 @@
 import test_tabs { becomes_true, css, wait }
 import ./player { hand_over_to_the_hen, open_game, resume_at, resume_game }
-import ./rules/cast { Kind }
+import ./rules/cast { plain }
 import ./rules/dawn { sixth_dawn }
 
 test "the sound stays off after a reload" with test_tabs {
@@ -40,7 +40,7 @@ test "there's no sound while the game is muted or stands still, and it comes bac
     with test_tabs, Speaker = Earplugs {} {
   set_time_limit(120s)
   hush = each(Hush.hidden, Hush.muted, Hush.paused, Hush.helping, Hush.asking, Hush.morning)
-  tab = resume_game(2, Kind.teapot.own_look)
+  tab = resume_game(2, plain(:teapot))
   if hush != :morning { tab.click("Begin the day") }
   match hush {
     :hidden => tab.hide()

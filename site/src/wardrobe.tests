@@ -1,12 +1,12 @@
 import test_tabs { css, wait }
 import ./player { click_floor, color_at, end_the_day_early, resume_game }
 import ./rules/broods { Brood }
-import ./rules/cast { Kind }
+import ./rules/cast { plain }
 
 with test_tabs
 
 test "one change is trusted, two are too many, and a third isn't allowed" {
-  tab = resume_game(2, Kind.teapot.own_look)
+  tab = resume_game(2, plain(:teapot))
   tab.click("brown")
   expect tab.is_visible("1 change left today")
   expect tab.texts(css(".advice")) == ["All six will trust the teapot like this."]
@@ -26,7 +26,7 @@ test "one change is trusted, two are too many, and a third isn't allowed" {
 }
 
 test "a costume is drawn on the prop, in its color" {
-  tab = resume_game(2, Kind.teapot.own_look)
+  tab = resume_game(2, plain(:teapot))
   tab.click("tall")
   tab.click("green")
   wait(500ms)
@@ -35,7 +35,7 @@ test "a costume is drawn on the prop, in its color" {
 
 test "a walk in a new disguise is remembered the next morning" {
   set_time_limit(120s)
-  tab = resume_game(3, Kind.teapot.own_look)
+  tab = resume_game(3, plain(:teapot))
   tab.click("brown")
   tab.click("Begin the day")
   expect tab.texts(css(".chores b"))[0] == "0 of 6"
@@ -63,7 +63,7 @@ test "the wardrobe marks this brood's hen, who is drawn in her color" {
     (Brood.three_pairs, "blue", "strut", "#4f86c6"),
     (Brood.strays, "white", "hop", "#fbf8f1"),
   )
-  tab = resume_game(5, Kind.teapot.own_look, brood: brood)
+  tab = resume_game(5, plain(:teapot), brood: brood)
   expect tab.count(css(".hens")) == 3
   expect [color, "feathered", motion].all(mark => tab.count(css(".hens[aria-label={mark}]")) == 1)
   expect color_at(tab, 806, 243) == dye

@@ -22,13 +22,14 @@ table top_of(prop: Kind) -> F64 {
 }
 
 pub fn draw_prop(pen: Pen, prop: Kind, look: Look, gait: Gait) {
-  costume = if look.shape == prop.own_look.shape { none } else { some(look.shape) }
+  own_look = prop.own_look else panic("every prop has a look of its own")
+  costume = if look.shape == own_look.shape { none } else { some(look.shape) }
   draw_gear(pen, look.motion, gait)
   pen.at(0.0, -gear_height, () => {
     if costume is some(shape) { draw_costume_back(pen, shape, look.color) }
-    draw_handles(pen, prop)
+    draw_handles(pen, prop, paint(own_look.color))
     pen.shape(outline(prop), paint(look.color))
-    if look.color == prop.own_look.color {
+    if look.color == own_look.color {
       draw_markings(pen, prop)
     } else {
       draw_stitches(pen, prop, look.color)
@@ -52,8 +53,7 @@ fn draw_gear(pen: Pen, motion: Motion, gait: Gait) {
 }
 
 // These stick out of any cozy, so a prop can still be told by its own color.
-fn draw_handles(pen: Pen, prop: Kind) {
-  color = paint(prop.own_look.color)
+fn draw_handles(pen: Pen, prop: Kind, color: Str) {
   match prop {
     :teapot => {
       pen.tube("M-22 -30c-22 -8 -22 24 0 20", color, 4.0)

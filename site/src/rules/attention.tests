@@ -1,11 +1,13 @@
-import ./cast { Kind, chick_look }
+import ./broods { Brood }
+import ./cast { Kind, brown_hen, chick_look, plain }
 import ./room { Furniture }
 
 // These scenes are all along one line, which a barrel blocks between 358 and 442.
 fn at(x: Int) -> Vector { Vector(F64(x), 400.0) }
 
 fn still(kind: Kind, x: Int) -> Figure {
-  Figure { who: :thing(kind), position: at(x), look: kind.own_look, is_moving: false }
+  look = Brood.teapots_own.look_of(kind)
+  Figure { who: :thing(kind), position: at(x), look, is_moving: false }
 }
 
 fn moving(kind: Kind, x: Int) -> Figure { Figure { ..still(kind, x), is_moving: true } }
@@ -24,7 +26,7 @@ fn leaders(view: Scene, parent: Look, last: Following = Following()) -> [Who?; b
   view.choose_leaders(List.filled(brood_size, Mind.attached_to(parent)), last).leaders
 }
 
-const teapot = Kind.teapot.own_look
+const teapot = plain(:teapot)
 
 test "a chick follows the likest thing that it sees, however near or lively the others are" {
   things = [moving(:cat, 290), moving(:wool, 250)]
@@ -42,7 +44,7 @@ test "chicks that only see each other make a line, and not a ring" {
 }
 
 test "a tie goes to what's moving, then to the last leader, then to the nearest" {
-  hen = Kind.hen.own_look
+  hen = brown_hen
   double = Figure { ..still(:teapot, 100), look: hen }
   var last = Following()
   last.follow(0, :thing(:teapot))

@@ -39,6 +39,4 @@ pub table farewell(brood: Brood) -> Str {
 }
 
 // How a thing looks in this brood's kitchen, before any disguise.
-pub fn Brood.look_of(self, kind: Kind) -> Look {
-  if kind == :hen { @hen } else { kind.own_look }
-}
+pub fn Brood.look_of(self, kind: Kind) -> Look { kind.own_look else @hen }

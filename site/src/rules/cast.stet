@@ -9,9 +9,9 @@ pub const chick_ids: List<ChickId> = [0, 1, 2, 3, 4, 5]
 pub const chick_names: List<Text> = ["Pip", "Bean", "Dot", "Fig", "Moss", "Tuck"]
 pub const chick_look = Look(:yellow, :round, :hop)
 
-// The player moves and dresses the props. The rest go their own way. Each brood has a hen of its
-// own in place of this one, so ask the brood how she looks.
-pub table Kind | label: Str     | is_prop: Bool | own_look: Look {
+// The player moves and dresses the props. The rest go their own way. The hen has no look of her
+// own, since each brood has a different one.
+pub table Kind | label: Str     | is_prop: Bool | own_look: Look? {
   teapot       | "teapot"       | true          | Look(:red, :round, :glide)
   jug          | "jug"          | true          | Look(:blue, :tall, :wobble)
   loaf         | "loaf"         | true          | Look(:brown, :long, :hop)
@@ -20,7 +20,7 @@ pub table Kind | label: Str     | is_prop: Bool | own_look: Look {
   mouse        | "tin mouse"    | false         | Look(:blue, :round, :wobble)
   wool         | "ball of wool" | false         | Look(:red, :round, :hop)
   goose        | "goose"        | false         | Look(:white, :feathered, :strut)
-  hen          | "hen"          | false         | Look(:brown, :feathered, :strut)
+  hen          | "hen"          | false         | none
 }
 
 pub const props: List<Kind> = Kind.all.filter(kind => kind.is_prop)

@@ -63,9 +63,9 @@ pub DawnV1 is Json
 
 // The chicks that have hatched have already met their first mothers.
 pub fn Dawn.first(brood: Brood) -> Dawn {
-  mothers = brood.first_mothers()
+  mothers = brood.first_mothers().map(mother => brood.look_of(mother))
   minds = List.filled_by(brood_size, chick => {
-    if mothers.get(chick) is some(mother) { Mind.attached_to(mother.own_look) } else { Mind() }
+    if mothers.get(chick) is some(mother) { Mind.attached_to(mother) } else { Mind() }
   })
 
   Dawn {

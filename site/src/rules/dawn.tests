@@ -1,4 +1,4 @@
-import ./cast { ChickId, chick_ids }
+import ./cast { ChickId, brown_hen, chick_ids, plain }
 
 // The dawn of any day, for a brood whose minds were like this on the first. Every night so far was
 // good, unless `good_nights` says otherwise.
@@ -6,7 +6,7 @@ pub fn dawn_of(
   day: DayNumber,
   take minds: PerChick<Mind> = Dawn.first(:teapots_own).minds,
   is_weary: Bool = false,
-  teapot: Look = Kind.teapot.own_look,
+  teapot: Look = plain(:teapot),
   brood: Brood = :teapots_own,
   good_nights: [Int; brood_size]? = none,
   spare_day: SpareDay = :unused,
@@ -46,12 +46,11 @@ pub fn sixth_dawn(
   spare_day: SpareDay = :unused,
   is_weary: Bool = false,
 ) -> Dawn {
-  hen = Brood.teapots_own.hen
   dawn_of(
     6,
-    minds: all_attached_to(hen),
+    minds: all_attached_to(brown_hen),
     is_weary: is_weary,
-    teapot: hen,
+    teapot: brown_hen,
     good_nights: good_nights,
     spare_day: spare_day,
   )

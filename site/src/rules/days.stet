@@ -3,7 +3,7 @@ import ./broods { Brood, opening }
 import ./cast { Kind }
 import ./mind { learning_days }
 import ./room { Furniture }
-import ./thing { Stop, Thing }
+import ./thing { Stop, Visitor }
 import ./vector { Vector }
 
 pub const last_day = learning_days + 1
@@ -14,7 +14,7 @@ pub data Day {
   story: Text,
   furniture: List<Furniture>,
   spills: List<Vector>,
-  visitors: List<Thing>,
+  visitors: List<Visitor>,
 }
 
 pub fn day(brood: Brood, number: DayNumber) -> read Day { calendars[Int(brood)][number - 1] }
@@ -53,14 +53,14 @@ fn hatching_day(brood: Brood) -> Day {
     furniture: [Furniture(:churn, 470.0, 470.0), Furniture(:barrel, 740.0, 330.0)],
     spills: [Vector(370.0, 545.0), Vector(620.0, 430.0), Vector(840.0, 520.0)],
     visitors: [
-      Thing.caller(:cat, 1, [
+      Visitor.caller(:cat, 1, [
         Stop(650.0, 245.0, pause: 3s),
         Stop(330.0, 330.0),
         Stop(60.0, 345.0),
         Stop(330.0, 240.0),
         Stop(500.0, 280.0, pause: 3s),
       ]),
-      Thing.caller(:mouse, 1, [
+      Visitor.caller(:mouse, 1, [
         Stop(880.0, 570.0, pause: 13.5s),
         Stop(300.0, 570.0),
         Stop(200.0, 490.0),
@@ -81,7 +81,7 @@ const knitting_day = Day {
   ],
   spills: [Vector(580.0, 550.0), Vector(865.0, 545.0), Vector(830.0, 260.0)],
   visitors: [
-    Thing.caller(:wool, 3, [
+    Visitor.caller(:wool, 3, [
       Stop(880.0, 420.0, pause: 2s),
       Stop(560.0, 420.0),
       Stop(340.0, 360.0),
@@ -89,7 +89,7 @@ const knitting_day = Day {
       Stop(640.0, 570.0, pause: 1s),
       Stop(640.0, 430.0),
     ]),
-    Thing.caller(:cat, 2, [Stop(650.0, 235.0, pause: 12s), Stop(900.0, 235.0, pause: 9s)]),
+    Visitor.caller(:cat, 2, [Stop(650.0, 235.0, pause: 12s), Stop(900.0, 235.0, pause: 9s)]),
   ],
 }
 
@@ -102,14 +102,14 @@ const baking_day = Day {
   ],
   spills: [Vector(450.0, 560.0), Vector(875.0, 555.0), Vector(745.0, 245.0)],
   visitors: [
-    Thing.caller(:mouse, 3, [
+    Visitor.caller(:mouse, 3, [
       Stop(890.0, 410.0, pause: 1s),
       Stop(490.0, 420.0),
       Stop(470.0, 580.0),
       Stop(670.0, 580.0, pause: 1s),
       Stop(670.0, 430.0),
     ]),
-    Thing.caller(:cat, 2, [
+    Visitor.caller(:cat, 2, [
       Stop(900.0, 235.0, pause: 3s),
       Stop(340.0, 260.0, pause: 3s),
       Stop(570.0, 410.0),
@@ -127,14 +127,14 @@ const washing_day = Day {
   ],
   spills: [Vector(630.0, 555.0), Vector(875.0, 500.0), Vector(820.0, 250.0)],
   visitors: [
-    Thing.caller(:goose, 3, [
+    Visitor.caller(:goose, 3, [
       Stop(870.0, 300.0, pause: 2s),
       Stop(630.0, 280.0),
       Stop(370.0, 390.0),
       Stop(360.0, 570.0),
       Stop(850.0, 550.0, pause: 1s),
     ]),
-    Thing.caller(:wool, 3, [Stop(610.0, 450.0, pause: 6s), Stop(900.0, 580.0, pause: 4s)]),
+    Visitor.caller(:wool, 3, [Stop(610.0, 450.0, pause: 6s), Stop(900.0, 580.0, pause: 4s)]),
   ],
 }
 
@@ -144,13 +144,13 @@ const visiting_day = Day {
   furniture: [Furniture(:barrel, 420.0, 470.0), Furniture(:churn, 720.0, 400.0)],
   spills: [Vector(830.0, 280.0), Vector(840.0, 530.0), Vector(600.0, 520.0)],
   visitors: [
-    Thing.lodger(:hen, [
+    Visitor.lodger(:hen, [
       Stop(830.0, 280.0, pause: 4s),
       Stop(840.0, 530.0, pause: 4s),
       Stop(600.0, 520.0, pause: 4s),
       Stop(515.0, 275.0, pause: 6s),
     ]),
-    Thing.caller(:mouse, 2, [Stop(900.0, 585.0, pause: 5s), Stop(340.0, 585.0, pause: 5s)]),
+    Visitor.caller(:mouse, 2, [Stop(900.0, 585.0, pause: 5s), Stop(340.0, 585.0, pause: 5s)]),
   ],
 }
 
@@ -169,13 +169,13 @@ const leaving_day = Day {
   ],
   spills: [],
   visitors: [
-    Thing.lodger(:hen, [
+    Visitor.lodger(:hen, [
       Stop(880.0, 330.0, pause: 1s),
       Stop(770.0, 370.0),
       Stop(780.0, 470.0, pause: 1s),
       Stop(885.0, 470.0),
     ]),
-    Thing.lodger(:goose, [
+    Visitor.lodger(:goose, [
       Stop(560.0, 260.0, pause: 1s),
       Stop(350.0, 340.0),
       Stop(340.0, 570.0, pause: 1s),

@@ -10,10 +10,11 @@ test "the grain, the props, the nest and the hearth are all on open floor" {
 }
 
 test "each visitor reaches all of its stops, and then leaves or begins again" {
-  plan = day(any_brood(), each(1..=last_day))
+  brood = any_brood()
+  plan = day(brood, each(1..=last_day))
   room = Room { furniture: plan.furniture }
   for start in plan.visitors {
-    var visitor = copy start, expected = start.ahead + start.route + start.route
+    var visitor = start.arrive(brood), expected = start.ahead + start.route + start.route
     for _ in 0..2400 {
       visitor.step(room, 50)
       if expected.first() is some(stop) and stop.place.distance_to(visitor.body.position) <= 1.0 {

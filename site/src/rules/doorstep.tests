@@ -1,6 +1,6 @@
 // Who follows the hen outdoors on the last day, and who stays in.
 import ./broods { any_brood }
-import ./cast { Kind, brood_size, chick_ids }
+import ./cast { brood_size, brown_hen, chick_ids, plain }
 import ./dawn { Dawn, all_attached_to, dawn_of }
 import ./days { last_day }
 import ./farmer { gentle_disguises, lead_to, pass_time, raised_until, starved_until }
@@ -114,9 +114,9 @@ test "chicks that learn it all but are never fed follow the hen to the door, and
 }
 
 test "of three chicks behind the blue hen, only the one that's both strong and fond goes out" {
-  (blue, brown) = (Look(:blue, :feathered, :strut), Look(:brown, :feathered, :strut))
-  var minds = all_attached_to(Kind.teapot.own_look)
-  for chick, mother in [blue, blue, brown] { minds[chick] = Mind.attached_to(mother) }
+  blue = Look(:blue, :feathered, :strut)
+  var minds = all_attached_to(plain(:teapot))
+  for chick, mother in [blue, blue, brown_hen] { minds[chick] = Mind.attached_to(mother) }
   var game = Game(dawn_of(6, minds: minds, brood: :three_pairs, good_nights: [3, 2, 5, 5, 5, 5]))
 
   // The weak one is at the front.

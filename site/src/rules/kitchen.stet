@@ -113,7 +113,7 @@ fn floor_at(dawn: Dawn) -> Floor {
     body: Body { position: home_of(kind) },
   })
 
-  visitors = plan.visitors.map(thing => Thing { ..thing, look: dawn.brood.look_of(thing.kind) })
+  visitors = plan.visitors.map(visitor => visitor.arrive(dawn.brood))
   chicks = List.filled_by(brood_size, id => Chick {
     body: Body { position: place_in_nest(id) },
     awake_ms: if dawn.day == 1 and id >= dawn.brood.first_mothers().size {

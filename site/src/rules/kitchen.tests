@@ -1,4 +1,5 @@
 import ./broods { any_brood }
+import ./cast { plain }
 import ./chick { full_belly }
 import ./dawn { all_attached_to, dawn_of }
 import ./room { Furniture, hearth }
@@ -8,12 +9,12 @@ fn run(edit kitchen: Kitchen, time: Duration) {
 }
 
 fn standing(kind: Kind, x: F64, y: F64) -> Thing {
-  Thing { kind, look: kind.own_look, body: Body { position: Vector(x, y) } }
+  Thing { kind, look: plain(kind), body: Body { position: Vector(x, y) } }
 }
 
 // The third day, for a brood that loves the plain teapot, which is now dressed as `look`.
 fn teapot_brood(look: Look, is_weary: Bool = false) -> Kitchen {
-  minds = all_attached_to(Kind.teapot.own_look)
+  minds = all_attached_to(plain(:teapot))
   Kitchen(dawn_of(3, minds: minds, is_weary: is_weary, teapot: look))
 }
 
@@ -22,8 +23,9 @@ test "left alone, the hatchlings fall for the cat and the tin mouse" {
   run(edit kitchen, 4s)
   expect kitchen.floor.chicks.count(chick => chick.is_hatched()) == 1
   run(edit kitchen, 26s)
-  parents =
-    kitchen.minds.map(mind => Kind.all.first_where(kind => mind.percent(kind.own_look) > 90))
+  parents = kitchen.minds.map(
+    mind => Kind.all.first_where(kind => mind.percent(kitchen.brood.look_of(kind)) > 90)
+  )
   expect parents == [some(:teapot), some(:cat), some(:cat), some(:cat), some(:mouse), some(:mouse)]
 }
 
@@ -43,7 +45,7 @@ test "a trusted leader brings the brood onto the hearth, but they hang back from
 }
 
 test "a spill is shared out, and holds two chicks' worth" {
-  var kitchen = teapot_brood(Kind.teapot.own_look)
+  var kitchen = teapot_brood(plain(:teapot))
   kitchen.floor.spills = [Spill { place: home_of(:teapot) }]
   run(edit kitchen, 5s)
   expect kitchen.floor.spills[0].grain == 0
@@ -92,14 +94,14 @@ test "each chick learns from its own leader, at its own pace" {
   kitchen.floor.chicks[4].is_weary = true
   kitchen.send(:jug, Vector(215.0, 560.0))
   run(edit kitchen, 1s)
-  expect kitchen.minds[..3].map(mind => mind.percent(Kind.teapot.own_look)) == [66, 66, 66]
-  expect kitchen.minds[3..].map(mind => mind.percent(Kind.jug.own_look)) == [70, 68, 70]
+  expect kitchen.minds[..3].map(mind => mind.percent(plain(:teapot))) == [66, 66, 66]
+  expect kitchen.minds[3..].map(mind => mind.percent(plain(:jug))) == [70, 68, 70]
 }
 
 test "a chick walks up to the leader that it chose" {
   prop = each(Kind.teapot, Kind.jug, Kind.loaf, Kind.boot)
   var minds = Dawn.first(:teapots_own).minds
-  minds[0] = Mind.attached_to(prop.own_look)
+  minds[0] = Mind.attached_to(plain(prop))
   var kitchen = Kitchen(dawn_of(1, minds: minds))
   run(edit kitchen, 2s)
   expect kitchen.floor.chicks[0].body.position.distance_to(home_of(prop)).round() == 46.0
@@ -115,7 +117,7 @@ test "a chick squeezes between a parked prop and a sack to reach its leader" {
 }
 
 test "a chick keeps to the leader that it sees, and doesn't file after a chick that it can't" {
-  var kitchen = teapot_brood(Kind.teapot.own_look)
+  var kitchen = teapot_brood(plain(:teapot))
   kitchen.floor.room.furniture = [Furniture(:tub, 400.0, 440.0)]
   kitchen.floor.things = [standing(:teapot, 560.0, 330.0)]
   for edit chick in kitchen.floor.chicks { chick.body.position = Vector(60.0, 580.0) }
@@ -137,13 +139,13 @@ test "a chick trails a leader that it doubts at a distance" {
 
 test "a chick keeps its leader when a double is nearer, until an outfit has it choose afresh" {
   var kitchen = Kitchen(Dawn.first(:teapots_own))
-  kitchen.dress(:boot, Kind.teapot.own_look)
+  kitchen.dress(:boot, plain(:teapot))
   kitchen.send(:boot, home_of(:boot) - Vector(1.0, 0.0))
   run(edit kitchen, 1s)
   kitchen.floor.chicks[0].body.position = place_in_nest(0)
   kitchen.step(20)
   expect kitchen.lines.leaders[0] == some(:thing(:boot))
-  kitchen.dress(:boot, Kind.teapot.own_look)
+  kitchen.dress(:boot, plain(:teapot))
   expect kitchen.lines.leaders[0] == some(:thing(:teapot))
 }
 

@@ -1,9 +1,10 @@
+import ./cast { plain }
 import ./dawn { all_attached_to, dawn_of }
 import ./mind { Mind }
 
 // Dot's plight at dawn on day 3. The other five know the plain loaf by heart.
 fn dots_plight(mother: Look?, teapot: Look) -> Plight {
-  var minds = all_attached_to(Kind.loaf.own_look)
+  var minds = all_attached_to(plain(:loaf))
   minds[2] = mother.map(look => Mind.attached_to(look)) else Mind()
   plight_of(Kitchen(dawn_of(3, minds: minds, teapot: teapot)), 2)
 }

@@ -1,5 +1,5 @@
 import ./body { Body }
-import ./cast { Kind }
+import ./cast { plain }
 import ./dawn { all_attached_to, dawn_of }
 import ./kitchen { Kitchen }
 import ./mind { StepMs }
@@ -13,7 +13,7 @@ test "however it's crowded, a chick gains on a leader that's well ahead" (
 ) {
   (start, goal) = (Vector(300.0, 400.0), Vector(550.0, 400.0))
   places = crowd.map(((x, y)) => start + Vector(F64(x), F64(y)))
-  minds = all_attached_to(Kind.teapot.own_look)
+  minds = all_attached_to(plain(:teapot))
   var kitchen = Kitchen(dawn_of(3, minds: minds, is_weary: is_weary))
   kitchen.floor.room.furniture = []
   kitchen.floor.things.retain(thing => thing.kind.is_prop)

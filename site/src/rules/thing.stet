@@ -1,6 +1,7 @@
 // The props, which go where they're sent, and the visitors, which walk their routes.
 import ./attention { Figure }
 import ./body { Body, stride }
+import ./broods { Brood }
 import ./cast { Kind }
 import ./looks { Look }
 import ./room { Room }
@@ -21,18 +22,25 @@ pub data Thing {
   route: List<Stop> = [],
 }
 
+// Who comes to the kitchen on a day, and where it goes. How it looks depends on the brood.
+pub data Visitor { kind: Kind, start: Vector, ahead: List<Stop> = [], route: List<Stop> = [] }
+
 // A visitor that stays all day.
-pub fn Thing.lodger(kind: Kind, take route: List<Stop>) -> Thing {
-  body = Body { position: route[0].place, faces_left: true }
-  Thing { kind, look: kind.own_look, body, route }
+pub fn Visitor.lodger(kind: Kind, take route: List<Stop>) -> Visitor {
+  Visitor { kind, start: route[0].place, route }
 }
 
 // A visitor that leaves after some laps, so that any chicks that it stole can be won back.
-pub fn Thing.caller(kind: Kind, laps: Int, route: [Stop]) -> Thing {
+pub fn Visitor.caller(kind: Kind, laps: Int, route: [Stop]) -> Visitor {
   var ahead = List<Stop>()
   for _ in 0..laps { ahead.extend(route) }
   ahead.push(if kind is :mouse | :wool { under_dresser } else { cat_flap })
-  Thing { ..Thing.lodger(kind, route), ahead, route: [] }
+  Visitor { kind, start: route[0].place, ahead }
+}
+
+pub fn Visitor.arrive(self, brood: Brood) -> Thing {
+  body = Body { position: @start, faces_left: true }
+  Thing { kind: @kind, look: brood.look_of(@kind), body, ahead: @ahead, route: @route }
 }
 
 const slipping_away = 600ms
