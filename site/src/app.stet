@@ -1,7 +1,7 @@
 // A game in which six chicks love whatever they saw first, and have to be brought round to a hen.
 import widgets/dialog
 import widgets/tooltips
-import ./brood { Brood }
+import ./cards { Cards }
 import ./clock  // Its task starts with the page.
 import ./dialogs
 import ./help { Help }
@@ -26,7 +26,7 @@ view Page() {
     <Masthead/>
     <Stage/>
     <Panel/>
-    <Brood/>
+    <Cards/>
     if dialogs.shows_help { <Help/> }
     if dialogs.shows_offer { <Offer/> }
     <tooltips.Tooltips/>

@@ -8,7 +8,7 @@ import ./rules/chick { Chick }
 import ./rules/mind { devoted_percent }
 import ./session
 
-pub view Brood() {
+pub view Cards() {
   <ul class="brood" aria-label="The brood">
     for id in chick_ids { <li><ChickCard id={id}/></li> }
   </ul>
