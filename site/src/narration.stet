@@ -1,7 +1,7 @@
 // The sentences that tell the player how things stand.
 import ./rules/broods { Brood, farewell }
 import ./rules/cast { ChickId, Kind, Who, brood_size, chick_ids, chick_names }
-import ./rules/errands { errand_for }
+import ./rules/errands { next_errand }
 import ./rules/game { Game }
 import ./rules/kitchen { Kitchen }
 import ./rules/mind { Mind, trusting_percent }
@@ -135,7 +135,7 @@ pub fn chores(game: Game) -> List<Chore> {
 }
 
 pub fn advice(game: Game) -> Text {
-  match errand_for(game) {
+  match next_errand(game) {
     :greet_hatchlings => "Keep the {game.dawn.brood.first_prop.label} moving beside the nest. A hatchling watches the nearest thing that moves."
     :fetch(trouble) | :left_out(trouble) => trouble_words(trouble)
     :grain => "Lead them to each spill of grain, and wait while they peck."

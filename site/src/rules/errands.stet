@@ -22,33 +22,9 @@ pub type Errand =
   | lead_to_the_hen
   | open_the_door(going: Int)
 
-pub fn errand_for(game: Game) -> Errand {
-  if game.is_last_day() {
-    doorstep_errand(game)
-  } else if game.can_learn() and game.kitchen.minds.any(mind => not mind.is_attached()) {
-    :greet_hatchlings
-  } else {
-    next_errand(game.kitchen)
-  }
-}
+pub fn next_errand(game: Game) -> Errand {
+  spec kitchen = game.kitchen
 
-// Only the chicks that are able to go out matter now.
-fn doorstep_errand(game: Game) -> Errand {
-  kitchen = game.kitchen
-  able = able_to_go(kitchen)
-  if able.is_empty() {
-    :none_can_go
-  } else if able.first_where(chick => guide_of(kitchen, chick) is none) is some(stray) {
-    :fetch(trouble_of(kitchen, stray, plight_of(kitchen, stray)))
-  } else if game.hens_chicks() != able {
-    :lead_to_the_hen
-  } else {
-    :open_the_door(able.size)
-  }
-}
-
-// What's left to do before bed. This leaves out any motherless chick, since nothing can lead it.
-fn next_errand(kitchen: Kitchen) -> Errand {
   // No walk is asked for that can teach nobody.
   claim if result == :walk {
     any chick in 0..brood_size { stands_to_learn(kitchen, chick) }
@@ -69,6 +45,32 @@ fn next_errand(kitchen: Kitchen) -> Errand {
     }
   }
 
+  if game.is_last_day() {
+    doorstep_errand(game)
+  } else if game.can_learn() and game.kitchen.minds.any(mind => not mind.is_attached()) {
+    :greet_hatchlings
+  } else {
+    errand_before_bed(game.kitchen)
+  }
+}
+
+// Only the chicks that are able to go out matter now.
+fn doorstep_errand(game: Game) -> Errand {
+  kitchen = game.kitchen
+  able = able_to_go(kitchen)
+  if able.is_empty() {
+    :none_can_go
+  } else if able.first_where(chick => guide_of(kitchen, chick) is none) is some(stray) {
+    :fetch(trouble_of(kitchen, stray, plight_of(kitchen, stray)))
+  } else if game.hens_chicks() != able {
+    :lead_to_the_hen
+  } else {
+    :open_the_door(able.size)
+  }
+}
+
+// This leaves out any motherless chick, since nothing can lead it.
+fn errand_before_bed(kitchen: Kitchen) -> Errand {
   plights = chick_ids.map(chick => plight_of(kitchen, chick))
   if plights.find(:astray) is some(stray) { return :fetch(trouble_of(kitchen, stray, :astray)) }
 
